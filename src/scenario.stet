@@ -1,0 +1,121 @@
+// What the planner supplies. An order, a shelf or a worker is known by its position in its list.
+
+// A length of time, or the time since the run began. It's in nanoseconds, as Go's durations are, so
+// nothing is rounded on the way in or out.
+pub type Nanos = Int
+
+// A place on the floor, in meters from the wall.
+pub data Point { x: i32, y: i32 }
+
+// A shelf has `stock` items of one product.
+pub data Shelf { location: Point, stock: Int }
+
+pub data Line { shelf: Int, quantity: Int }
+pub data Order { placed_at: Nanos, lines: List<Line> }
+
+pub data Picker { per_meter: Nanos, per_item: Nanos }
+pub data Sorter { per_item: Nanos }
+pub data Packer { per_order: Nanos, per_item: Nanos }
+
+pub data Equipment {
+  cubbies: Int,
+  bins: Int,          // How many bins can be in use at once.
+  bin_capacity: Int,  // How many items fit in a bin.
+  reach: Int,         // How many bins the sorters can get at. The others queue behind those.
+}
+
+// Says when orders are released to the pickers.
+pub data Policy {
+  batch_size: Int,  // How many orders are picked together.
+  max_wait: Nanos = 0,  // A smaller batch is due once its oldest order has waited this long.
+  interval: Nanos = 0,  // The least time between two batches.
+  max_open_orders: Int? = none,  // The most orders that may be released and not yet finished.
+}
+
+pub data Scenario {
+  shelves: List<Shelf>,
+  orders: List<Order>,
+  pickers: List<Picker>,
+  sorters: List<Sorter>,
+  packers: List<Packer>,
+  equipment: Equipment,
+  policy: Policy,
+  shortage_delay: Nanos = 0,  // From finding a shelf empty until the item is officially short.
+}
+
+// `field` is a path into the scenario, such as "orders[3].lines[0].quantity".
+pub data BadField { field: Text, reason: Text }
+
+// `clock_overflow` means that the run would last longer than Nanos can count, about 292 years.
+pub type Problem = invalid(BadField) | clock_overflow
+
+// Fails with the first field that makes no sense. A warehouse with no packer, say, is refused here,
+// so that it isn't mistaken for a gridlock.
+pub fn Scenario.validate(self) {
+  for i, shelf in @shelves { at_least(0, shelf.stock, () => "shelves[{i}].stock") }
+  for i, order in @orders { order.validate(i, @shelves.size) }
+  @validate_workers()
+  @equipment.validate()
+  @policy.validate()
+  at_least(0, @shortage_delay, () => "shortage_delay")
+}
+
+fn Order.validate(self, number: Int, shelf_count: Int) {
+  at_least(0, @placed_at, () => "orders[{number}].placed_at")
+  if @lines.is_empty() { fail invalid("orders[{number}].lines", "is empty") }
+
+  var items = 0
+  for i, line in @lines {
+    if not 0 <= line.shelf < shelf_count {
+      fail invalid("orders[{number}].lines[{i}].shelf", "is {line.shelf}, which isn't a shelf")
+    }
+
+    at_least(1, line.quantity, () => "orders[{number}].lines[{i}].quantity")
+    items = items.checked_add(line.quantity)
+      else fail invalid("orders[{number}].lines", "has too many items to count")
+  }
+}
+
+fn Scenario.validate_workers(self) {
+  if @pickers.is_empty() { fail invalid("pickers", "is empty") }
+  for i, picker in @pickers {
+    at_least(0, picker.per_meter, () => "pickers[{i}].per_meter")
+    at_least(0, picker.per_item, () => "pickers[{i}].per_item")
+  }
+
+  if @sorters.is_empty() { fail invalid("sorters", "is empty") }
+  for i, sorter in @sorters { at_least(0, sorter.per_item, () => "sorters[{i}].per_item") }
+
+  if @packers.is_empty() { fail invalid("packers", "is empty") }
+  for i, packer in @packers {
+    at_least(0, packer.per_order, () => "packers[{i}].per_order")
+    at_least(0, packer.per_item, () => "packers[{i}].per_item")
+  }
+}
+
+fn Equipment.validate(self) {
+  at_least(1, @cubbies, () => "equipment.cubbies")
+  at_least(1, @bins, () => "equipment.bins")
+  at_least(1, @bin_capacity, () => "equipment.bin_capacity")
+  at_least(1, @reach, () => "equipment.reach")
+}
+
+fn Policy.validate(self) {
+  at_least(1, @batch_size, () => "policy.batch_size")
+  at_least(0, @max_wait, () => "policy.max_wait")
+  at_least(0, @interval, () => "policy.interval")
+
+  // Under a lower limit, a full batch could never be released.
+  if @max_open_orders is some(limit) {
+    at_least(@batch_size, limit, () => "policy.max_open_orders")
+  }
+}
+
+// The field's name is only built if it's needed, since there may be millions of fields.
+fn at_least(least: Int, value: Int, field: fn() -> Text) {
+  if value < least {
+    fail invalid(field(), "is {value}, but must be at least {least}")
+  }
+}
+
+fn invalid(field: Str, reason: Str) -> Problem { :invalid(BadField { field, reason }) }

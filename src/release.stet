@@ -1,0 +1,55 @@
+// Follows the planner's policy for releasing orders to the pickers.
+
+import ./clock
+import ./scenario { Nanos, Order, Policy }
+
+type Arrival { order: Int, placed_at: Nanos }
+
+pub type Backlog {
+  policy: Policy,
+  arrivals: List<Arrival>,  // Every order, oldest first.
+  released: Int = 0,        // How many of those have been released.
+  last_batch_at: Nanos? = none,
+  pub readonly released_at: List<Nanos?>,  // By order.
+}
+
+pub fn Backlog.new(policy: Policy, orders: [Order]) -> Backlog {
+  var arrivals =
+    List.filled_by(orders.size, i => Arrival { order: i, placed_at: orders[i].placed_at })
+  arrivals.sort_by_int(arrival => arrival.placed_at)
+  Backlog { policy, arrivals, released_at: List.filled(orders.size, none) }
+}
+
+// Returns when the next batch is due, or none if no order is left. The limit on open orders may
+// hold the batch back after that.
+pub fn Backlog.due_at(self) -> Nanos? {
+  left = @arrivals[@released..]
+  oldest = try left.first()
+
+  var due = i128(oldest.placed_at) + @policy.max_wait
+  if left.get(@policy.batch_size - 1) is some(last) { due = min(due, i128(last.placed_at)) }
+  if @last_batch_at is some(previous) { due = max(due, i128(previous) + @policy.interval) }
+  clock.to_nanos(due)
+}
+
+// Says whether a batch may go out now, given how many orders are finished.
+pub fn Backlog.can_release(self, now: Nanos, finished: Int) -> Bool {
+  due = @due_at() else return false
+  if due > now { return false }
+  limit = @policy.max_open_orders else return true
+  @released - finished + @next_batch(now).size <= limit
+}
+
+// Releases the next batch, and returns its orders.
+pub fn Backlog.release(edit self, now: Nanos) -> List<Int> {
+  batch = @next_batch(now).map(arrival => arrival.order)
+  for order in batch { @released_at[order] = now }
+  @released += batch.size
+  @last_batch_at = now
+  batch
+}
+
+fn Backlog.next_batch(self, now: Nanos) -> [Arrival] {
+  oldest = @arrivals[@released..].first_items(@policy.batch_size)
+  oldest[..oldest.partition_point(arrival => arrival.placed_at <= now)]
+}

@@ -1,1 +1,56 @@
 // Simulates batch picking into a wall of order cubbies, for a planner that's written in Go.
+
+import ./src/picking { Bin, Shortage }
+import ./src/scenario { Nanos, Problem, Scenario }
+import ./src/wall { Progress, Stay }
+import ./src/warehouse { Warehouse }
+
+// How far an order got. The first three are only seen after a gridlock.
+pub type Status = unreleased | released | on_wall | packed | all_short
+
+pub data OrderReport {
+  status: Status,
+  present: Int,  // How many items reached its cubby.
+  short: Int,    // How many are officially short.
+  released_at: Nanos?,
+  stay: Stay?,
+  complete_at: Nanos?,  // When every item was present or officially short.
+  packed_at: Nanos?,
+}
+
+pub data Report {
+  orders: List<OrderReport>,  // In the scenario's order.
+  bins: List<Bin>,
+  shortages: List<Shortage>,
+  ended_at: Nanos,
+}
+
+// Runs a scenario until nothing more can happen.
+export fn simulate(scenario: Scenario) -> Report fails Problem {
+  var warehouse = Warehouse(scenario)
+  warehouse.run(scenario.orders)
+
+  orders = List.filled_by(
+    scenario.orders.size,
+    order => order_report(warehouse.wall.orders[order], warehouse.backlog.released_at[order]),
+  )
+  Report {
+    orders,
+    bins: warehouse.picking.bins,
+    shortages: warehouse.picking.shortages,
+    ended_at: warehouse.last_progress_at,
+  }
+}
+
+fn order_report(progress: Progress, released_at: Nanos?) -> OrderReport {
+  Progress { present, short, stay, complete_at, packed_at, .. } = progress
+  status = status_of(progress, released_at is not none)
+  OrderReport { status, present, short, released_at, stay, complete_at, packed_at }
+}
+
+fn status_of(progress: Progress, is_released: Bool) -> Status {
+  if progress.packed_at is not none { return :packed }
+  if progress.short == progress.wanted { return :all_short }
+  if progress.stay is not none { return :on_wall }
+  if is_released { :released } else { :unreleased }
+}

@@ -42,14 +42,14 @@ pub type Picking {
   pub readonly confirmed: Int = 0,  // How many of those are official.
 }
 
-pub fn Picking.new(given: Scenario) -> Picking {
+pub fn Picking.new(scenario: Scenario) -> Picking {
   Picking {
-    pickers: given.pickers,
-    bin_capacity: given.equipment.bin_capacity,
-    shortage_delay: given.shortage_delay,
-    shelves: given.shelves,
-    crew: Crew.new(given.pickers.size),
-    empty_bins: given.equipment.bins,
+    pickers: scenario.pickers,
+    bin_capacity: scenario.equipment.bin_capacity,
+    shortage_delay: scenario.shortage_delay,
+    shelves: scenario.shelves,
+    crew: Crew.new(scenario.pickers.size),
+    empty_bins: scenario.equipment.bins,
   }
 }
 

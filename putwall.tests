@@ -1,0 +1,81 @@
+import ./src/samples { order_of, small_warehouse }
+import ./src/scenario { Packer, Policy }
+
+test "one order is picked, sorted and packed" {
+  report = simulate(small_warehouse([order_of([0, 1], placed_at: 100)]))
+
+  // The trip is 40 meters and two picks of 5, each put takes 3, and packing takes 20 + 2 * 2.
+  expect report.orders == [
+    OrderReport {
+      status: :packed,
+      present: 2,
+      short: 0,
+      released_at: 100,
+      stay: Stay { cubby: 0, since: 150 },
+      complete_at: 156,
+      packed_at: 180,
+    },
+  ]
+  expect report.bins.map(bin => (bin.sent_at, bin.returned_at, bin.emptied_at)) == [(100, 150, 156)]
+  expect report.ended_at == 180
+}
+
+test "a day with no orders ends at once" {
+  report = simulate(small_warehouse([]))
+  expect report.orders.is_empty() and report.bins.is_empty() and report.ended_at == 0
+}
+
+test "a third order waits for one of two cubbies to be packed" {
+  report = simulate(small_warehouse([order_of([0]), order_of([0]), order_of([0])]))
+  expect report.orders.map(order => order.packed_at) == [60, 82, 104]
+  expect report.orders[2].stay == Stay { cubby: 0, since: 60 }
+}
+
+test "each packer works at their own speed" {
+  var scenario = small_warehouse([order_of([0]), order_of([0])])
+  scenario.packers.push(Packer { per_order: 1, per_item: 1 })
+
+  // The bin is back at 30, so the orders are complete at 33 and 36.
+  expect simulate(scenario).orders.map(order => order.packed_at) == [33 + 22, 36 + 2]
+}
+
+test "an order isn't packed until its shortage is official" {
+  var scenario = small_warehouse([order_of([0, 1])])
+  scenario.shelves[0].stock = 0
+  scenario.shortage_delay = 1000
+  order = simulate(scenario).orders[0]
+  expect (order.status, order.present, order.short) == (Status.packed, 1, 1)
+  expect order.complete_at == 1010 and order.packed_at == 1032
+}
+
+test "an order that's entirely short makes room for the next release" {
+  var scenario = small_warehouse([order_of([0]), order_of([1])])
+  scenario.shelves[0].stock = 0
+  scenario.policy = Policy { batch_size: 1, max_open_orders: 1 }
+  orders = simulate(scenario).orders
+  expect orders[0].status == :all_short and orders[0].stay is none and orders[0].packed_at is none
+  expect orders[1].status == :packed and orders[1].released_at == 10
+}
+
+test "a bad scenario is refused" {
+  expect simulate(small_warehouse([order_of([3])])) fails :invalid(_)
+}
+
+test "a run that's too long for the clock fails" {
+  forever = Int.max_value()
+  var scenario = small_warehouse([order_of([0], 1), order_of([1], 2)])
+  scenario.shelves[1].stock = 0
+  match each(0..9) {
+    0 => scenario.orders[0].placed_at = forever
+    1 => scenario.pickers[0].per_meter = forever
+    2 => scenario.pickers[0].per_item = forever
+    3 => scenario.sorters[0].per_item = forever
+    4 => scenario.packers[0].per_order = forever
+    5 => scenario.packers[0].per_item = forever
+    6 => scenario.policy.max_wait = forever
+    7 => scenario.policy.interval = forever
+    else => scenario.shortage_delay = forever
+  }
+
+  expect simulate(scenario) fails :clock_overflow
+}

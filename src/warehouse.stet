@@ -1,0 +1,79 @@
+// Runs release, picking, sorting and packing on one clock, which jumps from event to event.
+
+import ./packing { Packing }
+import ./picking { Picking }
+import ./release { Backlog }
+import ./scenario { Nanos, Order, Scenario }
+import ./sorting { Sorting }
+import ./wall { Wall }
+
+pub type Warehouse {
+  pub readonly backlog: Backlog,
+  pub readonly picking: Picking,
+  pub readonly sorting: Sorting,
+  pub readonly wall: Wall,
+  packing: Packing,
+
+  now: Nanos = 0,
+
+  // When a task last ended or a shortage became official. A release doesn't count, since orders may
+  // go on being released long after everything has stopped.
+  pub readonly last_progress_at: Nanos = 0,
+}
+
+pub fn Warehouse.new(scenario: Scenario) -> Warehouse {
+  scenario.validate()
+  wanted = scenario.orders.map(order => order.lines.sum(line => line.quantity))
+  Warehouse {
+    backlog: Backlog(scenario.policy, scenario.orders),
+    picking: Picking(scenario),
+    sorting: Sorting(scenario.sorters, scenario.equipment.reach),
+    wall: Wall(scenario.equipment.cubbies, wanted),
+    packing: Packing(scenario.packers),
+  }
+}
+
+// Runs until nothing more can happen.
+pub fn Warehouse.run(edit self, orders: [Order]) {
+  loop {
+    @start_work(orders)
+    work_at = @next_work_end()
+    @now = earlier(work_at, @next_release()) else return
+    if work_at == @now { @last_progress_at = @now }
+    @finish_work()
+  }
+}
+
+// Starts all that can start now. No stage here enables an earlier one, so one pass is enough.
+fn Warehouse.start_work(edit self, orders: [Order]) {
+  while @backlog.can_release(@now, @wall.finished) { @picking.plan(@backlog.release(@now), orders) }
+  @picking.send_pickers(@now)
+  @sorting.start_puts(edit @wall, @now)
+  @packing.start_orders(edit @wall, @now)
+}
+
+// Packing comes first, so that a sorter can use a cubby that's freed at the same instant.
+fn Warehouse.finish_work(edit self) {
+  @packing.finish_orders(edit @wall, @now)
+  for load in @picking.finish_walks(@now) { @sorting.enqueue(load) }
+  while @picking.confirm_shortage(@now) is some(lot) { @wall.declare_short(lot, @now) }
+  for bin in @sorting.finish_puts(edit @wall, @now) { @picking.recycle(bin, @now) }
+}
+
+fn Warehouse.next_work_end(self) -> Nanos? {
+  at_shelves = earlier(@picking.next_arrival(), @picking.next_confirmation())
+  earlier(at_shelves, earlier(@sorting.next_end(), @packing.next_end()))
+}
+
+// A batch that's already due is waiting for an order to finish, and not for the clock.
+fn Warehouse.next_release(self) -> Nanos? {
+  due = try @backlog.due_at()
+  if due > @now { due } else { none }
+}
+
+// Here, none means never.
+fn earlier(a: Nanos?, b: Nanos?) -> Nanos? {
+  first = a else return b
+  second = b else return a
+  min(first, second)
+}

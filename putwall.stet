@@ -1,5 +1,6 @@
 // Simulates batch picking into a wall of order cubbies, for a planner that's written in Go.
 
+import ./src/gridlock { Gridlock }
 import ./src/picking { Bin, Shortage }
 import ./src/scenario { Nanos, Problem, Scenario }
 import ./src/wall { Progress, Stay }
@@ -22,7 +23,8 @@ pub data Report {
   orders: List<OrderReport>,  // In the scenario's order.
   bins: List<Bin>,
   shortages: List<Shortage>,
-  ended_at: Nanos,
+  ended_at: Nanos,      // When the last order finished, or the gridlock was complete.
+  gridlock: Gridlock?,  // This is none if every order finished.
 }
 
 // Runs a scenario until nothing more can happen.
@@ -34,11 +36,13 @@ export fn simulate(scenario: Scenario) -> Report fails Problem {
     scenario.orders.size,
     order => order_report(warehouse.wall.orders[order], warehouse.backlog.released_at[order]),
   )
+  is_stuck = warehouse.wall.orders.any(progress => not progress.is_finished())
   Report {
     orders,
     bins: warehouse.picking.bins,
     shortages: warehouse.picking.shortages,
     ended_at: warehouse.last_progress_at,
+    gridlock: if is_stuck { gridlock.explain(warehouse) } else { none },
   }
 }
 

@@ -151,3 +151,8 @@ pub fn Picking.confirm_shortage(edit self, now: Nanos) -> Lot? {
 pub fn Picking.next_arrival(self) -> Nanos? { @crew.next_end() }
 
 pub fn Picking.next_confirmation(self) -> Nanos? { @shortages.get(@confirmed)?.official_at }
+
+// Returns the bins that no picker has set out with, and what's meant to go in them.
+pub fn Picking.unpicked(self) -> List<Load> {
+  List.filled_by(@bins.size - @sent, i => Load { bin: @sent + i, lots: @bins[@sent + i].pick_list })
+}

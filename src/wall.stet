@@ -22,6 +22,8 @@ pub data Progress {
 
 pub fn Progress.missing(self) -> Int { @wanted - @present - @short }
 
+pub fn Progress.is_finished(self) -> Bool { @packed_at is not none or @short == @wanted }
+
 pub type Wall {
   pub readonly capacity: Int,
   pub readonly orders: List<Progress>,
@@ -35,6 +37,9 @@ pub type Wall {
 
   // How many orders were packed, or had nothing to pack.
   pub readonly finished: Int = 0,
+
+  // When an item was last put in, or an order packed.
+  pub readonly last_worked_at: Nanos = 0,
 }
 
 // `wanted` has the number of items in each order.
@@ -68,6 +73,7 @@ pub fn Wall.put(edit self, lot: Lot, now: Nanos) {
   stay = @orders[lot.order].stay else panic("a cubby is reserved before anything is put in it")
   @cubbies[stay.cubby].lots.push(lot)
   @orders[lot.order].present += lot.quantity
+  @last_worked_at = now
   @note_if_complete(lot.order, now)
 }
 
@@ -97,5 +103,6 @@ pub fn Wall.pack(edit self, order: Int, now: Nanos) -> ignorable List<Lot> {
   @vacated.push(stay.cubby)
   @orders[order].packed_at = now
   @finished += 1
+  @last_worked_at = now
   emptied.lots
 }

@@ -1,5 +1,6 @@
 // Builds the small scenarios that tests start from.
 
+import random { Rng }
 import ./scenario { Equipment, Line, Order, Packer, Picker, Point, Policy, Scenario, Shelf, Sorter }
 
 // An order for one item from each of these shelves.
@@ -18,4 +19,52 @@ pub fn small_warehouse(orders: [Order]) -> Scenario {
     equipment: Equipment { cubbies: 2, bins: 10, bin_capacity: 3, reach: 1 },
     policy: Policy { batch_size: 3 },
   }
+}
+
+// A cramped warehouse with small numbers, so that ties, instant tasks, shortages and jams are
+// common.
+pub fn random_warehouse(seed: Int) -> Scenario {
+  var rng = random.new(seed)
+  shelves = List.filled_by(1 + rng.below(6), _ => random_shelf(edit rng))
+  batch_size = 1 + rng.below(12)
+  Scenario {
+    orders: List.filled_by(rng.below(24), _ => random_order(edit rng, shelves.size)),
+    shelves,
+    pickers: List.filled_by(1 + rng.below(3), _ => Picker {
+      per_meter: rng.below(3),
+      per_item: rng.below(4),
+    }),
+    sorters: List.filled_by(1 + rng.below(3), _ => Sorter { per_item: rng.below(5) }),
+    packers: List.filled_by(1 + rng.below(3), _ => Packer {
+      per_order: rng.below(9),
+      per_item: rng.below(3),
+    }),
+    equipment: Equipment {
+      cubbies: 1 + rng.below(4),
+      bins: 1 + rng.below(7),
+      bin_capacity: 1 + rng.below(6),
+      reach: 1 + rng.below(4),
+    },
+    policy: Policy {
+      batch_size,
+      max_wait: rng.below(3) * rng.below(30),
+      interval: rng.below(2) * rng.below(30),
+      max_open_orders: if rng.chance(0.5) { batch_size + rng.below(3) } else { none },
+    },
+    shortage_delay: rng.below(3) * rng.below(30),
+  }
+}
+
+fn random_shelf(edit rng: Rng) -> Shelf {
+  location = Point { x: i32(rng.below(5) - 2), y: i32(rng.below(5) - 2) }
+  Shelf { location, stock: if rng.chance(0.3) { rng.below(5) } else { 200 } }
+}
+
+fn random_order(edit rng: Rng, shelf_count: Int) -> Order {
+  lines = List.filled_by(1 + rng.below(3), _ => Line {
+    shelf: rng.below(shelf_count),
+    quantity: 1 + rng.below(3),
+  })
+
+  Order { placed_at: rng.below(3) * rng.below(40), lines }
 }

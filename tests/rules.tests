@@ -1,0 +1,102 @@
+// Checks the rules in NOTES.md as a planner could, from just a scenario and its report.
+
+import /putwall { Report, simulate }
+import /src/samples { random_warehouse }
+import /src/scenario { Policy, Scenario }
+
+test "two orders never have a cubby at the same time" (seed: Int) {
+  scenario = random_warehouse(seed)
+  orders = simulate(scenario).orders
+  for i, order in orders {
+    stay = order.stay else continue
+    expect 0 <= stay.cubby < scenario.equipment.cubbies
+    for other in orders[..i] {
+      if other.stay is some(other_stay) and other_stay.cubby == stay.cubby {
+        expect is_by(order.packed_at, other_stay.since) or is_by(other.packed_at, stay.since)
+      }
+    }
+  }
+}
+
+test "an order is packed after all of its items have arrived or are officially short" (seed: Int) {
+  scenario = random_warehouse(seed)
+  report = simulate(scenario)
+  for number, order in report.orders {
+    packed_at = order.packed_at else continue
+    expect order.present + order.short == scenario.orders[number].lines.sum(line => line.quantity)
+
+    shortages = report.shortages.filter(shortage => shortage.lot.order == number)
+    expect shortages.sum(shortage => shortage.lot.quantity) == order.short
+    expect shortages.all(shortage => shortage.official_at <= packed_at)
+
+    returned = report.bins.filter(bin => is_by(bin.returned_at, packed_at))
+    lots = returned.flat_map(bin => bin.pick_list.filter(lot => lot.order == number))
+    expect lots.sum(lot => lot.quantity) >= order.present
+  }
+}
+
+test "a shelf is short by exactly what pickers wanted beyond its stock" (seed: Int) {
+  scenario = random_warehouse(seed)
+  report = simulate(scenario)
+  wanted = report.bins.filter(bin => bin.sent_at is not none).flat_map(bin => bin.pick_list)
+  short = report.shortages.map(shortage => shortage.lot)
+  for number, shelf in scenario.shelves {
+    demand = wanted.filter(lot => lot.shelf == number).sum(lot => lot.quantity)
+    expect short.filter(lot => lot.shelf == number).sum(lot => lot.quantity)
+      == max(demand - shelf.stock, 0)
+  }
+}
+
+test "every order finishes unless there's a gridlock" (seed: Int) {
+  report = simulate(random_warehouse(seed))
+  is_done = report.orders.all(order => order.status is :packed | :all_short)
+  expect is_done == (report.gridlock is none)
+  expect is_done == report.bins.all(bin => bin.emptied_at is not none)
+}
+
+test "in a gridlock, everything waits on something else that's stuck" (seed: Int) {
+  scenario = random_warehouse(seed)
+  report = simulate(scenario)
+  jam = report.gridlock else return
+
+  expect jam.stuck_orders.size == scenario.equipment.cubbies
+  for stuck in jam.stuck_orders {
+    expect stuck.missing > 0 and not stuck.awaited_bins.is_empty()
+    for bin in stuck.awaited_bins {
+      expect jam.queued_bins.has(bin) or jam.unpicked_bins.has(bin)
+      expect is_for(report, bin, stuck.order)
+    }
+  }
+
+  for blocking in jam.blocking_bins {
+    expect not blocking.orders.is_empty()
+    for order in blocking.orders {
+      expect report.orders[order].stay is none and is_for(report, blocking.bin, order)
+    }
+  }
+
+  in_use = jam.blocking_bins.size + jam.queued_bins.size
+  expect jam.queued_bins.is_empty() or jam.blocking_bins.size == scenario.equipment.reach
+  expect jam.unpicked_bins.is_empty() or in_use == scenario.equipment.bins
+  expect report.bins.count(bin => bin.emptied_at is none) == in_use + jam.unpicked_bins.size
+}
+
+test "a wall with a cubby for every open order never jams" (seed: Int) {
+  var scenario = random_warehouse(seed)
+  cubbies = scenario.equipment.cubbies
+  batch_size = min(scenario.policy.batch_size, cubbies)
+  scenario.policy = Policy { ..scenario.policy, batch_size, max_open_orders: cubbies }
+  expect simulate(scenario).gridlock is none
+}
+
+test "the random warehouses often jam, and often finish" {
+  reports = List.filled_by(200, seed => simulate(random_warehouse(seed)))
+  expect 30 <= reports.count(report => report.gridlock is not none) <= 170
+  expect reports.count(report => not report.shortages.is_empty()) >= 30
+}
+
+fn is_by(time: Int?, deadline: Int) -> Bool { time is some(at) and at <= deadline }
+
+fn is_for(report: Report, bin: Int, order: Int) -> Bool {
+  report.bins[bin].pick_list.any(lot => lot.order == order)
+}

@@ -16,3 +16,17 @@ SPEC.md is a short brief. These are the guesses that most change the answers.
 5. A gridlock names the orders and bins that really are waiting on one another.
 6. No item is lost or invented, and none is called short while its shelf has stock.
 7. The same scenario always gives the same report.
+
+## Other rules
+- Orders are released oldest first, and in list order if they were placed together.
+- A batch has every waiting order, up to the batch size, and is held back until all of it fits under the limit on open orders. The day's last batch waits out the longest wait like any other.
+- A batch's lines are sorted by x, then y, then shelf number, and cut into bins. A line is split where a bin fills, and two batches never share a bin.
+- Work goes to the idle worker who's listed first. Tasks that end together are handled in that order too.
+- A picker takes stock on reaching the shelf, so the first to arrive gets the last of it.
+- A bin that comes back with nothing in it doesn't queue.
+- A sorter puts away one lot (one line's items in that bin) at a time: the first that has a cubby or can get one. The cubby is reserved as the put begins, and the items are present when it ends.
+- A sorter keeps a bin until nothing more in it can be put away. It then goes behind the other bins that are within reach, and still takes up a place.
+- An order gets the cubby that was freed last, or else the lowest that's never been used.
+- Orders are packed in the order that they became complete, and only items that are present take time to pack.
+- An order that's entirely short finishes without a cubby or a packer.
+- At one instant, packers finish first, then pickers arrive, shortages become official and sorters finish. New work starts after that.

@@ -1,0 +1,299 @@
+// A slow, plain warehouse that's written from NOTES.md, and calls none of the library's code. Its
+// clock ticks one unit at a time, and it asks every worker what they can do at each tick.
+
+import /putwall { OrderReport, simulate }
+import /src/picking { Bin, Load, Shortage }
+import /src/samples { random_warehouse }
+import /src/scenario { Point, Scenario }
+import /src/wall { Lot, Stay }
+
+type Walk { until: Int, load: Load, stops: List<Lot> }
+type Put { until: Int, load: Load, lot: Lot }
+type Pack { until: Int, order: Int }
+
+type Model {
+  scenario: Scenario,  // Its stock runs down.
+  orders: List<OrderReport>,
+  walks: List<Walk?>,
+  puts: List<Put?>,
+  packs: List<Pack?>,
+  free_cubbies: List<Int>,
+  bins: List<Bin> = [],
+  shortages: List<Shortage> = [],
+  unofficial: List<Shortage> = [],
+  queue: List<Load> = [],
+  bench: List<Load> = [],
+  ready: List<Int> = [],
+  now: Int = 0,
+  last_progress_at: Int = 0,
+}
+
+const home = Point { x: 0, y: 0 }
+
+fn Model.new(scenario: Scenario) -> Model {
+  unreleased = OrderReport {
+    status: :unreleased,
+    present: 0,
+    short: 0,
+    released_at: none,
+    stay: none,
+    complete_at: none,
+    packed_at: none,
+  }
+
+  Model {
+    scenario,
+    orders: List.filled(scenario.orders.size, unreleased),
+    walks: List.filled(scenario.pickers.size, none),
+    puts: List.filled(scenario.sorters.size, none),
+    packs: List.filled(scenario.packers.size, none),
+    free_cubbies: List.filled_by(scenario.equipment.cubbies, cubby => cubby).reversed(),
+  }
+}
+
+// A tick has several rounds if some task takes no time.
+fn Model.tick(edit self) {
+  loop {
+    if @has_ended_task() { @last_progress_at = @now }
+    @finish_tasks()
+    @release()
+    @start_tasks()
+    if not @has_ended_task() { break }
+  }
+
+  @now += 1
+}
+
+fn Model.has_ended_task(self) -> Bool {
+  @walks.any(walk => walk?.until == @now)
+    or @puts.any(put => put?.until == @now)
+    or @packs.any(pack => pack?.until == @now)
+    or @unofficial.any(shortage => shortage.official_at == @now)
+}
+
+fn Model.release(edit self) {
+  policy = @scenario.policy
+  placed_at = @scenario.orders.map(order => order.placed_at)
+  loop {
+    waiting = List
+      .filled_by(@orders.size, order => order)
+      .filter(order => @orders[order].released_at is none and placed_at[order] <= @now)
+      .sorted_by(order => placed_at[order])
+    batch = waiting.first_items(policy.batch_size)
+    open = @orders.count(order => order.status is :released | :on_wall)
+
+    if batch.is_empty() { return }
+    if batch.size < policy.batch_size and @now - placed_at[batch[0]] < policy.max_wait { return }
+    if @orders.any(order => order.released_at is some(at) and @now - at < policy.interval) {
+      return
+    }
+
+    if policy.max_open_orders is some(limit) and open + batch.size > limit { return }
+
+    for order in batch {
+      @orders[order].status = :released
+      @orders[order].released_at = @now
+    }
+
+    @plan_bins(batch)
+  }
+}
+
+fn Model.plan_bins(edit self, batch: [Int]) {
+  // There's an entry for each single item.
+  var items = List<(i32, i32, Int, Int, Int)>()
+  for rank, order in batch {
+    for line_number, line in @scenario.orders[order].lines {
+      place = @scenario.shelves[line.shelf].location
+      items.grow_by(line.quantity, (place.x, place.y, line.shelf, rank, line_number))
+    }
+  }
+
+  items.sort()
+  for binful in items.chunks(@scenario.equipment.bin_capacity) {
+    pick_list = binful.chunks_by(item => item).map(same => {
+      (_, _, shelf, rank, _) = same[0]
+      Lot { order: batch[rank], shelf, quantity: same.size }
+    })
+
+    @bins.push(Bin { pick_list })
+  }
+}
+
+fn Model.start_tasks(edit self) {
+  for picker in 0..@walks.size {
+    in_use = @bins.count(bin => bin.sent_at is not none and bin.emptied_at is none)
+    if @walks[picker] is not none or in_use == @scenario.equipment.bins { continue }
+    next = @bins.find_where(bin => bin.sent_at is none) else break
+    @bins[next].picker = picker
+    @bins[next].sent_at = @now
+    @set_off(
+      picker,
+      Walk { until: @now, load: Load { bin: next, lots: [] }, stops: @bins[next].pick_list },
+      home,
+    )
+  }
+
+  held = @puts.count(put => put is not none)
+  while not @queue.is_empty() and @bench.size + held < @scenario.equipment.reach {
+    @bench.push(@queue.remove(0))
+  }
+
+  for sorter in 0..@puts.size {
+    if @puts[sorter] is none and @bench.find_where(load => @can_sort(load)) is some(at) {
+      @start_put(sorter, @bench.remove(at))
+    }
+  }
+
+  for packer in 0..@packs.size {
+    if @packs[packer] is not none or @ready.is_empty() { continue }
+    order = @ready.remove(0)
+    speed = @scenario.packers[packer]
+    @packs[packer] = Pack {
+      until: @now + speed.per_order + speed.per_item * @orders[order].present,
+      order,
+    }
+  }
+}
+
+fn Model.finish_tasks(edit self) {
+  for packer in 0..@packs.size {
+    if @packs[packer]?.until == @now and @packs[packer].take() is some(pack) {
+      @orders[pack.order].status = :packed
+      @orders[pack.order].packed_at = @now
+      @free_cubbies.push(@orders[pack.order].stay?.cubby else panic("it has a cubby"))
+    }
+  }
+
+  for picker in 0..@walks.size {
+    while @walks[picker]?.until == @now and @walks[picker].take() is some(walk) {
+      @arrive(picker, walk)
+    }
+  }
+
+  while @unofficial.find_where(shortage => shortage.official_at == @now) is some(at) {
+    lot = @unofficial.remove(at).lot
+    @orders[lot.order].short += lot.quantity
+    @review(lot.order)
+  }
+
+  for sorter in 0..@puts.size {
+    while @puts[sorter]?.until == @now and @puts[sorter].take() is some(put) {
+      @orders[put.lot.order].present += put.lot.quantity
+      @review(put.lot.order)
+      if put.load.lots.is_empty() {
+        @bins[put.load.bin].emptied_at = @now
+      } else if @can_sort(put.load) {
+        @start_put(sorter, put.load)
+      } else {
+        @bench.push(put.load)
+      }
+    }
+  }
+}
+
+fn Model.set_off(edit self, picker: Int, take walk: Walk, from: Point) {
+  to = if walk.stops.is_empty() { home } else { @scenario.shelves[walk.stops[0].shelf].location }
+  walk.until += Int((to.x - from.x).abs() + (to.y - from.y).abs())
+    * @scenario.pickers[picker].per_meter
+  @walks[picker] = walk
+}
+
+fn Model.arrive(edit self, picker: Int, take walk: Walk) {
+  if walk.stops.is_empty() {
+    @bins[walk.load.bin].returned_at = @now
+    if walk.load.lots.is_empty() {
+      @bins[walk.load.bin].emptied_at = @now
+    } else {
+      @queue.push(walk.load)
+    }
+
+    return
+  }
+
+  var short = walk.stops.remove(0)
+  var found = Lot { ..short, quantity: 0 }
+  while short.quantity > 0 and @scenario.shelves[found.shelf].stock > 0 {
+    @scenario.shelves[found.shelf].stock -= 1
+    short.quantity -= 1
+    found.quantity += 1
+    walk.until += @scenario.pickers[picker].per_item
+  }
+
+  if found.quantity > 0 { walk.load.lots.push(found) }
+  if short.quantity > 0 {
+    shortage = Shortage { lot: short, official_at: @now + @scenario.shortage_delay }
+    @shortages.push(shortage)
+    @unofficial.push(shortage)
+  }
+
+  @set_off(picker, walk, @scenario.shelves[found.shelf].location)
+}
+
+fn Model.has_place(self, lot: Lot) -> Bool {
+  @orders[lot.order].status == :on_wall or not @free_cubbies.is_empty()
+}
+
+fn Model.can_sort(self, load: Load) -> Bool { load.lots.any(lot => @has_place(lot)) }
+
+fn Model.start_put(edit self, sorter: Int, take load: Load) {
+  lot = load.lots.remove(
+    load.lots.find_where(next => @has_place(next)) else panic("it can be sorted")
+  )
+  if @orders[lot.order].status != :on_wall {
+    @orders[lot.order].status = :on_wall
+    @orders[lot.order].stay = Stay {
+      cubby: @free_cubbies.pop() else panic("one is free"),
+      since: @now,
+    }
+  }
+
+  @puts[sorter] = Put { until: @now + lot.quantity * @scenario.sorters[sorter].per_item, load, lot }
+}
+
+fn Model.review(edit self, number: Int) {
+  edit order = @orders[number]
+  if order.present + order.short < @scenario.orders[number].lines.sum(line => line.quantity) {
+    return
+  }
+
+  order.complete_at = @now
+  if order.present == 0 { order.status = :all_short } else { @ready.push(number) }
+}
+
+// This is longer than any task or wait in a random warehouse. The model runs on for that long after
+// the library has stopped, so it would find any progress that the library had given up on.
+const overtime = 150
+
+test "the library agrees with the model" (seed: Int) {
+  scenario = random_warehouse(seed)
+  report = simulate(scenario)
+
+  last_release = report.orders.filter_map(order => order.released_at).max() else 0
+  var model = Model(scenario)
+  while model.now < max(report.ended_at, last_release) + overtime { model.tick() }
+
+  expect report.orders == model.orders
+  expect report.bins == model.bins
+  expect report.shortages == model.shortages
+  expect report.ended_at == model.last_progress_at
+
+  jam = report.gridlock else return
+  expect jam.queued_bins == model.queue.map(load => load.bin)
+  expect jam.blocking_bins.map(blocking => (blocking.bin, Set.of(blocking.orders)))
+    == model.bench.map(load => (load.bin, Set.of(load.lots.map(lot => lot.order))))
+
+  unpicked = List
+    .filled_by(model.bins.size, bin => Load { bin, lots: model.bins[bin].pick_list })
+    .filter(load => model.bins[load.bin].sent_at is none)
+  expect jam.unpicked_bins == unpicked.map(load => load.bin)
+
+  for stuck in jam.stuck_orders {
+    awaited =
+      (model.queue + unpicked).filter(load => load.lots.any(lot => lot.order == stuck.order))
+    lots = awaited.flat_map(load => load.lots.filter(lot => lot.order == stuck.order))
+    expect stuck.awaited_bins == awaited.map(load => load.bin)
+    expect stuck.missing == lots.sum(lot => lot.quantity)
+    expect model.orders[stuck.order].stay?.cubby == stuck.cubby
+  }
+}

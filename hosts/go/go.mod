@@ -1,0 +1,3 @@
+module putwall
+
+go 1.22

@@ -1,0 +1,56 @@
+package main
+
+import (
+	"errors"
+	"strings"
+	"testing"
+	"time"
+
+	"putwall"
+)
+
+func TestOnlyTheGreedyPlanJams(t *testing.T) {
+	var out strings.Builder
+	if err := compare(&out, festival(1111, 600, 24)); err != nil {
+		t.Fatal(err)
+	}
+	others, greedy, _ := strings.Cut(out.String(), "Greedy")
+	if strings.Contains(others, "GRIDLOCK") || strings.Count(others, "Orders packed: 599 of 600") != 2 {
+		t.Errorf("the first two plans should finish:\n%s", others)
+	}
+	for _, want := range []string{
+		"GRIDLOCK at 8m27s. The wall stopped at 4m24s.",
+		"Bin 5 is at the wall, and needs cubbies for orders [68 478 127 182]",
+		"Cubby 1: order 144 has 1 of 4 items, and needs bins [4 8 15]",
+	} {
+		if !strings.Contains(greedy, want) {
+			t.Errorf("%q is missing from:\n%s", want, greedy)
+		}
+	}
+}
+
+func TestFestivalWithNoOrders(t *testing.T) {
+	var out strings.Builder
+	if err := compare(&out, festival(1, 0, 1)); err != nil || !strings.Contains(out.String(), "0 of 0") {
+		t.Errorf("got %v and:\n%s", err, &out)
+	}
+}
+
+func TestWallWithNoCubbiesIsRefused(t *testing.T) {
+	var invalid *putwall.InvalidError
+	err := compare(&strings.Builder{}, festival(1, 5, 0))
+	if !errors.As(err, &invalid) || invalid.Field != "equipment.cubbies" {
+		t.Errorf("got %v", err)
+	}
+}
+
+func TestChartShowsAStay(t *testing.T) {
+	report := &putwall.Report{EndedAt: 60, Orders: []putwall.OrderReport{{
+		Stay:     putwall.Optional[putwall.Stay]{Value: putwall.Stay{Since: 10}, Valid: true},
+		PackedAt: putwall.Optional[time.Duration]{Value: 15, Valid: true},
+	}}}
+	want := strings.Repeat(" ", 10) + "▄▄▄▄▄" + strings.Repeat(" ", 45)
+	if got := occupancyChart(report, 2); got != want {
+		t.Errorf("got |%s|", got)
+	}
+}

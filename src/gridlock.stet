@@ -37,7 +37,7 @@ pub fn explain(warehouse: Warehouse) -> Gridlock {
   Gridlock {
     wall_stopped_at: warehouse.wall.last_worked_at,
     stuck_orders,
-    blocking_bins: warehouse.sorting.bench.map(blocking_bin),
+    blocking_bins: warehouse.sorting.bench.in_order().map(blocking_bin),
     queued_bins: queued.map(load => load.bin),
     unpicked_bins: unpicked.map(load => load.bin),
   }

@@ -1,5 +1,6 @@
 // Queues the bins at the wall, and has sorters move their items into cubbies.
 
+import ./bench { Bench }
 import ./clock
 import ./crew { Crew }
 import ./picking { Load }
@@ -14,7 +15,7 @@ pub type Sorting {
   sorters: List<Sorter>,
   pub readonly reach: Int,
   crew: Crew<Put>,
-  pub readonly bench: List<Load> = [],        // In the order that they were set down.
+  pub readonly bench: Bench = Bench(),
   pub readonly queue: Deque<Load> = Deque(),  // These are out of reach.
 }
 
@@ -26,17 +27,12 @@ pub fn Sorting.enqueue(edit self, take load: Load) { @queue.push_back(load) }
 
 // Moves the queue up, and gives each idle sorter the first bin that has something for the wall.
 pub fn Sorting.start_puts(edit self, edit wall: Wall, now: Nanos) {
-  while @bench.size + @crew.busy_count() < @reach and @queue.pop_front() is some(load) {
-    @bench.push(load)
+  while @bench.loads.size + @crew.busy_count() < @reach and @queue.pop_front() is some(load) {
+    @bench.set_down(load, wall)
   }
 
-  var at = 0
-  while at < @bench.size and @crew.has_idle() {
-    if first_accepted(@bench[at], wall) is some(lot_index) {
-      @start_put(@crew.call(), @bench.remove(at), lot_index, edit wall, now)
-    } else {
-      at += 1
-    }
+  while @crew.has_idle() and @bench.pick_up(wall) is some(load) {
+    @start_put(@crew.call(), load, edit wall, now)
   }
 }
 
@@ -49,11 +45,11 @@ pub fn Sorting.finish_puts(edit self, edit wall: Wall, now: Nanos) -> List<Int> 
     Put { load, lot } = take task.job
     wall.put(lot, now)
 
-    if first_accepted(load, wall) is some(lot_index) {
-      @start_put(sorter, load, lot_index, edit wall, now)
+    if first_accepted(load, wall) is not none {
+      @start_put(sorter, load, edit wall, now)
     } else {
       @crew.dismiss(sorter)
-      if load.lots.is_empty() { emptied.push(load.bin) } else { @bench.push(load) }
+      if load.lots.is_empty() { emptied.push(load.bin) } else { @bench.set_down(load, wall) }
     }
   }
 
@@ -62,16 +58,11 @@ pub fn Sorting.finish_puts(edit self, edit wall: Wall, now: Nanos) -> List<Int> 
 
 pub fn Sorting.next_end(self) -> Nanos? { @crew.next_end() }
 
-fn Sorting.start_put(
-  edit self,
-  sorter: Int,
-  take load: Load,
-  lot_index: Int,
-  edit wall: Wall,
-  now: Nanos,
-) {
-  lot = load.lots.remove(lot_index)
+fn Sorting.start_put(edit self, sorter: Int, take load: Load, edit wall: Wall, now: Nanos) {
+  at = first_accepted(load, wall) else panic("a sorter only holds a bin that has something to put")
+  lot = load.lots.remove(at)
   wall.reserve(lot.order, now)
+  @bench.wake(lot.order)
   ends_at = clock.to_nanos(now + i128(lot.quantity) * @sorters[sorter].per_item)
   @crew.assign(sorter, ends_at, Put { load, lot })
 }

@@ -24,7 +24,7 @@ test "an item that has no cubby stays in its bin until one is freed" {
   var wall = Wall(1, [2, 1]), sorting = sorting_with(1, 1, [[0, 1, 0]])
   expect sorting.run(edit wall, 0) == []
   expect wall.orders[0].complete_at == 6
-  expect sorting.bench[0].lots.map(lot => lot.order) == [1]
+  expect sorting.bench.in_order()[0].lots.map(lot => lot.order) == [1]
 
   expect wall.next_to_pack() == 0
   wall.pack(0, 10)

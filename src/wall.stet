@@ -49,17 +49,18 @@ pub fn Wall.new(capacity: Int, wanted: [Int]) -> Wall {
 
 pub fn Wall.has_free_cubby(self) -> Bool { not @vacated.is_empty() or @cubbies.size < @capacity }
 
+// An order that's still missing items hasn't been packed, so it still has that cubby.
+pub fn Wall.has_had_cubby(self, order: Int) -> Bool { @orders[order].stay is not none }
+
 // Says whether an item that this order is missing has somewhere to go.
-pub fn Wall.accepts(self, order: Int) -> Bool {
-  @has_free_cubby() or @orders[order].stay is not none
-}
+pub fn Wall.accepts(self, order: Int) -> Bool { @has_free_cubby() or @has_had_cubby(order) }
 
 // Gives the order a cubby, unless it has one. A sorter does this on reaching for an item, so that
 // two sorters never head for the last cubby.
 pub fn Wall.reserve(edit self, order: Int, now: Nanos) {
   require @accepts(order)
 
-  if @orders[order].stay is not none { return }
+  if @has_had_cubby(order) { return }
   cubby = @vacated.pop() else @cubbies.size
   if cubby == @cubbies.size { @cubbies.push(Cubby {}) }
   @cubbies[cubby].order = order

@@ -1,0 +1,62 @@
+package putwall
+
+import (
+	"math"
+	"math/rand/v2"
+	"testing"
+	"time"
+)
+
+// largeFestival has about three items in each order, and leaves the equipment to its caller.
+func largeFestival(orders int) Scenario {
+	random := rand.New(rand.NewPCG(11, 11))
+	scenario := Scenario{
+		Policy:        Policy{BatchSize: 100, MaxWait: time.Minute},
+		ShortageDelay: 10 * time.Minute,
+	}
+	for range 200 {
+		scenario.Pickers = append(scenario.Pickers, Picker{PerMeter: time.Second, PerItem: 6 * time.Second})
+	}
+	for range 40 {
+		scenario.Sorters = append(scenario.Sorters, Sorter{PerItem: 3 * time.Second})
+		scenario.Packers = append(scenario.Packers, Packer{PerOrder: 15 * time.Second, PerItem: 3 * time.Second})
+	}
+	for i := range int32(5000) {
+		scenario.Shelves = append(scenario.Shelves, Shelf{X: i / 50, Y: i % 50, Stock: random.IntN(orders / 100)})
+	}
+	for range orders {
+		order := Order{PlacedAt: time.Duration(random.Int64N(int64(time.Hour)))}
+		for range 1 + random.IntN(5) {
+			order.Lines = append(order.Lines, Line{Shelf: random.IntN(5000), Quantity: 1})
+		}
+		scenario.Orders = append(scenario.Orders, order)
+	}
+	// Workers differ a little, so that their tasks seldom end together.
+	for i := range scenario.Pickers {
+		scenario.Pickers[i].PerMeter += time.Duration(random.IntN(1e8))
+	}
+	for i := range scenario.Sorters {
+		scenario.Sorters[i].PerItem += time.Duration(random.IntN(1e8))
+	}
+	return scenario
+}
+
+func TestLargeFestival(t *testing.T) {
+	base := largeFestival(100_000)
+	for _, c := range []struct {
+		name      string
+		equipment Equipment
+		jams      bool
+	}{
+		{"ample wall", Equipment{Cubbies: 5000, Bins: 1000, BinCapacity: 30, Reach: 40}, false},
+		{"full wall", Equipment{Cubbies: 500, Bins: 1000, BinCapacity: 30, Reach: 400}, false},
+		{"everything in reach", Equipment{Cubbies: 500, Bins: math.MaxInt, BinCapacity: 30, Reach: math.MaxInt}, false},
+		{"jammed", Equipment{Cubbies: 50, Bins: 1000, BinCapacity: 30, Reach: 2}, true},
+	} {
+		t.Run(c.name, func(t *testing.T) {
+			scenario := base
+			scenario.Equipment = c.equipment
+			expect(t, run(t, scenario).Gridlock != nil, c.jams)
+		})
+	}
+}

@@ -34,6 +34,7 @@ pub type Wall {
 
   // The complete orders that no packer has started on, oldest first.
   pub readonly ready: Deque<Int> = Deque(),
+  pub readonly being_packed: Set<Int> = Set(),
 
   // How many orders were packed, or had nothing to pack.
   pub readonly finished: Int = 0,
@@ -41,6 +42,56 @@ pub type Wall {
   // When an item was last put in, or an order packed.
   pub readonly last_worked_at: Nanos = 0,
 }
+  // A cubby holds items for only one order.
+  claim every cubby in @cubbies {
+    every lot in cubby.lots { cubby.order == lot.order }
+  }
+  // An order has its cubby to itself until it's packed, and all that counts as present is in there.
+  claim every order, progress in @orders {
+    if progress.stay is some(stay) and progress.packed_at is none {
+      0 <= stay.cubby < @cubbies.size
+        and @cubbies[stay.cubby].order == order
+        and @cubbies[stay.cubby].lots.sum(lot => lot.quantity) == progress.present
+    }
+  }
+  claim every progress in @orders {
+    if progress.stay is none { progress.present == 0 and progress.packed_at is none }
+  }
+  // No cubby is kept for an order that has been packed, or that has another.
+  claim every number, cubby in @cubbies {
+    if cubby.order is some(order) {
+      0 <= order < @orders.size
+        and @orders[order].stay?.cubby == number
+        and @orders[order].packed_at is none
+    }
+  }
+  // An order only goes to a packer once every item is present or officially short.
+  claim every order in @ready { 0 <= order < @orders.size and is_complete(@orders[order]) }
+  claim every order in @being_packed { 0 <= order < @orders.size and is_complete(@orders[order]) }
+  claim every progress in @orders {
+    if progress.packed_at is not none { is_complete(progress) }
+  }
+  // A complete order is never overlooked.
+  claim every order, progress in @orders {
+    if needs_packing(progress) { @ready.has(order) or @being_packed.has(order) }
+  }
+  // The cubbies that are offered to new orders are exactly the unused ones.
+  claim every cubby in @vacated { 0 <= cubby < @cubbies.size and @cubbies[cubby].order is none }
+  claim every number, cubby in @cubbies {
+    if cubby.order is none { @vacated.count_of(number) == 1 }
+  }
+  // What the customers ordered never changes.
+  claim every method { wanted_items(self) == wanted_items(old self) }
+
+pub spec fn is_complete(progress: Progress) -> Bool {
+  progress.present + progress.short == progress.wanted
+}
+
+pub spec fn needs_packing(progress: Progress) -> Bool {
+  is_complete(progress) and progress.present > 0 and progress.packed_at is none
+}
+
+pub spec fn wanted_items(wall: Wall) -> [Int] { wall.orders.map(progress => progress.wanted) }
 
 // `wanted` has the number of items in each order.
 pub fn Wall.new(capacity: Int, wanted: [Int]) -> Wall {
@@ -75,7 +126,7 @@ pub fn Wall.put(edit self, lot: Lot, now: Nanos) {
   @cubbies[stay.cubby].lots.push(lot)
   @orders[lot.order].present += lot.quantity
   @last_worked_at = now
-  @note_if_complete(lot.order, now)
+  note_if_complete(lot.order, edit @orders[lot.order], edit @ready, now)
 }
 
 // Stops the order from waiting for these items.
@@ -83,25 +134,35 @@ pub fn Wall.declare_short(edit self, lot: Lot, now: Nanos) {
   require 1 <= lot.quantity <= @orders[lot.order].missing()
 
   @orders[lot.order].short += lot.quantity
-  @note_if_complete(lot.order, now)
+  if @orders[lot.order].is_finished() { @finished += 1 }
+  note_if_complete(lot.order, edit @orders[lot.order], edit @ready, now)
 }
 
-fn Wall.note_if_complete(edit self, order: Int, now: Nanos) {
-  if @orders[order].missing() > 0 { return }
-  @orders[order].complete_at = now
-  if @orders[order].present > 0 { @ready.push_back(order) } else { @finished += 1 }
+fn note_if_complete(order: Int, edit progress: Progress, edit ready: Deque<Int>, now: Nanos) {
+  if progress.missing() > 0 { return }
+  progress.complete_at = now
+  if progress.present > 0 { ready.push_back(order) }
 }
 
 // Gives a packer the order that has been complete for longest. It keeps its cubby until `pack`.
-pub fn Wall.next_to_pack(edit self) -> Int? { @ready.pop_front() }
+pub fn Wall.next_to_pack(edit self) -> Int? {
+  order = try @ready.pop_front()
+  if not @being_packed.add(order) { panic("an order only becomes ready once") }
+  order
+}
 
 // Frees the order's cubby, and returns what was in it.
 pub fn Wall.pack(edit self, order: Int, now: Nanos) -> ignorable List<Lot> {
-  require @orders[order].missing() == 0 and @orders[order].packed_at is none
+  require @being_packed.has(order) and @orders[order].packed_at is none
+
+  // The parcel has nobody else's items, and only lacks those that are officially short.
+  claim every lot in result { lot.order == order }
+  claim result.sum(lot => lot.quantity) + @orders[order].short == @orders[order].wanted
 
   stay = @orders[order].stay else panic("an order with something to pack has a cubby")
   emptied = replace(edit @cubbies[stay.cubby], Cubby {})
   @vacated.push(stay.cubby)
+  @being_packed.swap_remove(order)
   @orders[order].packed_at = now
   @finished += 1
   @last_worked_at = now

@@ -16,15 +16,48 @@ pub type Bench {
   workable: Heap<Ticket> = Heap(),             // The bins with an item whose order has a cubby.
   waiting_on: Map<Int, List<Ticket>> = Map(),  // The others, under each of their orders.
 }
+  claim every ticket, _ in @loads { @first_ticket <= ticket < @next_ticket }
+  claim @first_ticket <= @next_ticket
+  // No bin is left out of the index.
+  claim every ticket, load in @loads {
+    @workable.items().has(ticket)
+      or every lot in load.lots { is_listed(@waiting_on, lot.order, ticket) }
+  }
+
+spec fn is_listed(waiting_on: Map<Int, List<Ticket>>, order: Int, ticket: Ticket) -> Bool {
+  waiting_on.get(order) is some(tickets) and tickets.has(ticket)
+}
+
+// Says that no call of `wake` has been missed.
+pub spec fn Bench.is_up_to_date(self, wall: Wall) -> Bool {
+  every order, _ in @waiting_on { wall.orders.get(order)?.stay is none }
+}
+
+pub spec fn Bench.is_stuck(self, wall: Wall) -> Bool {
+  every _, load in @loads {
+    every lot in load.lots { wall.shuts_out(lot.order) }
+  }
+}
 
 pub fn Bench.new() -> Bench { Bench {} }
 
 pub fn Bench.set_down(edit self, take load: Load, wall: Wall) {
+  proved require @is_up_to_date(wall)
+  claim @is_up_to_date(wall)
+
   ticket = @next_ticket
   if load.lots.any(lot => wall.has_had_cubby(lot.order)) {
     @workable.push(ticket, is_lower)
   } else {
-    for lot in load.lots { @waiting_on.get_or_insert(lot.order, []).push(ticket) }
+    for at, lot in load.lots {
+      invariant every order, _ in @waiting_on { wall.orders.get(order)?.stay is none }
+      invariant every listed in load.lots[..at] { is_listed(@waiting_on, listed.order, ticket) }
+      invariant every order: Int, other: Ticket {
+        if is_listed(old @waiting_on, order, other) { is_listed(@waiting_on, order, other) }
+      }
+
+      @waiting_on.get_or_insert(lot.order, []).push(ticket)
+    }
   }
 
   @loads[ticket] = load
@@ -34,11 +67,19 @@ pub fn Bench.set_down(edit self, take load: Load, wall: Wall) {
 // This has to be called whenever an order gets a cubby.
 pub fn Bench.wake(edit self, order: Int) {
   tickets = @waiting_on.swap_remove(order) else return
-  for ticket in tickets { @workable.push(ticket, is_lower) }
+  for at, ticket in tickets {
+    invariant every done in tickets[..at] { @workable.items().has(done) }
+    invariant every other in (old @workable).items() { @workable.items().has(other) }
+
+    @workable.push(ticket, is_lower)
+  }
 }
 
 // Removes the first bin that has an item that the wall accepts.
 pub fn Bench.pick_up(edit self, wall: Wall) -> Load? {
+  claim if result is none and @is_up_to_date(wall) { @is_stuck(wall) }
+  claim if result is none { identical(@loads, old @loads) }
+
   if wall.has_free_cubby() { @pick_up_first() } else { @pick_up_workable() }
 }
 

@@ -22,6 +22,9 @@ pub data Gridlock {
 }
 
 pub fn explain(warehouse: Warehouse) -> Gridlock {
+  // Gridlock is declared only when no worker or bin can make progress.
+  proved require warehouse.is_at_standstill()
+
   queued = warehouse.sorting.queue.into_list()
   unpicked = warehouse.picking.unpicked()
   bins_of = bins_by_order(queued + unpicked)

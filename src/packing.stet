@@ -3,16 +3,30 @@
 import ./clock
 import ./crew { Crew }
 import ./scenario { Nanos, Packer }
-import ./wall { Wall }
+import ./wall { Wall, needs_packing }
 
 // A packer's job is an order's number.
 pub type Packing { packers: List<Packer>, crew: Crew<Int> }
+
+// No packer is working, and no order is left that could be packed.
+pub spec fn Packing.is_at_standstill(self, wall: Wall) -> Bool {
+  @crew.busy_count() == 0 and every progress in wall.orders { not needs_packing(progress) }
+}
+
+// Says that there's a busy packer for each order that the wall has handed over.
+pub spec fn Packing.agrees_with(self, wall: Wall) -> Bool {
+  @crew.busy_count() == wall.being_packed.size
+}
 
 pub fn Packing.new(packers: [Packer]) -> Packing {
   Packing { packers, crew: Crew.new(packers.size) }
 }
 
 pub fn Packing.start_orders(edit self, edit wall: Wall, now: Nanos) {
+  proved require @agrees_with(wall)
+  claim if succeeds { @agrees_with(wall) }
+  claim if succeeds and @next_end() is none { @is_at_standstill(wall) }
+
   while @crew.has_idle() and wall.next_to_pack() is some(order) {
     worker = @crew.call()
     packer = @packers[worker]
@@ -22,6 +36,9 @@ pub fn Packing.start_orders(edit self, edit wall: Wall, now: Nanos) {
 }
 
 pub fn Packing.finish_orders(edit self, edit wall: Wall, now: Nanos) {
+  proved require @agrees_with(wall)
+  claim @agrees_with(wall)
+
   while @crew.take_ended(now) is some(task) {
     wall.pack(task.job, now)
     @crew.dismiss(task.worker)

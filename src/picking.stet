@@ -39,7 +39,14 @@ pub type Picking {
   pub readonly empty_bins: Int,
 
   pub readonly shortages: List<Shortage> = [],
-  pub readonly confirmed: Int = 0,  // How many of those are official.
+  pub readonly confirmed: Size = 0,  // How many of those are official.
+}
+
+// No picker is out, every shortage is official, and there's no bin to pick or none to pick into.
+pub spec fn Picking.is_at_standstill(self) -> Bool {
+  @crew.busy_count() == 0
+    and @confirmed >= @shortages.size
+    and (@sent >= @bins.size or @empty_bins <= 0)
 }
 
 pub fn Picking.new(scenario: Scenario) -> Picking {
@@ -83,6 +90,10 @@ pub fn Picking.plan(edit self, batch: [Int], orders: [Order]) {
 }
 
 pub fn Picking.send_pickers(edit self, now: Nanos) {
+  claim if succeeds and @next_arrival() is none and @next_confirmation() is none {
+    @is_at_standstill()
+  }
+
   while @crew.has_idle() and @empty_bins > 0 and @sent < @bins.size {
     picker = @crew.call()
     @bins[@sent].picker = picker

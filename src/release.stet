@@ -8,9 +8,18 @@ type Arrival { order: Int, placed_at: Nanos }
 pub type Backlog {
   policy: Policy,
   arrivals: List<Arrival>,  // Every order, oldest first.
-  released: Int = 0,        // How many of those have been released.
+  released: Size = 0,       // How many of those have been released.
   last_batch_at: Nanos? = none,
   pub readonly released_at: List<Nanos?>,  // By order.
+}
+  claim @arrivals.sorted((a, b) => a.placed_at < b.placed_at)
+
+// No order is left, or the limit on open orders has no room for a batch of those that are waiting.
+pub spec fn Backlog.is_at_standstill(self, now: Nanos, finished: Int) -> Bool {
+  if @released >= @arrivals.size { return true }
+  limit = @policy.max_open_orders else return false
+  waiting = @arrivals[@released..].count(arrival => arrival.placed_at <= now)
+  @released - finished + min(waiting, @policy.batch_size) > limit
 }
 
 pub fn Backlog.new(policy: Policy, orders: [Order]) -> Backlog {
@@ -34,6 +43,10 @@ pub fn Backlog.due_at(self) -> Nanos? {
 
 // Says whether a batch may go out now, given how many orders are finished.
 pub fn Backlog.can_release(self, now: Nanos, finished: Int) -> Bool {
+  claim if succeeds and not result and not (@due_at() is some(time) and time > now) {
+    @is_at_standstill(now, finished)
+  }
+
   due = @due_at() else return false
   if due > now { return false }
   limit = @policy.max_open_orders else return true
@@ -50,6 +63,9 @@ pub fn Backlog.release(edit self, now: Nanos) -> List<Int> {
 }
 
 fn Backlog.next_batch(self, now: Nanos) -> [Arrival] {
+  claim result.size <= @policy.batch_size
+  claim result.size <= @arrivals[@released..].count(arrival => arrival.placed_at <= now)
+
   oldest = @arrivals[@released..].first_items(@policy.batch_size)
   oldest[..oldest.partition_point(arrival => arrival.placed_at <= now)]
 }

@@ -19,6 +19,13 @@ pub type Sorting {
   pub readonly queue: Deque<Load> = Deque(),  // These are out of reach.
 }
 
+// No sorter is working, the queue can't move up, and nothing within reach has anywhere to go.
+pub spec fn Sorting.is_at_standstill(self, wall: Wall) -> Bool {
+  @crew.busy_count() == 0
+    and (@queue.is_empty() or @bench.loads.size >= @reach)
+    and @bench.is_stuck(wall)
+}
+
 pub fn Sorting.new(sorters: [Sorter], reach: Int) -> Sorting {
   Sorting { sorters, reach, crew: Crew.new(sorters.size) }
 }
@@ -27,11 +34,20 @@ pub fn Sorting.enqueue(edit self, take load: Load) { @queue.push_back(load) }
 
 // Moves the queue up, and gives each idle sorter the first bin that has something for the wall.
 pub fn Sorting.start_puts(edit self, edit wall: Wall, now: Nanos) {
+  proved require @bench.is_up_to_date(wall)
+  claim @bench.is_up_to_date(wall)
+  claim if succeeds and @next_end() is none { @is_at_standstill(wall) }
+
   while @bench.loads.size + @crew.busy_count() < @reach and @queue.pop_front() is some(load) {
+    invariant @bench.is_up_to_date(wall)
+
     @bench.set_down(load, wall)
   }
 
   while @crew.has_idle() and @bench.pick_up(wall) is some(load) {
+    invariant @bench.is_up_to_date(wall)
+    invariant @crew.busy_count() > 0 or @queue.is_empty() or @bench.loads.size >= @reach
+
     @start_put(@crew.call(), load, edit wall, now)
   }
 }
@@ -39,8 +55,13 @@ pub fn Sorting.start_puts(edit self, edit wall: Wall, now: Nanos) {
 // Each sorter who has finished a put carries on with the same bin, or else sets it down. Returns
 // the bins that were emptied.
 pub fn Sorting.finish_puts(edit self, edit wall: Wall, now: Nanos) -> List<Int> {
+  proved require @bench.is_up_to_date(wall)
+  claim @bench.is_up_to_date(wall)
+
   var emptied = List<Int>()
   while @crew.take_ended(now) is some(task) {
+    invariant @bench.is_up_to_date(wall)
+
     sorter = task.worker
     Put { load, lot } = take task.job
     wall.put(lot, now)
@@ -59,6 +80,9 @@ pub fn Sorting.finish_puts(edit self, edit wall: Wall, now: Nanos) -> List<Int> 
 pub fn Sorting.next_end(self) -> Nanos? { @crew.next_end() }
 
 fn Sorting.start_put(edit self, sorter: Int, take load: Load, edit wall: Wall, now: Nanos) {
+  proved require @bench.is_up_to_date(wall)
+  claim @bench.is_up_to_date(wall)
+
   at = first_accepted(load, wall) else panic("a sorter only holds a bin that has something to put")
   lot = load.lots.remove(at)
   wall.reserve(lot.order, now)

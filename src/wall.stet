@@ -91,6 +91,12 @@ pub spec fn needs_packing(progress: Progress) -> Bool {
   is_complete(progress) and progress.present > 0 and progress.packed_at is none
 }
 
+// Says that every cubby is taken by some other order.
+pub spec fn Wall.shuts_out(self, order: Int) -> Bool {
+  @cubbies.size >= @capacity
+    and every cubby in @cubbies { cubby.order is some(other) and other != order }
+}
+
 pub spec fn wanted_items(wall: Wall) -> [Int] { wall.orders.map(progress => progress.wanted) }
 
 // `wanted` has the number of items in each order.

@@ -5,7 +5,7 @@ import ./picking { Picking }
 import ./release { Backlog }
 import ./scenario { Nanos, Order, Scenario }
 import ./sorting { Sorting }
-import ./wall { Wall }
+import ./wall { Wall, wanted_items }
 
 pub type Warehouse {
   pub readonly backlog: Backlog,
@@ -21,7 +21,21 @@ pub type Warehouse {
   pub readonly last_progress_at: Nanos = 0,
 }
 
+// No worker or bin can make progress without intervention.
+pub spec fn Warehouse.is_at_standstill(self) -> Bool {
+  @backlog.is_at_standstill(@now, @wall.finished)
+    and @picking.is_at_standstill()
+    and @sorting.is_at_standstill(@wall)
+    and @packing.is_at_standstill(@wall)
+}
+
+pub spec fn Warehouse.is_consistent(self) -> Bool {
+  @sorting.bench.is_up_to_date(@wall) and @packing.agrees_with(@wall)
+}
+
 pub fn Warehouse.new(scenario: Scenario) -> Warehouse {
+  claim if succeeds { result.is_consistent() }
+
   scenario.validate()
   wanted = scenario.orders.map(order => order.lines.sum(line => line.quantity))
   Warehouse {
@@ -35,7 +49,12 @@ pub fn Warehouse.new(scenario: Scenario) -> Warehouse {
 
 // Runs until nothing more can happen.
 pub fn Warehouse.run(edit self, orders: [Order]) {
+  proved require @is_consistent()
+  claim if succeeds { @is_at_standstill() }
+
   loop {
+    invariant @is_consistent()
+
     @start_work(orders)
     work_at = @next_work_end()
     @now = earlier(work_at, @next_release()) else return
@@ -46,6 +65,12 @@ pub fn Warehouse.run(edit self, orders: [Order]) {
 
 // Starts all that can start now. No stage here enables an earlier one, so one pass is enough.
 fn Warehouse.start_work(edit self, orders: [Order]) {
+  proved require @is_consistent()
+  claim if succeeds { @is_consistent() }
+  claim if succeeds and @next_work_end() is none and @next_release() returns none {
+    @is_at_standstill()
+  }
+
   while @backlog.can_release(@now, @wall.finished) { @picking.plan(@backlog.release(@now), orders) }
   @picking.send_pickers(@now)
   @sorting.start_puts(edit @wall, @now)
@@ -54,6 +79,9 @@ fn Warehouse.start_work(edit self, orders: [Order]) {
 
 // Packing comes first, so that a sorter can use a cubby that's freed at the same instant.
 fn Warehouse.finish_work(edit self) {
+  proved require @is_consistent()
+  claim if succeeds { @is_consistent() }
+
   @packing.finish_orders(edit @wall, @now)
   for load in @picking.finish_walks(@now) { @sorting.enqueue(load) }
   while @picking.confirm_shortage(@now) is some(lot) { @wall.declare_short(lot, @now) }

@@ -29,6 +29,24 @@ pub data Report {
 
 // Runs a scenario until nothing more can happen.
 export fn simulate(scenario: Scenario) -> Report fails Problem {
+  // No order is forgotten: they all finish, or else there's a gridlock.
+  claim if succeeds { result.orders.size == scenario.orders.size }
+  claim if succeeds {
+    (result.gridlock is none) == result.orders.all(order => order.status is :packed | :all_short)
+  }
+
+  // A finished order has all that the customer asked for, apart from what's officially short.
+  claim if succeeds {
+    every number, order in result.orders {
+      ordered = scenario.orders[number].lines.sum(line => line.quantity)
+      match order.status {
+        :packed => order.packed_at is not none and order.present + order.short == ordered
+        :all_short => order.packed_at is none and order.short == ordered
+        :unreleased | :released | :on_wall => order.packed_at is none
+      }
+    }
+  }
+
   var warehouse = Warehouse(scenario)
   warehouse.run(scenario.orders)
 

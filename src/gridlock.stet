@@ -25,6 +25,16 @@ pub fn explain(warehouse: Warehouse) -> Gridlock {
   // Gridlock is declared only when no worker or bin can make progress.
   proved require warehouse.is_at_standstill()
 
+  // The orders that are said to need a cubby can't get one, and those that are said to have one do.
+  claim every blocking in result.blocking_bins {
+    every order in blocking.orders { warehouse.wall.shuts_out(order) }
+  }
+
+  claim result.stuck_orders.size == warehouse.wall.cubbies.size
+  claim every cubby, stuck in result.stuck_orders {
+    stuck.cubby == cubby and warehouse.wall.cubbies[cubby].order == stuck.order
+  }
+
   queued = warehouse.sorting.queue.into_list()
   unpicked = warehouse.picking.unpicked()
   bins_of = bins_by_order(queued + unpicked)

@@ -20,6 +20,7 @@ pub type Warehouse {
   // go on being released long after everything has stopped.
   pub readonly last_progress_at: Nanos = 0,
 }
+  claim every method { wanted_items(@wall) == wanted_items(old @wall) }
 
 // No worker or bin can make progress without intervention.
 pub spec fn Warehouse.is_at_standstill(self) -> Bool {
@@ -35,6 +36,10 @@ pub spec fn Warehouse.is_consistent(self) -> Bool {
 
 pub fn Warehouse.new(scenario: Scenario) -> Warehouse {
   claim if succeeds { result.is_consistent() }
+  claim if succeeds {
+    wanted_items(result.wall)
+      == scenario.orders.map(order => order.lines.sum(line => line.quantity))
+  }
 
   scenario.validate()
   wanted = scenario.orders.map(order => order.lines.sum(line => line.quantity))

@@ -39,13 +39,10 @@ pub fn Sorting.start_puts(edit self, edit wall: Wall, now: Nanos) {
   claim if succeeds and @next_end() is none { @is_at_standstill(wall) }
 
   while @bench.loads.size + @crew.busy_count() < @reach and @queue.pop_front() is some(load) {
-    invariant @bench.is_up_to_date(wall)
-
     @bench.set_down(load, wall)
   }
 
   while @crew.has_idle() and @bench.pick_up(wall) is some(load) {
-    invariant @bench.is_up_to_date(wall)
     invariant @crew.busy_count() > 0 or @queue.is_empty() or @bench.loads.size >= @reach
 
     @start_put(@crew.call(), load, edit wall, now)

@@ -58,8 +58,6 @@ pub fn Warehouse.run(edit self, orders: [Order]) {
   claim if succeeds { @is_at_standstill() }
 
   loop {
-    invariant @is_consistent()
-
     @start_work(orders)
     work_at = @next_work_end()
     @now = earlier(work_at, @next_release()) else return

@@ -62,8 +62,8 @@ func SimulateWithin(scenario Scenario, maxBytes uint) (*Report, error) {
 	defer pins.Unpin()
 	input := scenarioToC(scenario, &pins)
 
-	// The result is read where it lies, in C's memory. An empty list or an absent gridlock may hold
-	// pointers that point nowhere, and Go's runtime crashes if it finds one of those in a variable.
+	// The result is read where it lies, in C's memory. The header promises nothing about the pointers
+	// in an empty list or an absent gridlock, and a bad pointer in a variable can crash Go's runtime.
 	result := (*C.putwall_ReportOrProblem)(C.malloc(C.sizeof_putwall_ReportOrProblem))
 	defer C.free(unsafe.Pointer(result))
 

@@ -72,7 +72,7 @@ A scenario that makes no sense, such as one with no packers, gives an `*InvalidE
 
 **Only tested,** by examples, by rules over random warehouses, and against a separate model whose clock ticks:
 - All times, the release policy, routes and stock, and that the items are the very ones ordered, with none lost between a shelf and a cubby.
-- The counts of empty bins and of open orders, which the proof about gridlock takes as given.
+- What the proof about gridlock takes as given: the counts of empty bins and of open orders, and that the run uses the scenario's equipment and policy.
 - Which bins a gridlock names.
 - That a valid scenario gets a report, and that the wall never jams if `MaxOpenOrders` is set to at most `Cubbies`.
 

@@ -35,6 +35,9 @@ export fn simulate(scenario: Scenario) -> Report fails Problem {
     (result.gridlock is none) == result.orders.all(order => order.status is :packed | :all_short)
   }
 
+  // Every gridlock comes from `explain`, which can only be called at a standstill.
+  claim if succeeds and result.gridlock is not none { gridlock.explain returned _ }
+
   // A finished order has all that the customer asked for, apart from what's officially short.
   claim if succeeds {
     every number, order in result.orders {

@@ -90,6 +90,86 @@ func TestGridlockNamesOrdersAndBins(t *testing.T) {
 	expect(t, report.Orders[6], OrderReport{Status: Unreleased})
 }
 
+// The workers, orders and cubbies here all differ, so that a field which is dropped or copied from
+// its neighbor changes the report. The times were worked out by hand.
+func TestWholeReportOfAWarehouseWithTwoOfEverything(t *testing.T) {
+	report := run(t, Scenario{
+		Shelves: []Shelf{{X: 1, Y: 2, Stock: 9}, {X: 4, Y: -3, Stock: 8}, {X: 6, Y: 5, Stock: 1}},
+		Orders: []Order{
+			{PlacedAt: 2, Lines: []Line{{Shelf: 0, Quantity: 3}}},
+			{PlacedAt: 1, Lines: []Line{{Shelf: 1, Quantity: 2}, {Shelf: 2, Quantity: 4}}},
+			{PlacedAt: 3, Lines: []Line{{Shelf: 0, Quantity: 1}}},
+		},
+		Pickers:       []Picker{{PerMeter: 1, PerItem: 5}, {PerMeter: 2, PerItem: 7}},
+		Sorters:       []Sorter{{PerItem: 3}, {PerItem: 4}},
+		Packers:       []Packer{{PerOrder: 20, PerItem: 2}, {PerOrder: 30, PerItem: 1}},
+		Equipment:     Equipment{Cubbies: 2, Bins: 5, BinCapacity: 4, Reach: 3},
+		Policy:        Policy{BatchSize: 2, MaxWait: 9, Interval: 13, MaxOpenOrders: 3},
+		ShortageDelay: 45,
+	})
+
+	expect(t, report, &Report{
+		Orders: []OrderReport{{
+			Status: Packed, Present: 3, ReleasedAt: at(2),
+			Stay: some(Stay{Cubby: 0, Since: 40}), CompleteAt: at(49), PackedAt: at(75),
+		}, {
+			Status: Packed, Present: 3, Short: 3, ReleasedAt: at(2),
+			Stay: some(Stay{Cubby: 1, Since: 49}), CompleteAt: at(96), PackedAt: at(129),
+		}, {
+			Status: Packed, Present: 1, ReleasedAt: at(15),
+			Stay: some(Stay{Cubby: 0, Since: 75}), CompleteAt: at(79), PackedAt: at(101),
+		}},
+		Bins: []Bin{{
+			PickList: []Lot{{Order: 0, Shelf: 0, Quantity: 3}, {Order: 1, Shelf: 1, Quantity: 1}},
+			Picker:   some(0), SentAt: at(2), ReturnedAt: at(40), EmptiedAt: at(52),
+		}, {
+			PickList: []Lot{{Order: 1, Shelf: 1, Quantity: 1}, {Order: 1, Shelf: 2, Quantity: 3}},
+			Picker:   some(1), SentAt: at(2), ReturnedAt: at(72), EmptiedAt: at(78),
+		}, {
+			PickList: []Lot{{Order: 1, Shelf: 2, Quantity: 1}},
+			Picker:   some(0), SentAt: at(40), ReturnedAt: at(62), EmptiedAt: at(62),
+		}, {
+			PickList: []Lot{{Order: 2, Shelf: 0, Quantity: 1}},
+			Picker:   some(0), SentAt: at(62), ReturnedAt: at(73), EmptiedAt: at(79),
+		}},
+		Shortages: []Shortage{
+			{Lot: Lot{Order: 1, Shelf: 2, Quantity: 2}, OfficialAt: 88},
+			{Lot: Lot{Order: 1, Shelf: 2, Quantity: 1}, OfficialAt: 96},
+		},
+		EndedAt: 129,
+	})
+}
+
+// Here no order's number is its cubby's, and bin 0 is emptied before the wall jams.
+func TestGridlockAfterSomeBinsAreSorted(t *testing.T) {
+	scenario := jam()
+	scenario.Shelves[1].Stock = 13
+	scenario.Orders = []Order{
+		{Lines: []Line{{Shelf: 1, Quantity: 6}}},
+		{Lines: []Line{{Shelf: 0, Quantity: 1}, {Shelf: 1, Quantity: 3}}},
+		{Lines: []Line{{Shelf: 0, Quantity: 2}, {Shelf: 1, Quantity: 4}}},
+	}
+	scenario.Equipment = Equipment{Cubbies: 2, Bins: 4, BinCapacity: 3, Reach: 2}
+
+	report := run(t, scenario)
+	expect(t, report.Gridlock, &Gridlock{
+		WallStoppedAt: 44,
+		StuckOrders: []StuckOrder{
+			{Order: 1, Cubby: 0, Missing: 3, AwaitedBins: []int{3}},
+			{Order: 2, Cubby: 1, Missing: 4, AwaitedBins: []int{4, 5}},
+		},
+		BlockingBins: []BlockingBin{{Bin: 1, Orders: []int{0}}, {Bin: 2, Orders: []int{0}}},
+		QueuedBins:   []int{3, 4},
+		UnpickedBins: []int{5},
+	})
+	expect(t, report.Bins[4], Bin{
+		PickList: []Lot{{Order: 2, Shelf: 1, Quantity: 3}},
+		Picker:   some(0), SentAt: at(200), ReturnedAt: at(255),
+	})
+	expect(t, report.Bins[5], Bin{PickList: []Lot{{Order: 2, Shelf: 1, Quantity: 1}}})
+	expect(t, report.EndedAt, 255)
+}
+
 func TestNothingInStock(t *testing.T) {
 	scenario := jam()
 	scenario.Shelves = []Shelf{{}, {}}

@@ -1,5 +1,6 @@
 // Simulates batch picking into a wall of order cubbies, for a planner that's written in Go.
 
+import ./src/clock
 import ./src/gridlock { Gridlock }
 import ./src/picking { Bin, Shortage }
 import ./src/scenario { Nanos, Problem, Scenario }
@@ -29,6 +30,9 @@ pub data Report {
 
 // Runs a scenario until nothing more can happen.
 export fn simulate(scenario: Scenario) -> Report fails Problem {
+  // A scenario is only refused if it makes no sense, or if it would outlast the clock.
+  claim (fails :invalid(_)) == not scenario.is_valid()
+
   // No order is forgotten: they all finish, or else there's a gridlock.
   claim if succeeds { result.orders.size == scenario.orders.size }
   claim if succeeds {
@@ -51,7 +55,7 @@ export fn simulate(scenario: Scenario) -> Report fails Problem {
   }
 
   var warehouse = Warehouse(scenario)
-  warehouse.run(scenario.orders)
+  warehouse.run(scenario.orders) catch clock.Overflow(_) { fail Problem.clock_overflow }
 
   orders = List.filled_by(
     scenario.orders.size,

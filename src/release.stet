@@ -6,7 +6,7 @@ import ./scenario { Nanos, Order, Policy }
 type Arrival { order: Int, placed_at: Nanos }
 
 pub type Backlog {
-  policy: Policy,
+  pub readonly policy: Policy,
   arrivals: List<Arrival>,  // Every order, oldest first.
   released: Size = 0,       // How many of those have been released.
   last_batch_at: Nanos? = none,

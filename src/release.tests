@@ -37,5 +37,5 @@ test "an endless wait only overflows the clock if a batch never fills" {
   var backlog = backlog_of(Policy { batch_size: 2, max_wait: Int.max_value() }, [1, 2, 3])
   expect backlog.due_at() == 2
   expect backlog.release(2) == [0, 1]
-  expect backlog.due_at() fails :clock_overflow
+  expect backlog.due_at() fails clock.Overflow {}
 }

@@ -49,9 +49,48 @@ pub data BadField { field: Text, reason: Text }
 // `clock_overflow` means that the run would last longer than Nanos can count, about 292 years.
 pub type Problem = invalid(BadField) | clock_overflow
 
+// These are the scenarios that `validate` accepts.
+pub spec fn Scenario.is_valid(self) -> Bool {
+  @shelves.all(shelf => shelf.stock >= 0)
+    and @orders.all(order => order.is_valid(@shelves.size))
+    and @has_valid_workers()
+    and @equipment.is_valid()
+    and @policy.is_valid()
+    and @shortage_delay >= 0
+}
+
+pub spec fn Order.is_valid(self, shelf_count: Int) -> Bool {
+  @placed_at >= 0
+    and @lines.size >= 1
+    and @lines.all(line => 0 <= line.shelf < shelf_count and line.quantity >= 1)
+    and @lines.sum(line => line.quantity) <= Int.max_value()
+}
+
+pub spec fn Scenario.has_valid_workers(self) -> Bool {
+  @pickers.size >= 1
+    and @sorters.size >= 1
+    and @packers.size >= 1
+    and @pickers.all(picker => picker.per_meter >= 0 and picker.per_item >= 0)
+    and @sorters.all(sorter => sorter.per_item >= 0)
+    and @packers.all(packer => packer.per_order >= 0 and packer.per_item >= 0)
+}
+
+pub spec fn Equipment.is_valid(self) -> Bool {
+  @cubbies >= 1 and @bins >= 1 and @bin_capacity >= 1 and @reach >= 1
+}
+
+pub spec fn Policy.is_valid(self) -> Bool {
+  @batch_size >= 1
+    and @max_wait >= 0
+    and @interval >= 0
+    and (@max_open_orders else @batch_size) >= @batch_size
+}
+
 // Fails with the first field that makes no sense. A warehouse with no packer, say, is refused here,
 // so that it isn't mistaken for a gridlock.
 pub fn Scenario.validate(self) {
+  claim if @is_valid() { succeeds } else { fails :invalid(_) }
+
   for i, shelf in @shelves { at_least(0, shelf.stock, () => "shelves[{i}].stock") }
   for i, order in @orders { order.validate(i, @shelves.size) }
   @validate_workers()
@@ -61,6 +100,8 @@ pub fn Scenario.validate(self) {
 }
 
 fn Order.validate(self, number: Int, shelf_count: Int) {
+  claim if @is_valid(shelf_count) { succeeds } else { fails :invalid(_) }
+
   at_least(0, @placed_at, () => "orders[{number}].placed_at")
   if @lines.is_empty() { fail invalid("orders[{number}].lines", "is empty") }
 
@@ -77,6 +118,8 @@ fn Order.validate(self, number: Int, shelf_count: Int) {
 }
 
 fn Scenario.validate_workers(self) {
+  claim if @has_valid_workers() { succeeds } else { fails :invalid(_) }
+
   if @pickers.is_empty() { fail invalid("pickers", "is empty") }
   for i, picker in @pickers {
     at_least(0, picker.per_meter, () => "pickers[{i}].per_meter")

@@ -14,12 +14,19 @@ pub type Warehouse {
   pub readonly wall: Wall,
   packing: Packing,
 
+  pub readonly scenario: ProofOnly<Scenario>,
   now: Nanos = 0,
 
   // When a task last ended or a shortage became official. A release doesn't count, since orders may
   // go on being released long after everything has stopped.
   pub readonly last_progress_at: Nanos = 0,
 }
+  claim every method { @scenario == old @scenario }
+  // The run has the equipment and the policy that the planner asked for.
+  claim @scenario.is_valid()
+  claim @wall.capacity == @scenario.equipment.cubbies
+  claim @sorting.reach == @scenario.equipment.reach
+  claim @backlog.policy == @scenario.policy
   claim every method { wanted_items(@wall) == wanted_items(old @wall) }
 
 // No worker or bin can make progress without intervention.
@@ -35,7 +42,8 @@ pub spec fn Warehouse.is_consistent(self) -> Bool {
 }
 
 pub fn Warehouse.new(scenario: Scenario) -> Warehouse {
-  claim if succeeds { result.is_consistent() }
+  claim if scenario.is_valid() { succeeds } else { fails :invalid(_) }
+  claim if succeeds { result.scenario == scenario and result.is_consistent() }
   claim if succeeds {
     wanted_items(result.wall)
       == scenario.orders.map(order => order.lines.sum(line => line.quantity))
@@ -49,6 +57,7 @@ pub fn Warehouse.new(scenario: Scenario) -> Warehouse {
     sorting: Sorting(scenario.sorters, scenario.equipment.reach),
     wall: Wall(scenario.equipment.cubbies, wanted),
     packing: Packing(scenario.packers),
+    scenario: proof_only(scenario),
   }
 }
 

@@ -4,7 +4,7 @@ import ./src/clock
 import ./src/gridlock { Gridlock }
 import ./src/picking { Bin, Shortage }
 import ./src/scenario { Nanos, Problem, Scenario }
-import ./src/wall { Progress, Stay }
+import ./src/wall { Progress, Stay, take_turns }
 import ./src/warehouse { Warehouse }
 
 // How far an order got. The first three are only seen after a gridlock.
@@ -50,6 +50,24 @@ export fn simulate(scenario: Scenario) -> Report fails Problem {
         :packed => order.packed_at is not none and order.present + order.short == ordered
         :all_short => order.packed_at is none and order.short == ordered
         :unreleased | :released | :on_wall => order.packed_at is none
+      }
+    }
+  }
+
+  // An order's cubby is one of the wall's, and no other order has it at the same time.
+  claim if succeeds {
+    every order in result.orders {
+      if order.stay is some(stay) {
+        0 <= stay.cubby < scenario.equipment.cubbies
+          and stay.since <= (order.packed_at else stay.since)
+      }
+    }
+  }
+
+  claim if succeeds {
+    every a, first in result.orders {
+      every b, second in result.orders {
+        a == b or take_turns(first.stay, first.packed_at, second.stay, second.packed_at)
       }
     }
   }

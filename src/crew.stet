@@ -7,6 +7,12 @@ pub data Task<Job: Owned> { worker: Int, ends_at: Nanos, job: Job }
 // A worker who comes from `call` or `take_ended` has to be assigned or dismissed straight away.
 pub type Crew<Job: Owned> { pub readonly size: Int, idle: Heap<Int>, tasks: Heap<Task<Job>> }
   where size >= 1
+  claim is_heap(@tasks.items(), ends_sooner)
+
+// Says that no task should have ended before now.
+pub spec fn Crew.is_on_time(self, now: Nanos) -> Bool {
+  every task in @tasks.items() { task.ends_at >= now }
+}
 
 pub fn Crew.new(size: Int) -> Crew<Job> {
   Crew { size, idle: Heap.of(List.filled_by(size, worker => worker), is_lower), tasks: Heap() }
@@ -37,6 +43,8 @@ pub fn Crew.next_end(self) -> Nanos? { @tasks.peek()?.ends_at }
 
 // Removes a task that has ended. If several end together, the worker who's listed first goes first.
 pub fn Crew.take_ended(edit self, now: Nanos) -> Task<Job>? {
+  claim if result is none { @is_on_time(now) }
+
   if (try @next_end()) > now { return none }
   @tasks.pop(ends_sooner)
 }

@@ -7,6 +7,9 @@ import ./wall { Wall, needs_packing }
 
 // A packer's job is an order's number.
 pub type Packing { packers: List<Packer>, crew: Crew<Int> }
+  claim every packer in @packers { packer.per_order >= 0 and packer.per_item >= 0 }
+
+pub spec fn Packing.is_on_time(self, now: Nanos) -> Bool { @crew.is_on_time(now) }
 
 // No packer is working, and no order is left that could be packed.
 pub spec fn Packing.is_at_standstill(self, wall: Wall) -> Bool {
@@ -19,6 +22,8 @@ pub spec fn Packing.agrees_with(self, wall: Wall) -> Bool {
 }
 
 pub fn Packing.new(packers: [Packer]) -> Packing {
+  proved require every packer in packers { packer.per_order >= 0 and packer.per_item >= 0 }
+
   Packing { packers, crew: Crew.new(packers.size) }
 }
 
@@ -26,6 +31,7 @@ pub fn Packing.start_orders(edit self, edit wall: Wall, now: Nanos) {
   proved require @agrees_with(wall)
   claim if succeeds { @agrees_with(wall) }
   claim if succeeds and @next_end() is none { @is_at_standstill(wall) }
+  claim if (old self).is_on_time(now) { @is_on_time(now) }
 
   while @crew.has_idle() and wall.next_to_pack() is some(order) {
     worker = @crew.call()
@@ -36,8 +42,9 @@ pub fn Packing.start_orders(edit self, edit wall: Wall, now: Nanos) {
 }
 
 pub fn Packing.finish_orders(edit self, edit wall: Wall, now: Nanos) {
-  proved require @agrees_with(wall)
-  claim @agrees_with(wall)
+  proved require @agrees_with(wall), wall.time <= now
+  claim @agrees_with(wall), wall.time <= now
+  claim @is_on_time(now)
 
   while @crew.take_ended(now) is some(task) {
     wall.pack(task.job, now)

@@ -41,6 +41,12 @@ pub type Picking {
   pub readonly shortages: List<Shortage> = [],
   pub readonly confirmed: Size = 0,  // How many of those are official.
 }
+  claim every picker in @pickers { picker.per_meter >= 0 }
+
+// Says that no picker should have arrived before now, and that the next shortage isn't overdue.
+pub spec fn Picking.is_on_time(self, now: Nanos) -> Bool {
+  @crew.is_on_time(now) and (@next_confirmation() else now) >= now
+}
 
 // No picker is out, every shortage is official, and there's no bin to pick or none to pick into.
 pub spec fn Picking.is_at_standstill(self) -> Bool {
@@ -50,6 +56,8 @@ pub spec fn Picking.is_at_standstill(self) -> Bool {
 }
 
 pub fn Picking.new(scenario: Scenario) -> Picking {
+  proved require scenario.is_valid()
+
   Picking {
     pickers: scenario.pickers,
     bin_capacity: scenario.equipment.bin_capacity,
@@ -93,6 +101,8 @@ pub fn Picking.send_pickers(edit self, now: Nanos) {
   claim if succeeds and @next_arrival() is none and @next_confirmation() is none {
     @is_at_standstill()
   }
+
+  claim if (old self).is_on_time(now) { @is_on_time(now) }
 
   while @crew.has_idle() and @empty_bins > 0 and @sent < @bins.size {
     picker = @crew.call()

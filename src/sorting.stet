@@ -18,6 +18,9 @@ pub type Sorting {
   pub readonly bench: Bench = Bench(),
   pub readonly queue: Deque<Load> = Deque(),  // These are out of reach.
 }
+  claim every sorter in @sorters { sorter.per_item >= 0 }
+
+pub spec fn Sorting.is_on_time(self, now: Nanos) -> Bool { @crew.is_on_time(now) }
 
 // No sorter is working, the queue can't move up, and nothing within reach has anywhere to go.
 pub spec fn Sorting.is_at_standstill(self, wall: Wall) -> Bool {
@@ -27,6 +30,8 @@ pub spec fn Sorting.is_at_standstill(self, wall: Wall) -> Bool {
 }
 
 pub fn Sorting.new(sorters: [Sorter], reach: Int) -> Sorting {
+  proved require every sorter in sorters { sorter.per_item >= 0 }
+
   Sorting { sorters, reach, crew: Crew.new(sorters.size) }
 }
 
@@ -34,9 +39,10 @@ pub fn Sorting.enqueue(edit self, take load: Load) { @queue.push_back(load) }
 
 // Moves the queue up, and gives each idle sorter the first bin that has something for the wall.
 pub fn Sorting.start_puts(edit self, edit wall: Wall, now: Nanos) {
-  proved require @bench.is_up_to_date(wall)
-  claim @bench.is_up_to_date(wall)
+  proved require @bench.is_up_to_date(wall), wall.time <= now
+  claim @bench.is_up_to_date(wall), wall.time <= now
   claim if succeeds and @next_end() is none { @is_at_standstill(wall) }
+  claim if (old self).is_on_time(now) { @is_on_time(now) }
 
   while @bench.loads.size + @crew.busy_count() < @reach and @queue.pop_front() is some(load) {
     @bench.set_down(load, wall)
@@ -52,8 +58,9 @@ pub fn Sorting.start_puts(edit self, edit wall: Wall, now: Nanos) {
 // Each sorter who has finished a put carries on with the same bin, or else sets it down. Returns
 // the bins that were emptied.
 pub fn Sorting.finish_puts(edit self, edit wall: Wall, now: Nanos) -> List<Int> {
-  proved require @bench.is_up_to_date(wall)
-  claim @bench.is_up_to_date(wall)
+  proved require @bench.is_up_to_date(wall), wall.time <= now
+  claim @bench.is_up_to_date(wall), wall.time <= now
+  claim if succeeds { @is_on_time(now) }
 
   var emptied = List<Int>()
   while @crew.take_ended(now) is some(task) {
@@ -77,8 +84,9 @@ pub fn Sorting.finish_puts(edit self, edit wall: Wall, now: Nanos) -> List<Int> 
 pub fn Sorting.next_end(self) -> Nanos? { @crew.next_end() }
 
 fn Sorting.start_put(edit self, sorter: Int, take load: Load, edit wall: Wall, now: Nanos) {
-  proved require @bench.is_up_to_date(wall)
-  claim @bench.is_up_to_date(wall)
+  proved require @bench.is_up_to_date(wall), wall.time <= now
+  claim @bench.is_up_to_date(wall), wall.time <= now
+  claim if (old self).is_on_time(now) { @is_on_time(now) }
 
   at = first_accepted(load, wall) else panic("a sorter only holds a bin that has something to put")
   lot = load.lots.remove(at)

@@ -4,7 +4,7 @@
 import ./scenario { Nanos }
 
 // Some items from one shelf, for one order.
-pub data Lot { order: Int, shelf: Int, quantity: Int }
+pub data Lot { order: Int, shelf: Int, quantity: Int } where quantity >= 1
 
 pub data Cubby { order: Int? = none, lots: List<Lot> = [] }
 
@@ -41,6 +41,9 @@ pub type Wall {
 
   // When an item was last put in, or an order packed.
   pub readonly last_worked_at: Nanos = 0,
+
+  // When a cubby was last reserved or freed. Callers have to prove that time never goes back.
+  pub readonly time: ProofOnly<Nanos> = proof_only(0),
 }
   // A cubby holds items for only one order.
   claim every cubby in @cubbies {
@@ -80,8 +83,31 @@ pub type Wall {
   claim every number, cubby in @cubbies {
     if cubby.order is none { @vacated.count_of(number) == 1 }
   }
+  // Two orders never have the same cubby at the same time.
+  claim every a, first in @orders {
+    every b, second in @orders {
+      a == b or take_turns(first.stay, first.packed_at, second.stay, second.packed_at)
+    }
+  }
+  claim @cubbies.size <= max(@capacity, 0)
+  claim every progress in @orders {
+    if progress.stay is some(stay) {
+      0 <= stay.cubby < @cubbies.size and stay.since <= (progress.packed_at else @time) <= @time
+    }
+  }
+  claim every progress in @orders { progress.present >= 0 and progress.short >= 0 }
   // What the customers ordered never changes.
   claim every method { wanted_items(self) == wanted_items(old self) }
+
+// Says that if two stays are in one cubby, one of them had ended when the other began.
+pub spec fn take_turns(a: Stay?, a_ends_at: Nanos?, b: Stay?, b_ends_at: Nanos?) -> Bool {
+  first = a else return true
+  second = b else return true
+  first.cubby != second.cubby or is_by(a_ends_at, second.since) or is_by(b_ends_at, first.since)
+}
+
+// Says that something has happened, and no later than the deadline.
+pub spec fn is_by(time: Nanos?, deadline: Nanos) -> Bool { time is some(at) and at <= deadline }
 
 pub spec fn is_complete(progress: Progress) -> Bool {
   progress.present + progress.short == progress.wanted
@@ -116,12 +142,14 @@ pub fn Wall.accepts(self, order: Int) -> Bool { @has_free_cubby() or @has_had_cu
 // two sorters never head for the last cubby.
 pub fn Wall.reserve(edit self, order: Int, now: Nanos) {
   require @accepts(order)
+  proved require @time <= now
 
   if @has_had_cubby(order) { return }
   cubby = @vacated.pop() else @cubbies.size
   if cubby == @cubbies.size { @cubbies.push(Cubby {}) }
   @cubbies[cubby].order = order
   @orders[order].stay = Stay { cubby, since: now }
+  @time = proof_only(now)
 }
 
 // Puts the items in the cubby that was reserved for their order.
@@ -160,6 +188,7 @@ pub fn Wall.next_to_pack(edit self) -> Int? {
 // Frees the order's cubby, and returns what was in it.
 pub fn Wall.pack(edit self, order: Int, now: Nanos) -> ignorable List<Lot> {
   require @being_packed.has(order) and @orders[order].packed_at is none
+  proved require @time <= now
 
   // The parcel has nobody else's items, and only lacks those that are officially short.
   claim every lot in result { lot.order == order }
@@ -172,5 +201,6 @@ pub fn Wall.pack(edit self, order: Int, now: Nanos) -> ignorable List<Lot> {
   @orders[order].packed_at = now
   @finished += 1
   @last_worked_at = now
+  @time = proof_only(now)
   emptied.lots
 }

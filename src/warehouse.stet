@@ -38,12 +38,20 @@ pub spec fn Warehouse.is_at_standstill(self) -> Bool {
 }
 
 pub spec fn Warehouse.is_consistent(self) -> Bool {
-  @sorting.bench.is_up_to_date(@wall) and @packing.agrees_with(@wall)
+  @sorting.bench.is_up_to_date(@wall) and @packing.agrees_with(@wall) and @wall.time <= @now
+}
+
+// Nothing is overdue, so the clock never has to go back.
+pub spec fn Warehouse.is_on_time(self) -> Bool {
+  @picking.is_on_time(@now) and @sorting.is_on_time(@now) and @packing.is_on_time(@now)
 }
 
 pub fn Warehouse.new(scenario: Scenario) -> Warehouse {
   claim if scenario.is_valid() { succeeds } else { fails :invalid(_) }
-  claim if succeeds { result.scenario == scenario and result.is_consistent() }
+  claim if succeeds {
+    result.scenario == scenario and result.is_consistent() and result.is_on_time()
+  }
+
   claim if succeeds {
     wanted_items(result.wall)
       == scenario.orders.map(order => order.lines.sum(line => line.quantity))
@@ -63,7 +71,7 @@ pub fn Warehouse.new(scenario: Scenario) -> Warehouse {
 
 // Runs until nothing more can happen.
 pub fn Warehouse.run(edit self, orders: [Order]) {
-  proved require @is_consistent()
+  proved require @is_consistent(), @is_on_time()
   claim if succeeds { @is_at_standstill() }
 
   loop {
@@ -77,8 +85,8 @@ pub fn Warehouse.run(edit self, orders: [Order]) {
 
 // Starts all that can start now. No stage here enables an earlier one, so one pass is enough.
 fn Warehouse.start_work(edit self, orders: [Order]) {
-  proved require @is_consistent()
-  claim if succeeds { @is_consistent() }
+  proved require @is_consistent(), @is_on_time()
+  claim if succeeds { @is_consistent() and @is_on_time() }
   claim if succeeds and @next_work_end() is none and @next_release() returns none {
     @is_at_standstill()
   }
@@ -92,7 +100,7 @@ fn Warehouse.start_work(edit self, orders: [Order]) {
 // Packing comes first, so that a sorter can use a cubby that's freed at the same instant.
 fn Warehouse.finish_work(edit self) {
   proved require @is_consistent()
-  claim if succeeds { @is_consistent() }
+  claim if succeeds { @is_consistent() and @is_on_time() }
 
   @packing.finish_orders(edit @wall, @now)
   for load in @picking.finish_walks(@now) { @sorting.enqueue(load) }

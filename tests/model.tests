@@ -211,23 +211,23 @@ fn Model.arrive(edit self, picker: Int, take walk: Walk) {
     return
   }
 
-  var short = walk.stops.remove(0)
-  var found = Lot { ..short, quantity: 0 }
-  while short.quantity > 0 and @scenario.shelves[found.shelf].stock > 0 {
-    @scenario.shelves[found.shelf].stock -= 1
-    short.quantity -= 1
-    found.quantity += 1
+  wanted = walk.stops.remove(0)
+  var found = 0
+  while found < wanted.quantity and @scenario.shelves[wanted.shelf].stock > 0 {
+    @scenario.shelves[wanted.shelf].stock -= 1
+    found += 1
     walk.until += @scenario.pickers[picker].per_item
   }
 
-  if found.quantity > 0 { walk.load.lots.push(found) }
-  if short.quantity > 0 {
+  if found > 0 { walk.load.lots.push(Lot { ..wanted, quantity: found }) }
+  if found < wanted.quantity {
+    short = Lot { ..wanted, quantity: wanted.quantity - found }
     shortage = Shortage { lot: short, official_at: @now + @scenario.shortage_delay }
     @shortages.push(shortage)
     @unofficial.push(shortage)
   }
 
-  @set_off(picker, walk, @scenario.shelves[found.shelf].location)
+  @set_off(picker, walk, @scenario.shelves[wanted.shelf].location)
 }
 
 fn Model.has_place(self, lot: Lot) -> Bool {

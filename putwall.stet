@@ -3,7 +3,7 @@
 import ./src/clock
 import ./src/gridlock { Gridlock }
 import ./src/picking { Bin, Shortage }
-import ./src/scenario { Nanos, Problem, Scenario }
+import ./src/scenario { Equipment, Nanos, Problem, Scenario }
 import ./src/wall { Progress, Stay, take_turns }
 import ./src/warehouse { Warehouse }
 
@@ -41,6 +41,14 @@ export fn simulate(scenario: Scenario) -> Report fails Problem {
 
   // Every gridlock comes from `explain`, which can only be called at a standstill.
   claim if succeeds and result.gridlock is not none { gridlock.explain returned _ }
+
+  // A bin only queues if the scenario's reach is used up, and is only unpicked if its containers
+  // are.
+  claim if succeeds and result.gridlock is some(jam) {
+    Equipment { reach, bins, .. } = scenario.equipment
+    (jam.queued_bins.is_empty() or jam.blocking_bins.size == reach)
+      and (jam.unpicked_bins.is_empty() or jam.blocking_bins.size + jam.queued_bins.size == bins)
+  }
 
   // A finished order has all that the customer asked for, apart from what's officially short.
   claim if succeeds {

@@ -44,6 +44,7 @@ pub fn Bench.new() -> Bench { Bench {} }
 pub fn Bench.set_down(edit self, take load: Load, wall: Wall) {
   proved require @is_up_to_date(wall)
   claim @is_up_to_date(wall)
+  claim @loads.size == old @loads.size + 1
 
   ticket = @next_ticket
   if load.lots.any(lot => wall.has_had_cubby(lot.order)) {
@@ -79,6 +80,7 @@ pub fn Bench.wake(edit self, order: Int) {
 pub fn Bench.pick_up(edit self, wall: Wall) -> Load? {
   claim if result is none and @is_up_to_date(wall) { @is_stuck(wall) }
   claim if result is none { identical(@loads, old @loads) }
+  claim if result is not none { @loads.size == old @loads.size - 1 }
 
   if wall.has_free_cubby() { @pick_up_first() } else { @pick_up_workable() }
 }

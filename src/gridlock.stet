@@ -30,6 +30,9 @@ pub fn explain(warehouse: Warehouse) -> Gridlock {
     every order in blocking.orders { warehouse.wall.shuts_out(order) }
   }
 
+  claim result.blocking_bins.size == warehouse.sorting.bench.loads.size
+  claim result.queued_bins.size == warehouse.sorting.queue.size
+  claim result.unpicked_bins.size == warehouse.picking.bins.size - warehouse.picking.sent
   claim result.stuck_orders.size == warehouse.wall.cubbies.size
   claim every cubby, stuck in result.stuck_orders {
     stuck.cubby == cubby and warehouse.wall.cubbies[cubby].order == stuck.order

@@ -42,6 +42,10 @@ pub type Picking {
   pub readonly confirmed: Size = 0,  // How many of those are official.
 }
   claim every picker in @pickers { picker.per_meter >= 0 }
+  claim @empty_bins >= 0
+
+// The containers that are empty, or that a picker is carrying.
+pub spec fn Picking.containers(self) -> Int { @empty_bins + @crew.busy_count() }
 
 // Says that no picker should have arrived before now, and that the next shortage isn't overdue.
 pub spec fn Picking.is_on_time(self, now: Nanos) -> Bool {
@@ -103,6 +107,7 @@ pub fn Picking.send_pickers(edit self, now: Nanos) {
   }
 
   claim if (old self).is_on_time(now) { @is_on_time(now) }
+  claim if succeeds { @containers() == (old self).containers() }
 
   while @crew.has_idle() and @empty_bins > 0 and @sent < @bins.size {
     picker = @crew.call()
@@ -116,6 +121,8 @@ pub fn Picking.send_pickers(edit self, now: Nanos) {
 
 // Moves on each picker who has reached a shelf or the wall. Returns the bins that now need sorting.
 pub fn Picking.finish_walks(edit self, now: Nanos) -> List<Load> {
+  claim if succeeds { @containers() + result.size == (old self).containers() }
+
   var delivered = List<Load>()
   while @crew.take_ended(now) is some(task) {
     bin = task.job.load.bin
@@ -152,6 +159,12 @@ fn Picking.walk(edit self, picker: Int, take trip: Trip, from: Point, leaves_at:
   to = if next is some(lot) { @shelves[lot.shelf].location } else { wall_location }
   meters = (Int(to.x) - from.x).abs() + (Int(to.y) - from.y).abs()
   @crew.assign(picker, clock.to_nanos(leaves_at + i128(meters) * @pickers[picker].per_meter), trip)
+}
+
+pub fn Picking.recycle_all(edit self, bins: [Int], now: Nanos) {
+  claim @containers() == (old self).containers() + bins.size
+
+  for bin in bins { @recycle(bin, now) }
 }
 
 // Makes an emptied bin's container available to the pickers again.

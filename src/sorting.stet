@@ -19,6 +19,10 @@ pub type Sorting {
   pub readonly queue: Deque<Load> = Deque(),  // These are out of reach.
 }
   claim every sorter in @sorters { sorter.per_item >= 0 }
+  claim @bench.loads.size + @crew.busy_count() <= @reach
+
+// The containers that are queued, on the bench or with a sorter.
+pub spec fn Sorting.containers(self) -> Int { @queue.size + @bench.loads.size + @crew.busy_count() }
 
 pub spec fn Sorting.is_on_time(self, now: Nanos) -> Bool { @crew.is_on_time(now) }
 
@@ -30,26 +34,36 @@ pub spec fn Sorting.is_at_standstill(self, wall: Wall) -> Bool {
 }
 
 pub fn Sorting.new(sorters: [Sorter], reach: Int) -> Sorting {
-  proved require every sorter in sorters { sorter.per_item >= 0 }
+  proved require reach >= 1, every sorter in sorters { sorter.per_item >= 0 }
 
   Sorting { sorters, reach, crew: Crew.new(sorters.size) }
 }
 
-pub fn Sorting.enqueue(edit self, take load: Load) { @queue.push_back(load) }
+pub fn Sorting.enqueue(edit self, take loads: List<Load>) {
+  claim @containers() == (old self).containers() + loads.size
+
+  for load in take loads { @queue.push_back(load) }
+}
 
 // Moves the queue up, and gives each idle sorter the first bin that has something for the wall.
 pub fn Sorting.start_puts(edit self, edit wall: Wall, now: Nanos) {
   proved require @bench.is_up_to_date(wall), wall.time <= now
   claim @bench.is_up_to_date(wall), wall.time <= now
   claim if succeeds and @next_end() is none { @is_at_standstill(wall) }
+  claim if succeeds { @containers() == (old self).containers() }
   claim if (old self).is_on_time(now) { @is_on_time(now) }
 
   while @bench.loads.size + @crew.busy_count() < @reach and @queue.pop_front() is some(load) {
+    invariant @containers() == (old self).containers()
+
     @bench.set_down(load, wall)
   }
 
   while @crew.has_idle() and @bench.pick_up(wall) is some(load) {
     invariant @crew.busy_count() > 0 or @queue.is_empty() or @bench.loads.size >= @reach
+    invariant @bench.loads.size + @crew.busy_count() <= @reach
+    invariant @containers() == (old self).containers()
+    invariant if (old self).is_on_time(now) { @is_on_time(now) }
 
     @start_put(@crew.call(), load, edit wall, now)
   }
@@ -61,10 +75,12 @@ pub fn Sorting.finish_puts(edit self, edit wall: Wall, now: Nanos) -> List<Int> 
   proved require @bench.is_up_to_date(wall), wall.time <= now
   claim @bench.is_up_to_date(wall), wall.time <= now
   claim if succeeds { @is_on_time(now) }
+  claim if succeeds { @containers() + result.size == (old self).containers() }
 
   var emptied = List<Int>()
   while @crew.take_ended(now) is some(task) {
     invariant @bench.is_up_to_date(wall)
+    invariant @containers() + emptied.size == (old self).containers()
 
     sorter = task.worker
     Put { load, lot } = take task.job
@@ -85,8 +101,11 @@ pub fn Sorting.next_end(self) -> Nanos? { @crew.next_end() }
 
 fn Sorting.start_put(edit self, sorter: Int, take load: Load, edit wall: Wall, now: Nanos) {
   proved require @bench.is_up_to_date(wall), wall.time <= now
+  proved require @bench.loads.size + @crew.busy_count() < @reach
   claim @bench.is_up_to_date(wall), wall.time <= now
   claim if (old self).is_on_time(now) { @is_on_time(now) }
+  claim if succeeds { @crew.busy_count() == old @crew.busy_count() + 1 }
+  claim identical(@queue, old @queue), identical(@bench.loads, old @bench.loads)
 
   at = first_accepted(load, wall) else panic("a sorter only holds a bin that has something to put")
   lot = load.lots.remove(at)

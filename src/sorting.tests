@@ -2,7 +2,7 @@
 fn sorting_with(sorters: Int, reach: Int, bins: [List<Int>]) -> Sorting {
   var sorting = Sorting(List.filled(sorters, Sorter { per_item: 3 }), reach)
   for bin, orders in bins {
-    sorting.enqueue(Load { bin, lots: orders.map(order => Lot { order, shelf: 0, quantity: 1 }) })
+    sorting.enqueue([Load { bin, lots: orders.map(order => Lot { order, shelf: 0, quantity: 1 }) }])
   }
 
   sorting

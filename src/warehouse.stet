@@ -38,7 +38,15 @@ pub spec fn Warehouse.is_at_standstill(self) -> Bool {
 }
 
 pub spec fn Warehouse.is_consistent(self) -> Bool {
-  @sorting.bench.is_up_to_date(@wall) and @packing.agrees_with(@wall) and @wall.time <= @now
+  @sorting.bench.is_up_to_date(@wall)
+    and @packing.agrees_with(@wall)
+    and @wall.time <= @now
+    and @has_every_container()
+}
+
+// A container that wasn't given back would look like a gridlock.
+pub spec fn Warehouse.has_every_container(self) -> Bool {
+  @picking.containers() + @sorting.containers() == @scenario.equipment.bins
 }
 
 // Nothing is overdue, so the clock never has to go back.
@@ -72,7 +80,7 @@ pub fn Warehouse.new(scenario: Scenario) -> Warehouse {
 // Runs until nothing more can happen.
 pub fn Warehouse.run(edit self, orders: [Order]) {
   proved require @is_consistent(), @is_on_time()
-  claim if succeeds { @is_at_standstill() }
+  claim if succeeds { @is_at_standstill() and @is_consistent() }
 
   loop {
     @start_work(orders)
@@ -103,9 +111,9 @@ fn Warehouse.finish_work(edit self) {
   claim if succeeds { @is_consistent() and @is_on_time() }
 
   @packing.finish_orders(edit @wall, @now)
-  for load in @picking.finish_walks(@now) { @sorting.enqueue(load) }
+  @sorting.enqueue(@picking.finish_walks(@now))
   while @picking.confirm_shortage(@now) is some(lot) { @wall.declare_short(lot, @now) }
-  for bin in @sorting.finish_puts(edit @wall, @now) { @picking.recycle(bin, @now) }
+  @picking.recycle_all(@sorting.finish_puts(edit @wall, @now), @now)
 }
 
 fn Warehouse.next_work_end(self) -> Nanos? {

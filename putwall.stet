@@ -2,7 +2,8 @@
 
 import ./src/clock
 import ./src/gridlock { Gridlock }
-import ./src/picking { Bin, Shortage }
+import ./src/lots { Selection, Shortage }
+import ./src/picking { Bin }
 import ./src/scenario { Equipment, Nanos, Problem, Scenario }
 import ./src/wall { Progress, Stay, take_turns }
 import ./src/warehouse { Warehouse }
@@ -59,6 +60,20 @@ export fn simulate(scenario: Scenario) -> Report fails Problem {
         :all_short => order.packed_at is none and order.short == ordered
         :unreleased | :released | :on_wall => order.packed_at is none
       }
+    }
+  }
+
+  // What counts as short is in the list of shortages, and was official before the order was packed.
+  claim if succeeds {
+    every number, order in result.orders {
+      order.short == Selection { order: number }.in_shortages(result.shortages)
+    }
+  }
+
+  claim if succeeds {
+    every shortage in result.shortages {
+      result.orders.get(shortage.lot.order) is some(order)
+        and shortage.official_at <= (order.packed_at else shortage.official_at)
     }
   }
 

@@ -1,7 +1,7 @@
 // The bins that are within reach, and that no sorter is holding. There may be thousands, so a bin
 // that's found to be stuck isn't looked at again until one of its orders gets a cubby.
 
-import ./picking { Load }
+import ./lots { Load }
 import ./wall { Wall }
 
 // A bin gets the next ticket each time that it's set down, and the lowest ticket goes first.

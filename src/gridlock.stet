@@ -2,7 +2,7 @@
 // the wall needs a bin that's out of reach, those bins wait behind the ones within reach, and those
 // need a cubby.
 
-import ./picking { Load }
+import ./lots { Load }
 import ./scenario { Nanos }
 import ./warehouse { Warehouse }
 

@@ -2,8 +2,8 @@
 
 import ./clock
 import ./crew { Crew }
+import ./lots { Load, Lot, Shortage }
 import ./scenario { Nanos, Order, Picker, Point, Scenario, Shelf }
-import ./wall { Lot }
 
 // One load for a picker. Bins are numbered as they're planned, so a container that's used again
 // gets a new number.
@@ -14,12 +14,6 @@ pub data Bin {
   returned_at: Nanos? = none,
   emptied_at: Nanos? = none,
 }
-
-// What's in a bin now.
-pub data Load { bin: Int, lots: List<Lot> }
-
-// Items that a picker couldn't find.
-pub data Shortage { lot: Lot, official_at: Nanos }
 
 // `stop` is where in the pick list the picker is heading. After the last stop comes the wall.
 type Trip { load: Load, stop: Int }
@@ -43,14 +37,12 @@ pub type Picking {
 }
   claim every picker in @pickers { picker.per_meter >= 0 }
   claim @empty_bins >= 0
+  claim @confirmed <= @shortages.size
 
 // The containers that are empty, or that a picker is carrying.
 pub spec fn Picking.containers(self) -> Int { @empty_bins + @crew.busy_count() }
 
-// Says that no picker should have arrived before now, and that the next shortage isn't overdue.
-pub spec fn Picking.is_on_time(self, now: Nanos) -> Bool {
-  @crew.is_on_time(now) and (@next_confirmation() else now) >= now
-}
+pub spec fn Picking.is_on_time(self, now: Nanos) -> Bool { @crew.is_on_time(now) }
 
 // No picker is out, every shortage is official, and there's no bin to pick or none to pick into.
 pub spec fn Picking.is_at_standstill(self) -> Bool {
@@ -122,6 +114,8 @@ pub fn Picking.send_pickers(edit self, now: Nanos) {
 // Moves on each picker who has reached a shelf or the wall. Returns the bins that now need sorting.
 pub fn Picking.finish_walks(edit self, now: Nanos) -> List<Load> {
   claim if succeeds { @containers() + result.size == (old self).containers() }
+  claim @shortages[..@confirmed] == old @shortages[..old @confirmed]
+  claim if succeeds { @is_on_time(now) }
 
   var delivered = List<Load>()
   while @crew.take_ended(now) is some(task) {
@@ -173,13 +167,13 @@ pub fn Picking.recycle(edit self, bin: Int, now: Nanos) {
   @empty_bins += 1
 }
 
-// Returns the items of a shortage that has just become official. They all have the same delay, so
-// they become official in the order that they were found.
-pub fn Picking.confirm_shortage(edit self, now: Nanos) -> Lot? {
+// Returns a shortage that has just become official. They all have the same delay, so they become
+// official in the order that they were found.
+pub fn Picking.confirm_shortage(edit self, now: Nanos) -> Shortage? {
   shortage = try @shortages.get(@confirmed)
   if shortage.official_at > now { return none }
   @confirmed += 1
-  shortage.lot
+  shortage
 }
 
 pub fn Picking.next_arrival(self) -> Nanos? { @crew.next_end() }

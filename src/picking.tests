@@ -65,6 +65,6 @@ test "a shortage is only official after the delay" {
   var picking = started(given)
   expect picking.deliveries() == [Load { bin: 0, lots: [lot(0, 0, 1)] }]
   expect picking.confirm_shortage(109) is none
-  expect picking.confirm_shortage(110) == lot(0, 0, 2)
+  expect picking.confirm_shortage(110) == Shortage { lot: lot(0, 0, 2), official_at: 110 }
   expect picking.next_confirmation() is none
 }

@@ -3,9 +3,9 @@
 import ./bench { Bench }
 import ./clock
 import ./crew { Crew }
-import ./picking { Load }
+import ./lots { Load, Lot }
 import ./scenario { Nanos, Sorter }
-import ./wall { Lot, Wall }
+import ./wall { Wall }
 
 // A sorter holds a bin while putting away one lot that came out of it.
 type Put { load: Load, lot: Lot }

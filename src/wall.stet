@@ -1,10 +1,8 @@
 // The cubbies, and what each order still needs. Only this module can put an item in a cubby or pack
 // an order, so the rules about those are stated here.
 
+import ./lots { Lot, Selection, Shortage }
 import ./scenario { Nanos }
-
-// Some items from one shelf, for one order.
-pub data Lot { order: Int, shelf: Int, quantity: Int } where quantity >= 1
 
 pub data Cubby { order: Int? = none, lots: List<Lot> = [] }
 
@@ -42,8 +40,12 @@ pub type Wall {
   // When an item was last put in, or an order packed.
   pub readonly last_worked_at: Nanos = 0,
 
-  // When a cubby was last reserved or freed. Callers have to prove that time never goes back.
+  // When the wall was last told the time. Callers have to prove that time never goes back.
   pub readonly time: ProofOnly<Nanos> = proof_only(0),
+
+  // All that was ever put in a cubby, and all that was declared short.
+  pub readonly sorted: ProofOnly<List<Lot>> = proof_only([]),
+  pub readonly written_off: ProofOnly<List<Shortage>> = proof_only([]),
 }
   // A cubby holds items for only one order.
   claim every cubby in @cubbies {
@@ -95,7 +97,19 @@ pub type Wall {
       0 <= stay.cubby < @cubbies.size and stay.since <= (progress.packed_at else @time) <= @time
     }
   }
-  claim every progress in @orders { progress.present >= 0 and progress.short >= 0 }
+  // The counts stand for real items, and a cubby has the very ones that were sorted for its order.
+  claim every order, progress in @orders {
+    progress.present == Selection { order }.in_lots(@sorted)
+      and progress.short == Selection { order }.in_shortages(@written_off)
+  }
+  claim every cubby in @cubbies {
+    if cubby.order is some(order) { cubby.lots == @sorted.filter(lot => lot.order == order) }
+  }
+  // No order is packed before its shortages are official.
+  claim every shortage in @written_off {
+    0 <= shortage.lot.order < @orders.size
+      and shortage.official_at <= (@orders[shortage.lot.order].packed_at else @time)
+  }
   // What the customers ordered never changes.
   claim every method { wanted_items(self) == wanted_items(old self) }
 
@@ -154,20 +168,28 @@ pub fn Wall.reserve(edit self, order: Int, now: Nanos) {
 
 // Puts the items in the cubby that was reserved for their order.
 pub fn Wall.put(edit self, lot: Lot, now: Nanos) {
-  require 1 <= lot.quantity <= @orders[lot.order].missing()
+  require lot.quantity <= @orders[lot.order].missing()
+
+  claim @sorted == old @sorted + [lot]
 
   stay = @orders[lot.order].stay else panic("a cubby is reserved before anything is put in it")
   @cubbies[stay.cubby].lots.push(lot)
   @orders[lot.order].present += lot.quantity
+  @sorted = proof_only(@sorted + [lot])
   @last_worked_at = now
   note_if_complete(lot.order, edit @orders[lot.order], edit @ready, now)
 }
 
 // Stops the order from waiting for these items.
-pub fn Wall.declare_short(edit self, lot: Lot, now: Nanos) {
-  require 1 <= lot.quantity <= @orders[lot.order].missing()
+pub fn Wall.declare_short(edit self, shortage: Shortage, now: Nanos) {
+  require shortage.lot.quantity <= @orders[shortage.lot.order].missing()
+  proved require @time <= now, shortage.official_at <= now
+  claim @written_off == old @written_off + [shortage]
 
+  lot = shortage.lot
   @orders[lot.order].short += lot.quantity
+  @written_off = proof_only(@written_off + [shortage])
+  @time = proof_only(now)
   if @orders[lot.order].is_finished() { @finished += 1 }
   note_if_complete(lot.order, edit @orders[lot.order], edit @ready, now)
 }
@@ -192,6 +214,7 @@ pub fn Wall.pack(edit self, order: Int, now: Nanos) -> ignorable List<Lot> {
 
   // The parcel has nobody else's items, and only lacks those that are officially short.
   claim every lot in result { lot.order == order }
+  claim result == @sorted.filter(lot => lot.order == order)
   claim result.sum(lot => lot.quantity) + @orders[order].short == @orders[order].wanted
 
   stay = @orders[order].stay else panic("an order with something to pack has a cubby")

@@ -5,6 +5,10 @@ fn Wall.sort(edit self, order: Int, quantity: Int, now: Int) {
   @put(lot(order, quantity), now)
 }
 
+fn Wall.short(edit self, order: Int, quantity: Int, now: Int) {
+  @declare_short(Shortage { lot: lot(order, quantity), official_at: now }, now)
+}
+
 test "a full wall only accepts items for the orders that are on it" {
   var wall = Wall(2, [2, 2, 1])
   wall.sort(1, 1, 5)
@@ -20,10 +24,10 @@ test "a full wall only accepts items for the orders that are on it" {
 test "an order is ready once every item is present or short" {
   var wall = Wall(1, [4])
   wall.sort(0, 2, 1)
-  wall.declare_short(lot(0, 1), 2)
+  wall.short(0, 1, 2)
   expect wall.next_to_pack() is none
 
-  if each(true, false) { wall.sort(0, 1, 3) } else { wall.declare_short(lot(0, 1), 3) }
+  if each(true, false) { wall.sort(0, 1, 3) } else { wall.short(0, 1, 3) }
   expect wall.next_to_pack() == 0
   expect wall.next_to_pack() is none
   expect wall.orders[0].complete_at == 3
@@ -43,7 +47,7 @@ test "a cubby is freed when packing ends, and the next order finds it empty" {
 
 test "an order that's entirely short finishes without a cubby or a packer" {
   var wall = Wall(1, [2])
-  wall.declare_short(lot(0, 2), 4)
+  wall.short(0, 2, 4)
   expect wall.next_to_pack() is none
   expect wall.finished == 1 and wall.has_free_cubby()
 }

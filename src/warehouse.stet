@@ -42,6 +42,7 @@ pub spec fn Warehouse.is_consistent(self) -> Bool {
     and @packing.agrees_with(@wall)
     and @wall.time <= @now
     and @has_every_container()
+    and @wall.written_off == @picking.shortages[..@picking.confirmed]
 }
 
 // A container that wasn't given back would look like a gridlock.
@@ -51,7 +52,10 @@ pub spec fn Warehouse.has_every_container(self) -> Bool {
 
 // Nothing is overdue, so the clock never has to go back.
 pub spec fn Warehouse.is_on_time(self) -> Bool {
-  @picking.is_on_time(@now) and @sorting.is_on_time(@now) and @packing.is_on_time(@now)
+  @picking.is_on_time(@now)
+    and @sorting.is_on_time(@now)
+    and @packing.is_on_time(@now)
+    and (@picking.next_confirmation() else @now) >= @now
 }
 
 pub fn Warehouse.new(scenario: Scenario) -> Warehouse {
@@ -112,7 +116,7 @@ fn Warehouse.finish_work(edit self) {
 
   @packing.finish_orders(edit @wall, @now)
   @sorting.enqueue(@picking.finish_walks(@now))
-  while @picking.confirm_shortage(@now) is some(lot) { @wall.declare_short(lot, @now) }
+  while @picking.confirm_shortage(@now) is some(shortage) { @wall.declare_short(shortage, @now) }
   @picking.recycle_all(@sorting.finish_puts(edit @wall, @now), @now)
 }
 

@@ -2,10 +2,11 @@
 // clock ticks one unit at a time, and it asks every worker what they can do at each tick.
 
 import /putwall { OrderReport, simulate }
-import /src/picking { Bin, Load, Shortage }
+import /src/lots { Load, Lot, Shortage }
+import /src/picking { Bin }
 import /src/samples { random_warehouse }
 import /src/scenario { Point, Scenario }
-import /src/wall { Lot, Stay }
+import /src/wall { Stay }
 
 type Walk { until: Int, load: Load, stops: List<Lot> }
 type Put { until: Int, load: Load, lot: Lot }

@@ -3,7 +3,7 @@
 import ./src/clock
 import ./src/gridlock { Gridlock }
 import ./src/lots { Selection, Shortage }
-import ./src/picking { Bin }
+import ./src/picking { Bin, sent_for, shortages_match_stock }
 import ./src/scenario { Equipment, Nanos, Problem, Scenario }
 import ./src/wall { Progress, Stay, take_turns }
 import ./src/warehouse { Warehouse }
@@ -77,6 +77,20 @@ export fn simulate(scenario: Scenario) -> Report fails Problem {
     }
   }
 
+  // A shelf is short by exactly what the pickers wanted beyond its stock, and only after the delay.
+  claim if succeeds {
+    every shelf, stocked in scenario.shelves {
+      Selection { shelf }.in_shortages(result.shortages)
+        == max(sent_for(Selection { shelf }, result.bins) - stocked.stock, 0)
+    }
+  }
+
+  claim if succeeds {
+    every shortage in result.shortages {
+      any bin in result.bins { bin.went_for(shortage, scenario.shortage_delay) }
+    }
+  }
+
   // An order's cubby is one of the wall's, and no other order has it at the same time.
   claim if succeeds {
     every order in result.orders {
@@ -97,6 +111,7 @@ export fn simulate(scenario: Scenario) -> Report fails Problem {
 
   var warehouse = Warehouse(scenario)
   warehouse.run(scenario.orders) catch clock.Overflow(_) { fail Problem.clock_overflow }
+  proof shortages_match_stock(warehouse.picking)
 
   orders = List.filled_by(
     scenario.orders.size,

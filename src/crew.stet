@@ -5,8 +5,11 @@ import ./scenario { Nanos }
 pub data Task<Job: Owned> { worker: Int, ends_at: Nanos, job: Job }
 
 // A worker who comes from `call` or `take_ended` has to be assigned or dismissed straight away.
-pub type Crew<Job: Owned> { pub readonly size: Int, idle: Heap<Int>, tasks: Heap<Task<Job>> }
-  where size >= 1
+pub type Crew<Job: Owned> {
+  pub readonly size: Int,
+  idle: Heap<Int>,
+  pub readonly tasks: Heap<Task<Job>>,
+} where size >= 1
   claim is_heap(@tasks.items(), ends_sooner)
 
 // Says that no task should have ended before now.

@@ -1,8 +1,8 @@
 // Splits each batch into bins, and sends pickers around the shelves with them.
 
-import ./clock
+import ./clock { is_by }
 import ./crew { Crew }
-import ./lots { Load, Lot, Shortage }
+import ./lots { Load, Lot, Selection, Shortage }
 import ./scenario { Nanos, Order, Picker, Point, Scenario, Shelf }
 
 // One load for a picker. Bins are numbered as they're planned, so a container that's used again
@@ -16,14 +16,38 @@ pub data Bin {
 }
 
 // `stop` is where in the pick list the picker is heading. After the last stop comes the wall.
-type Trip { load: Load, stop: Int }
+type Trip { load: Load, stop: Int, to_visit: ProofOnly<List<Lot>> }
+
+// Says that these items are all or part of one line of the pick list.
+pub spec fn Bin.lists(self, lot: Lot) -> Bool {
+  any line in @pick_list {
+    line.order == lot.order and line.shelf == lot.shelf and line.quantity >= lot.quantity
+  }
+}
+
+// Says that a picker set out for these items, at least `delay` before they were officially short.
+pub spec fn Bin.went_for(self, shortage: Shortage, delay: Nanos) -> Bool {
+  @lists(shortage.lot) and @sent_at is some(sent_at) and sent_at + delay <= shortage.official_at
+}
+
+// How many items the pickers have been sent for.
+pub spec fn sent_for(which: Selection, bins: [Bin]) -> Int {
+  bins.sum(bin => if bin.sent_at is none { 0 } else { which.in_lots(bin.pick_list) })
+}
+
+spec fn Trip.follows(self, bins: [Bin], now: Nanos) -> Bool {
+  bins.get(@load.bin) is some(bin)
+    and is_by(bin.sent_at, now)
+    and 0 <= @stop <= bin.pick_list.size
+    and @to_visit == bin.pick_list[@stop..]
+}
 
 const wall_location = Point { x: 0, y: 0 }
 
 pub type Picking {
   pickers: List<Picker>,
   bin_capacity: Int,
-  shortage_delay: Nanos,
+  pub readonly shortage_delay: Nanos,
 
   shelves: List<Shelf>,  // With the stock that's left.
   crew: Crew<Trip>,
@@ -34,10 +58,38 @@ pub type Picking {
 
   pub readonly shortages: List<Shortage> = [],
   pub readonly confirmed: Size = 0,  // How many of those are official.
+
+  pub readonly stocked: ProofOnly<List<Shelf>>,  // The shelves as they were at the start.
+  taken: ProofOnly<List<Lot>> = proof_only([]),  // All that was found on them.
 }
-  claim every picker in @pickers { picker.per_meter >= 0 }
+  claim every picker in @pickers { picker.per_meter >= 0 and picker.per_item >= 0 }
+  claim 0 <= @sent <= @bins.size
+  claim every number, bin in @bins { (bin.sent_at is not none) == (number < @sent) }
+  claim every task in @crew.tasks.items() { task.job.follows(@bins, task.ends_at) }
+  // Stock only leaves a shelf in a picker's bin.
+  claim @shelves.size == @stocked.size
+  claim every shelf, left in @shelves {
+    left.stock >= 0 and left.stock + Selection { shelf }.in_lots(@taken) == @stocked[shelf].stock
+  }
+  // An item is only short if its shelf is empty, and only official after the delay.
+  claim every shortage in @shortages { @shelves.get(shortage.lot.shelf)?.stock == 0 }
+  claim every shortage in @shortages {
+    any bin in @bins { bin.went_for(shortage, @shortage_delay) }
+  }
   claim @empty_bins >= 0
   claim @confirmed <= @shortages.size
+
+// How many items the pickers were sent for, and have neither reached, taken nor reported short.
+spec fn Picking.overlooked(self, which: Selection) -> Int {
+  sent_for(which, @bins)
+    - @crew.tasks.items().sum(task => which.in_lots(task.job.to_visit))
+    - which.in_lots(@taken)
+    - which.in_shortages(@shortages)
+}
+
+pub spec fn Picking.overlooks_nothing(self) -> Bool {
+  every which: Selection { @overlooked(which) == 0 }
+}
 
 // The containers that are empty, or that a picker is carrying.
 pub spec fn Picking.containers(self) -> Int { @empty_bins + @crew.busy_count() }
@@ -53,6 +105,7 @@ pub spec fn Picking.is_at_standstill(self) -> Bool {
 
 pub fn Picking.new(scenario: Scenario) -> Picking {
   proved require scenario.is_valid()
+  claim result.overlooks_nothing()
 
   Picking {
     pickers: scenario.pickers,
@@ -61,12 +114,15 @@ pub fn Picking.new(scenario: Scenario) -> Picking {
     shelves: scenario.shelves,
     crew: Crew.new(scenario.pickers.size),
     empty_bins: scenario.equipment.bins,
+    stocked: proof_only(scenario.shelves),
   }
 }
 
 // Sorts a batch's items by location, and cuts that route into bins. This saves walking, and it's
 // also what scatters an order over several bins.
 pub fn Picking.plan(edit self, batch: [Int], orders: [Order]) {
+  claim if (old self).overlooks_nothing() { @overlooks_nothing() }
+
   var route = List<Lot>()
   for order in batch {
     for line in orders[order].lines {
@@ -75,22 +131,29 @@ pub fn Picking.plan(edit self, batch: [Int], orders: [Order]) {
   }
 
   route.sort_by(lot => (@shelves[lot.shelf].location.x, @shelves[lot.shelf].location.y, lot.shelf))
+  @bins.append(cut_into_bins(route, @bin_capacity))
+}
 
-  var room = 0
+fn cut_into_bins(route: [Lot], capacity: Int) -> List<Bin> {
+  claim every bin in result { bin.sent_at is none }
+
+  var bins = List<Bin>(), room = 0
   for lot in route {
     var left = lot.quantity
     while left > 0 {
       if room == 0 {
-        @bins.push(Bin { pick_list: [] })
-        room = @bin_capacity
+        bins.push(Bin { pick_list: [] })
+        room = capacity
       }
 
       quantity = min(left, room)
-      @bins[@bins.size - 1].pick_list.push(Lot { ..lot, quantity })
+      bins[bins.size - 1].pick_list.push(Lot { ..lot, quantity })
       left -= quantity
       room -= quantity
     }
   }
+
+  bins
 }
 
 pub fn Picking.send_pickers(edit self, now: Nanos) {
@@ -100,15 +163,25 @@ pub fn Picking.send_pickers(edit self, now: Nanos) {
 
   claim if (old self).is_on_time(now) { @is_on_time(now) }
   claim if succeeds { @containers() == (old self).containers() }
+  claim if succeeds and (old self).overlooks_nothing() { @overlooks_nothing() }
 
-  while @crew.has_idle() and @empty_bins > 0 and @sent < @bins.size {
-    picker = @crew.call()
-    @bins[@sent].picker = picker
-    @bins[@sent].sent_at = now
-    @walk(picker, Trip { load: Load { bin: @sent, lots: [] }, stop: 0 }, wall_location, now)
-    @sent += 1
-    @empty_bins -= 1
+  while @crew.has_idle() and @empty_bins > 0 and @sent < @bins.size { @send_picker(now) }
+}
+
+fn Picking.send_picker(edit self, now: Nanos) {
+  proved require @empty_bins > 0
+  claim if succeeds {
+    every which: Selection { @overlooked(which) == (old self).overlooked(which) }
   }
+
+  picker = @crew.call()
+  bin = @sent
+  @bins[bin].picker = picker
+  @bins[bin].sent_at = now
+  @sent += 1
+  @empty_bins -= 1
+  trip = Trip { load: Load { bin, lots: [] }, stop: 0, to_visit: proof_only(@bins[bin].pick_list) }
+  @walk(picker, trip, wall_location, now)
 }
 
 // Moves on each picker who has reached a shelf or the wall. Returns the bins that now need sorting.
@@ -116,6 +189,13 @@ pub fn Picking.finish_walks(edit self, now: Nanos) -> List<Load> {
   claim if succeeds { @containers() + result.size == (old self).containers() }
   claim @shortages[..@confirmed] == old @shortages[..old @confirmed]
   claim if succeeds { @is_on_time(now) }
+  claim if succeeds and (old self).overlooks_nothing() { @overlooks_nothing() }
+
+  // The delay starts when the picker finds the shelf empty.
+  claim (old @shortages).is_prefix_of(@shortages)
+  claim every found in @shortages[old @shortages.size..] {
+    found.official_at == now + @shortage_delay
+  }
 
   var delivered = List<Load>()
   while @crew.take_ended(now) is some(task) {
@@ -134,21 +214,40 @@ pub fn Picking.finish_walks(edit self, now: Nanos) -> List<Load> {
 }
 
 fn Picking.pick(edit self, picker: Int, take trip: Trip, now: Nanos) {
+  proved require trip.follows(@bins, now)
+  claim if succeeds {
+    every which: Selection {
+      @overlooked(which) == (old self).overlooked(which) - which.in_lots(trip.to_visit)
+    }
+  }
+
   wanted = @bins[trip.load.bin].pick_list[trip.stop]
   found = min(wanted.quantity, @shelves[wanted.shelf].stock)
   @shelves[wanted.shelf].stock -= found
-  if found > 0 { trip.load.lots.push(Lot { ..wanted, quantity: found }) }
+  if found > 0 {
+    trip.load.lots.push(Lot { ..wanted, quantity: found })
+    @taken = proof_only(@taken + [Lot { ..wanted, quantity: found }])
+  }
+
   if found < wanted.quantity {
     lot = Lot { ..wanted, quantity: wanted.quantity - found }
     @shortages.push(Shortage { lot, official_at: clock.to_nanos(i128(now) + @shortage_delay) })
   }
 
   trip.stop += 1
+  trip.to_visit = proof_only(trip.to_visit[1..])
   leaves_at = clock.to_nanos(now + i128(found) * @pickers[picker].per_item)
   @walk(picker, trip, @shelves[wanted.shelf].location, leaves_at)
 }
 
 fn Picking.walk(edit self, picker: Int, take trip: Trip, from: Point, leaves_at: Nanos) {
+  proved require trip.follows(@bins, leaves_at)
+  claim if succeeds {
+    every which: Selection {
+      @overlooked(which) == (old self).overlooked(which) - which.in_lots(trip.to_visit)
+    }
+  }
+
   next = @bins[trip.load.bin].pick_list.get(trip.stop)
   to = if next is some(lot) { @shelves[lot.shelf].location } else { wall_location }
   meters = (Int(to.x) - from.x).abs() + (Int(to.y) - from.y).abs()
@@ -157,6 +256,7 @@ fn Picking.walk(edit self, picker: Int, take trip: Trip, from: Point, leaves_at:
 
 pub fn Picking.recycle_all(edit self, bins: [Int], now: Nanos) {
   claim @containers() == (old self).containers() + bins.size
+  claim if (old self).overlooks_nothing() { @overlooks_nothing() }
 
   for bin in bins { @recycle(bin, now) }
 }
@@ -165,6 +265,15 @@ pub fn Picking.recycle_all(edit self, bins: [Int], now: Nanos) {
 pub fn Picking.recycle(edit self, bin: Int, now: Nanos) {
   @bins[bin].emptied_at = now
   @empty_bins += 1
+}
+
+// Once the pickers are back, each shelf is short by exactly what they wanted beyond its stock.
+pub proof fn shortages_match_stock(picking: Picking) {
+  require picking.overlooks_nothing(), picking.is_at_standstill()
+  claim every shelf, stocked in picking.stocked {
+    Selection { shelf }.in_shortages(picking.shortages)
+      == max(sent_for(Selection { shelf }, picking.bins) - stocked.stock, 0)
+  }
 }
 
 // Returns a shortage that has just become official. They all have the same delay, so they become

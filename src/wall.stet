@@ -1,6 +1,7 @@
 // The cubbies, and what each order still needs. Only this module can put an item in a cubby or pack
 // an order, so the rules about those are stated here.
 
+import ./clock { is_by }
 import ./lots { Lot, Selection, Shortage }
 import ./scenario { Nanos }
 
@@ -119,9 +120,6 @@ pub spec fn take_turns(a: Stay?, a_ends_at: Nanos?, b: Stay?, b_ends_at: Nanos?)
   second = b else return true
   first.cubby != second.cubby or is_by(a_ends_at, second.since) or is_by(b_ends_at, first.since)
 }
-
-// Says that something has happened, and no later than the deadline.
-pub spec fn is_by(time: Nanos?, deadline: Nanos) -> Bool { time is some(at) and at <= deadline }
 
 pub spec fn is_complete(progress: Progress) -> Bool {
   progress.present + progress.short == progress.wanted

@@ -27,6 +27,7 @@ pub type Warehouse {
   claim @wall.capacity == @scenario.equipment.cubbies
   claim @sorting.reach == @scenario.equipment.reach
   claim @backlog.policy == @scenario.policy
+  claim @picking.stocked == @scenario.shelves, @picking.shortage_delay == @scenario.shortage_delay
   claim every method { wanted_items(@wall) == wanted_items(old @wall) }
 
 // No worker or bin can make progress without intervention.
@@ -42,6 +43,7 @@ pub spec fn Warehouse.is_consistent(self) -> Bool {
     and @packing.agrees_with(@wall)
     and @wall.time <= @now
     and @has_every_container()
+    and @picking.overlooks_nothing()
     and @wall.written_off == @picking.shortages[..@picking.confirmed]
 }
 

@@ -3,10 +3,10 @@
 import ./src/clock
 import ./src/gridlock { Gridlock }
 import ./src/lots { Selection, Shortage }
-import ./src/picking { Bin, sent_for, shortages_match_stock }
+import ./src/picking { Bin, planned, sent_for, shortages_match_stock }
 import ./src/scenario { Equipment, Nanos, Problem, Scenario }
 import ./src/wall { Progress, Stay, take_turns }
-import ./src/warehouse { Warehouse }
+import ./src/warehouse { Warehouse, plans_each_order }
 
 // How far an order got. The first three are only seen after a gridlock.
 pub type Status = unreleased | released | on_wall | packed | all_short
@@ -63,6 +63,17 @@ export fn simulate(scenario: Scenario) -> Report fails Problem {
     }
   }
 
+  // The pick lists have just what each released order asked for, from each shelf.
+  claim if succeeds {
+    every number, order in result.orders {
+      every shelf: Int? {
+        which = Selection { order: number, shelf }
+        ordered = which.in_order(number, scenario.orders[number].lines)
+        planned(which, result.bins) == if order.released_at is none { 0 } else { ordered }
+      }
+    }
+  }
+
   // What counts as short is in the list of shortages, and was official before the order was packed.
   claim if succeeds {
     every number, order in result.orders {
@@ -112,6 +123,7 @@ export fn simulate(scenario: Scenario) -> Report fails Problem {
   var warehouse = Warehouse(scenario)
   warehouse.run(scenario.orders) catch clock.Overflow(_) { fail Problem.clock_overflow }
   proof shortages_match_stock(warehouse.picking)
+  proof plans_each_order(warehouse)
 
   orders = List.filled_by(
     scenario.orders.size,

@@ -1,6 +1,6 @@
 // The items that move through the warehouse, and how the claims count them.
 
-import ./scenario { Line, Nanos }
+import ./scenario { Line, Nanos, Order }
 
 // Some items from one shelf, for one order.
 pub data Lot { order: Int, shelf: Int, quantity: Int } where quantity >= 1
@@ -43,4 +43,20 @@ pub spec fn Selection.in_shortages(self, shortages: [Shortage]) -> Int {
 
 pub spec fn Selection.in_order(self, order: Int, lines: [Line]) -> Int {
   lines.sum(line => if @has(order, line.shelf) { line.quantity } else { 0 })
+}
+
+// Counts what the orders with these numbers asked for.
+pub spec fn Selection.in_orders(self, numbers: [Int], orders: [Order]) -> Int {
+  numbers.sum(number => if orders.get(number) is some(order) {
+    @in_order(number, order.lines)
+  } else {
+    0
+  })
+}
+
+// Of a list of orders, a selection for one order only counts that one.
+pub proof fn counts_one_order(which: Selection, number: Int, numbers: [Int], orders: [Order]) {
+  require which.order == number, 0 <= number < orders.size
+  claim which.in_orders(numbers, orders)
+    == numbers.count_of(number) * which.in_order(number, orders[number].lines)
 }

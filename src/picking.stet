@@ -30,6 +30,11 @@ pub spec fn Bin.went_for(self, shortage: Shortage, delay: Nanos) -> Bool {
   @lists(shortage.lot) and @sent_at is some(sent_at) and sent_at + delay <= shortage.official_at
 }
 
+// How many items are on the pick lists.
+pub spec fn planned(which: Selection, bins: [Bin]) -> Int {
+  bins.sum(bin => which.in_lots(bin.pick_list))
+}
+
 // How many items the pickers have been sent for.
 pub spec fn sent_for(which: Selection, bins: [Bin]) -> Int {
   bins.sum(bin => if bin.sent_at is none { 0 } else { which.in_lots(bin.pick_list) })
@@ -77,6 +82,9 @@ pub type Picking {
     any bin in @bins { bin.went_for(shortage, @shortage_delay) }
   }
   claim @empty_bins >= 0
+  claim every method except [plan] {
+    every which: Selection { planned(which, @bins) == planned(which, old @bins) }
+  }
   claim @confirmed <= @shortages.size
 
 // How many items the pickers were sent for, and have neither reached, taken nor reported short.
@@ -121,11 +129,25 @@ pub fn Picking.new(scenario: Scenario) -> Picking {
 // Sorts a batch's items by location, and cuts that route into bins. This saves walking, and it's
 // also what scatters an order over several bins.
 pub fn Picking.plan(edit self, batch: [Int], orders: [Order]) {
+  claim every which: Selection {
+    planned(which, @bins) == planned(which, old @bins) + which.in_orders(batch, orders)
+  }
+
   claim if (old self).overlooks_nothing() { @overlooks_nothing() }
 
   var route = List<Lot>()
-  for order in batch {
-    for line in orders[order].lines {
+  for done, order in batch {
+    invariant every which: Selection {
+      which.in_lots(route) == which.in_orders(batch[..done], orders)
+    }
+
+    for at, line in orders[order].lines {
+      invariant every which: Selection {
+        which.in_lots(route)
+          == which.in_orders(batch[..done], orders)
+            + which.in_order(order, orders[order].lines[..at])
+      }
+
       route.push(Lot { order, shelf: line.shelf, quantity: line.quantity })
     }
   }
@@ -136,11 +158,21 @@ pub fn Picking.plan(edit self, batch: [Int], orders: [Order]) {
 
 fn cut_into_bins(route: [Lot], capacity: Int) -> List<Bin> {
   claim every bin in result { bin.sent_at is none }
+  claim every which: Selection { planned(which, result) == which.in_lots(route) }
 
   var bins = List<Bin>(), room = 0
-  for lot in route {
+  for at, lot in route {
+    invariant every which: Selection { planned(which, bins) == which.in_lots(route[..at]) }
+
     var left = lot.quantity
     while left > 0 {
+      invariant left >= 0
+      invariant every which: Selection {
+        planned(which, bins)
+          == which.in_lots(route[..at])
+            + if which.has(lot.order, lot.shelf) { lot.quantity - left } else { 0 }
+      }
+
       if room == 0 {
         bins.push(Bin { pick_list: [] })
         room = capacity

@@ -13,6 +13,25 @@ pub type Backlog {
   pub readonly released_at: List<Nanos?>,  // By order.
 }
   claim @arrivals.sorted((a, b) => a.placed_at < b.placed_at)
+  claim @released <= @arrivals.size == @released_at.size
+  // Every order is in line once, and has a time of release exactly if its turn has come.
+  claim every arrival in @arrivals { 0 <= arrival.order < @released_at.size }
+  claim @arrivals.all_distinct(arrival => arrival.order)
+  claim every order in 0..@released_at.size {
+    any arrival in @arrivals { arrival.order == order }
+  }
+  claim every at, arrival in @arrivals {
+    (@released_at[arrival.order] is not none) == (at < @released)
+  }
+
+pub spec fn Backlog.released_orders(self) -> [Int] {
+  @arrivals[..@released].map(arrival => arrival.order)
+}
+
+pub proof fn releases_once(backlog: Backlog, order: Int) {
+  require 0 <= order < backlog.released_at.size
+  claim backlog.released_orders().count_of(order) == Int(backlog.released_at[order] is not none)
+}
 
 // No order is left, or the limit on open orders has no room for a batch of those that are waiting.
 pub spec fn Backlog.is_at_standstill(self, now: Nanos, finished: Int) -> Bool {
@@ -23,6 +42,8 @@ pub spec fn Backlog.is_at_standstill(self, now: Nanos, finished: Int) -> Bool {
 }
 
 pub fn Backlog.new(policy: Policy, orders: [Order]) -> Backlog {
+  claim result.released_at.size == orders.size and result.released_orders() == []
+
   var arrivals =
     List.filled_by(orders.size, i => Arrival { order: i, placed_at: orders[i].placed_at })
   arrivals.sort_by_int(arrival => arrival.placed_at)
@@ -55,6 +76,9 @@ pub fn Backlog.can_release(self, now: Nanos, finished: Int) -> Bool {
 
 // Releases the next batch, and returns its orders.
 pub fn Backlog.release(edit self, now: Nanos) -> List<Int> {
+  claim @released_orders() == (old self).released_orders() + result
+  claim @released_at.size == old @released_at.size
+
   batch = @next_batch(now).map(arrival => arrival.order)
   for order in batch { @released_at[order] = now }
   @released += batch.size

@@ -1,8 +1,9 @@
 // Runs release, picking, sorting and packing on one clock, which jumps from event to event.
 
+import ./lots { Selection, counts_one_order }
 import ./packing { Packing }
-import ./picking { Picking }
-import ./release { Backlog }
+import ./picking { Picking, planned }
+import ./release { Backlog, releases_once }
 import ./scenario { Nanos, Order, Scenario }
 import ./sorting { Sorting }
 import ./wall { Wall, wanted_items }
@@ -26,7 +27,7 @@ pub type Warehouse {
   claim @scenario.is_valid()
   claim @wall.capacity == @scenario.equipment.cubbies
   claim @sorting.reach == @scenario.equipment.reach
-  claim @backlog.policy == @scenario.policy
+  claim @backlog.policy == @scenario.policy, @backlog.released_at.size == @scenario.orders.size
   claim @picking.stocked == @scenario.shelves, @picking.shortage_delay == @scenario.shortage_delay
   claim every method { wanted_items(@wall) == wanted_items(old @wall) }
 
@@ -43,8 +44,34 @@ pub spec fn Warehouse.is_consistent(self) -> Bool {
     and @packing.agrees_with(@wall)
     and @wall.time <= @now
     and @has_every_container()
+    and @has_planned_what_was_released()
     and @picking.overlooks_nothing()
     and @wall.written_off == @picking.shortages[..@picking.confirmed]
+}
+
+pub spec fn Warehouse.has_planned_what_was_released(self) -> Bool {
+  every which: Selection {
+    planned(which, @picking.bins) == which.in_orders(@backlog.released_orders(), @scenario.orders)
+  }
+}
+
+pub proof fn plans_each_order(warehouse: Warehouse) {
+  require warehouse.has_planned_what_was_released()
+  claim every order, released_at in warehouse.backlog.released_at {
+    every shelf: Int? {
+      which = Selection { order, shelf }
+      ordered = which.in_order(order, warehouse.scenario.orders[order].lines)
+      planned(which, warehouse.picking.bins) == if released_at is none { 0 } else { ordered }
+    }
+  } by {
+    releases_once(warehouse.backlog, order)
+    counts_one_order(
+      Selection { order, shelf },
+      order,
+      warehouse.backlog.released_orders(),
+      warehouse.scenario.orders,
+    )
+  }
 }
 
 // A container that wasn't given back would look like a gridlock.
@@ -85,7 +112,7 @@ pub fn Warehouse.new(scenario: Scenario) -> Warehouse {
 
 // Runs until nothing more can happen.
 pub fn Warehouse.run(edit self, orders: [Order]) {
-  proved require @is_consistent(), @is_on_time()
+  proved require orders == @scenario.orders, @is_consistent(), @is_on_time()
   claim if succeeds { @is_at_standstill() and @is_consistent() }
 
   loop {
@@ -99,7 +126,7 @@ pub fn Warehouse.run(edit self, orders: [Order]) {
 
 // Starts all that can start now. No stage here enables an earlier one, so one pass is enough.
 fn Warehouse.start_work(edit self, orders: [Order]) {
-  proved require @is_consistent(), @is_on_time()
+  proved require orders == @scenario.orders, @is_consistent(), @is_on_time()
   claim if succeeds { @is_consistent() and @is_on_time() }
   claim if succeeds and @next_work_end() is none and @next_release() returns none {
     @is_at_standstill()

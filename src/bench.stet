@@ -1,7 +1,7 @@
 // The bins that are within reach, and that no sorter is holding. There may be thousands, so a bin
 // that's found to be stuck isn't looked at again until one of its orders gets a cubby.
 
-import ./lots { Load }
+import ./lots { Load, Selection }
 import ./wall { Wall }
 
 // A bin gets the next ticket each time that it's set down, and the lowest ticket goes first.
@@ -39,12 +39,19 @@ pub spec fn Bench.is_stuck(self, wall: Wall) -> Bool {
   }
 }
 
+pub spec fn Bench.items(self, which: Selection) -> Int {
+  @loads.entry_list().sum(entry => which.in_lots(entry.value.lots))
+}
+
 pub fn Bench.new() -> Bench { Bench {} }
 
 pub fn Bench.set_down(edit self, take load: Load, wall: Wall) {
   proved require @is_up_to_date(wall)
   claim @is_up_to_date(wall)
   claim @loads.size == old @loads.size + 1
+  claim every which: Selection {
+    @items(which) == (old self).items(which) + which.in_lots(load.lots)
+  }
 
   ticket = @next_ticket
   if load.lots.any(lot => wall.has_had_cubby(lot.order)) {
@@ -81,6 +88,11 @@ pub fn Bench.pick_up(edit self, wall: Wall) -> Load? {
   claim if result is none and @is_up_to_date(wall) { @is_stuck(wall) }
   claim if result is none { identical(@loads, old @loads) }
   claim if result is not none { @loads.size == old @loads.size - 1 }
+  claim if result is some(load) {
+    every which: Selection {
+      @items(which) == (old self).items(which) - which.in_lots(load.lots)
+    }
+  }
 
   if wall.has_free_cubby() { @pick_up_first() } else { @pick_up_workable() }
 }

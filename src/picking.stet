@@ -82,6 +82,11 @@ pub type Picking {
     any bin in @bins { bin.went_for(shortage, @shortage_delay) }
   }
   claim @empty_bins >= 0
+  claim every method except [finish_walks, pick, walk] {
+    if succeeds {
+      every which: Selection { @delivered(which) == (old self).delivered(which) }
+    }
+  }
   claim every method except [plan] {
     every which: Selection { planned(which, @bins) == planned(which, old @bins) }
   }
@@ -99,6 +104,11 @@ pub spec fn Picking.overlooks_nothing(self) -> Bool {
   every which: Selection { @overlooked(which) == 0 }
 }
 
+// How many items the pickers have brought to the wall.
+pub spec fn Picking.delivered(self, which: Selection) -> Int {
+  which.in_lots(@taken) - @crew.tasks.items().sum(task => which.in_lots(task.job.load.lots))
+}
+
 // The containers that are empty, or that a picker is carrying.
 pub spec fn Picking.containers(self) -> Int { @empty_bins + @crew.busy_count() }
 
@@ -114,6 +124,7 @@ pub spec fn Picking.is_at_standstill(self) -> Bool {
 pub fn Picking.new(scenario: Scenario) -> Picking {
   proved require scenario.is_valid()
   claim result.overlooks_nothing()
+  claim every which: Selection { result.delivered(which) == 0 }
 
   Picking {
     pickers: scenario.pickers,
@@ -222,6 +233,11 @@ pub fn Picking.finish_walks(edit self, now: Nanos) -> List<Load> {
   claim @shortages[..@confirmed] == old @shortages[..old @confirmed]
   claim if succeeds { @is_on_time(now) }
   claim if succeeds and (old self).overlooks_nothing() { @overlooks_nothing() }
+  claim if succeeds {
+    every which: Selection {
+      @delivered(which) == (old self).delivered(which) + which.in_loads(result)
+    }
+  }
 
   // The delay starts when the picker finds the shelf empty.
   claim (old @shortages).is_prefix_of(@shortages)
@@ -231,6 +247,10 @@ pub fn Picking.finish_walks(edit self, now: Nanos) -> List<Load> {
 
   var delivered = List<Load>()
   while @crew.take_ended(now) is some(task) {
+    invariant every which: Selection {
+      @delivered(which) == (old self).delivered(which) + which.in_loads(delivered)
+    }
+
     bin = task.job.load.bin
     if task.job.stop < @bins[bin].pick_list.size {
       @pick(task.worker, task.job, now)
@@ -250,6 +270,7 @@ fn Picking.pick(edit self, picker: Int, take trip: Trip, now: Nanos) {
   claim if succeeds {
     every which: Selection {
       @overlooked(which) == (old self).overlooked(which) - which.in_lots(trip.to_visit)
+        and @delivered(which) == (old self).delivered(which) - which.in_lots(trip.load.lots)
     }
   }
 
@@ -277,6 +298,7 @@ fn Picking.walk(edit self, picker: Int, take trip: Trip, from: Point, leaves_at:
   claim if succeeds {
     every which: Selection {
       @overlooked(which) == (old self).overlooked(which) - which.in_lots(trip.to_visit)
+        and @delivered(which) == (old self).delivered(which) - which.in_lots(trip.load.lots)
     }
   }
 

@@ -3,7 +3,7 @@
 import ./bench { Bench }
 import ./clock
 import ./crew { Crew }
-import ./lots { Load, Lot }
+import ./lots { Load, Lot, Selection }
 import ./scenario { Nanos, Sorter }
 import ./wall { Wall }
 
@@ -24,6 +24,19 @@ pub type Sorting {
 // The containers that are queued, on the bench or with a sorter.
 pub spec fn Sorting.containers(self) -> Int { @queue.size + @bench.loads.size + @crew.busy_count() }
 
+// How many items are in those containers, or on their way from one to a cubby.
+pub spec fn Sorting.items(self, which: Selection) -> Int {
+  which.in_loads(@queue.items())
+    + @bench.items(which)
+    + @crew.tasks.items().sum(task => task.job.items(which))
+}
+
+spec fn Put.items(self, which: Selection) -> Int { which.in_lots(@load.lots) + which.in_lot(@lot) }
+
+pub spec fn Sorting.has_same_items(self, earlier: Sorting) -> Bool {
+  every which: Selection { @items(which) == earlier.items(which) }
+}
+
 pub spec fn Sorting.is_on_time(self, now: Nanos) -> Bool { @crew.is_on_time(now) }
 
 // No sorter is working, the queue can't move up, and nothing within reach has anywhere to go.
@@ -41,6 +54,7 @@ pub fn Sorting.new(sorters: [Sorter], reach: Int) -> Sorting {
 
 pub fn Sorting.enqueue(edit self, take loads: List<Load>) {
   claim @containers() == (old self).containers() + loads.size
+  claim @queue.items() == old @queue.items() + loads
 
   for load in take loads { @queue.push_back(load) }
 }
@@ -50,11 +64,14 @@ pub fn Sorting.start_puts(edit self, edit wall: Wall, now: Nanos) {
   proved require @bench.is_up_to_date(wall), wall.time <= now
   claim @bench.is_up_to_date(wall), wall.time <= now
   claim if succeeds and @next_end() is none { @is_at_standstill(wall) }
-  claim if succeeds { @containers() == (old self).containers() }
+  claim if succeeds {
+    @containers() == (old self).containers() and @has_same_items(old self)
+  }
+
   claim if (old self).is_on_time(now) { @is_on_time(now) }
 
   while @bench.loads.size + @crew.busy_count() < @reach and @queue.pop_front() is some(load) {
-    invariant @containers() == (old self).containers()
+    invariant @containers() == (old self).containers(), @has_same_items(old self)
 
     @bench.set_down(load, wall)
   }
@@ -62,39 +79,70 @@ pub fn Sorting.start_puts(edit self, edit wall: Wall, now: Nanos) {
   while @crew.has_idle() and @bench.pick_up(wall) is some(load) {
     invariant @crew.busy_count() > 0 or @queue.is_empty() or @bench.loads.size >= @reach
     invariant @bench.loads.size + @crew.busy_count() <= @reach
-    invariant @containers() == (old self).containers()
+    invariant @containers() == (old self).containers(), @has_same_items(old self)
     invariant if (old self).is_on_time(now) { @is_on_time(now) }
 
     @start_put(@crew.call(), load, edit wall, now)
   }
 }
 
-// Each sorter who has finished a put carries on with the same bin, or else sets it down. Returns
-// the bins that were emptied.
+// Ends the puts that are due, and returns the bins that were emptied.
 pub fn Sorting.finish_puts(edit self, edit wall: Wall, now: Nanos) -> List<Int> {
   proved require @bench.is_up_to_date(wall), wall.time <= now
   claim @bench.is_up_to_date(wall), wall.time <= now
   claim if succeeds { @is_on_time(now) }
   claim if succeeds { @containers() + result.size == (old self).containers() }
 
+  // What leaves the bins is just what reaches the cubbies.
+  claim if succeeds {
+    every which: Selection {
+      @items(which) + which.in_lots(wall.sorted)
+        == (old self).items(which) + which.in_lots(old wall.sorted)
+    }
+  }
+
   var emptied = List<Int>()
   while @crew.take_ended(now) is some(task) {
-    invariant @bench.is_up_to_date(wall)
+    invariant @bench.is_up_to_date(wall), wall.time <= now
     invariant @containers() + emptied.size == (old self).containers()
+    invariant every which: Selection {
+      @items(which) + which.in_lots(wall.sorted)
+        == (old self).items(which) + which.in_lots(old wall.sorted)
+    }
 
     sorter = task.worker
     Put { load, lot } = take task.job
     wall.put(lot, now)
-
-    if first_accepted(load, wall) is not none {
-      @start_put(sorter, load, edit wall, now)
-    } else {
-      @crew.dismiss(sorter)
-      if load.lots.is_empty() { emptied.push(load.bin) } else { @bench.set_down(load, wall) }
-    }
+    if @carry_on(sorter, load, edit wall, now) is some(bin) { emptied.push(bin) }
   }
 
   emptied
+}
+
+// Has a sorter go on with the same bin, or else set it down. Returns its number if it's empty.
+fn Sorting.carry_on(edit self, sorter: Int, take load: Load, edit wall: Wall, now: Nanos) -> Int? {
+  proved require @bench.is_up_to_date(wall), wall.time <= now
+  proved require @bench.loads.size + @crew.busy_count() < @reach
+  claim @bench.is_up_to_date(wall), wall.time <= now, wall.sorted == old wall.sorted
+  claim if succeeds {
+    @containers() == (old self).containers() + Int(result is none)
+  }
+
+  claim if succeeds {
+    every which: Selection {
+      @items(which) == (old self).items(which) + which.in_lots(load.lots)
+    }
+  }
+
+  if first_accepted(load, wall) is not none {
+    @start_put(sorter, load, edit wall, now)
+    return none
+  }
+
+  @crew.dismiss(sorter)
+  if load.lots.is_empty() { return load.bin }
+  @bench.set_down(load, wall)
+  none
 }
 
 pub fn Sorting.next_end(self) -> Nanos? { @crew.next_end() }
@@ -106,6 +154,11 @@ fn Sorting.start_put(edit self, sorter: Int, take load: Load, edit wall: Wall, n
   claim if (old self).is_on_time(now) { @is_on_time(now) }
   claim if succeeds { @crew.busy_count() == old @crew.busy_count() + 1 }
   claim identical(@queue, old @queue), identical(@bench.loads, old @bench.loads)
+  claim if succeeds {
+    every which: Selection {
+      @items(which) == (old self).items(which) + which.in_lots(load.lots)
+    }
+  }
 
   at = first_accepted(load, wall) else panic("a sorter only holds a bin that has something to put")
   lot = load.lots.remove(at)

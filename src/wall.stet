@@ -98,6 +98,7 @@ pub type Wall {
       0 <= stay.cubby < @cubbies.size and stay.since <= (progress.packed_at else @time) <= @time
     }
   }
+  claim every progress in @orders { progress.wanted >= 1 }
   // The counts stand for real items, and a cubby has the very ones that were sorted for its order.
   claim every order, progress in @orders {
     progress.present == Selection { order }.in_lots(@sorted)
@@ -139,6 +140,8 @@ pub spec fn wanted_items(wall: Wall) -> [Int] { wall.orders.map(progress => prog
 
 // `wanted` has the number of items in each order.
 pub fn Wall.new(capacity: Int, wanted: [Int]) -> Wall {
+  proved require every items in wanted { items >= 1 }
+
   Wall { capacity, orders: wanted.map(items => Progress { wanted: items }) }
 }
 

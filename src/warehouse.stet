@@ -1,8 +1,10 @@
 // Runs release, picking, sorting and packing on one clock, which jumps from event to event.
 
+part accounts
+
 import ./lots { Selection, counts_one_order }
 import ./packing { Packing }
-import ./picking { Picking, planned }
+import ./picking { Bin, Picking, planned, sent_for }
 import ./release { Backlog, releases_once }
 import ./scenario { Nanos, Order, Scenario }
 import ./sorting { Sorting }
@@ -29,7 +31,7 @@ pub type Warehouse {
   claim @sorting.reach == @scenario.equipment.reach
   claim @backlog.policy == @scenario.policy, @backlog.released_at.size == @scenario.orders.size
   claim @picking.stocked == @scenario.shelves, @picking.shortage_delay == @scenario.shortage_delay
-  claim every method { wanted_items(@wall) == wanted_items(old @wall) }
+  claim wanted_items(@wall) == @scenario.orders.map(order => order.lines.sum(line => line.quantity))
 
 // No worker or bin can make progress without intervention.
 pub spec fn Warehouse.is_at_standstill(self) -> Bool {
@@ -39,11 +41,22 @@ pub spec fn Warehouse.is_at_standstill(self) -> Bool {
     and @packing.is_at_standstill(@wall)
 }
 
+pub spec fn Warehouse.has_stopped(self) -> Bool { @is_at_standstill() and @is_consistent() }
+
+// Says that the items from this shelf that reached the order's cubby, and those that were declared
+// short, are as many as it asked for.
+pub spec fn Warehouse.is_filled(self, order: Int, shelf: Int) -> Bool {
+  which = Selection { order, shelf }
+  which.in_lots(@wall.sorted) + which.in_shortages(@wall.written_off)
+    == which.in_orders([order], @scenario.orders)
+}
+
 pub spec fn Warehouse.is_consistent(self) -> Bool {
   @sorting.bench.is_up_to_date(@wall)
     and @packing.agrees_with(@wall)
     and @wall.time <= @now
     and @has_every_container()
+    and @has_every_item()
     and @has_planned_what_was_released()
     and @picking.overlooks_nothing()
     and @wall.written_off == @picking.shortages[..@picking.confirmed]
@@ -55,22 +68,10 @@ pub spec fn Warehouse.has_planned_what_was_released(self) -> Bool {
   }
 }
 
-pub proof fn plans_each_order(warehouse: Warehouse) {
-  require warehouse.has_planned_what_was_released()
-  claim every order, released_at in warehouse.backlog.released_at {
-    every shelf: Int? {
-      which = Selection { order, shelf }
-      ordered = which.in_order(order, warehouse.scenario.orders[order].lines)
-      planned(which, warehouse.picking.bins) == if released_at is none { 0 } else { ordered }
-    }
-  } by {
-    releases_once(warehouse.backlog, order)
-    counts_one_order(
-      Selection { order, shelf },
-      order,
-      warehouse.backlog.released_orders(),
-      warehouse.scenario.orders,
-    )
+// No item is lost or invented between a picker and a cubby.
+pub spec fn Warehouse.has_every_item(self) -> Bool {
+  every which: Selection {
+    @picking.delivered(which) == @sorting.items(which) + which.in_lots(@wall.sorted)
   }
 }
 
@@ -93,11 +94,6 @@ pub fn Warehouse.new(scenario: Scenario) -> Warehouse {
     result.scenario == scenario and result.is_consistent() and result.is_on_time()
   }
 
-  claim if succeeds {
-    wanted_items(result.wall)
-      == scenario.orders.map(order => order.lines.sum(line => line.quantity))
-  }
-
   scenario.validate()
   wanted = scenario.orders.map(order => order.lines.sum(line => line.quantity))
   Warehouse {
@@ -113,7 +109,16 @@ pub fn Warehouse.new(scenario: Scenario) -> Warehouse {
 // Runs until nothing more can happen.
 pub fn Warehouse.run(edit self, orders: [Order]) {
   proved require orders == @scenario.orders, @is_consistent(), @is_on_time()
-  claim if succeeds { @is_at_standstill() and @is_consistent() }
+  claim if succeeds { @has_stopped() }
+
+  // From each shelf, a finished order got just what it asked for, less what's officially short.
+  claim if succeeds {
+    every order, progress in @wall.orders {
+      every shelf: Int { not progress.is_finished() or @is_filled(order, shelf) }
+    }
+  } by {
+    fills_finished_order(self, order, shelf)
+  }
 
   loop {
     @start_work(orders)
@@ -144,8 +149,32 @@ fn Warehouse.finish_work(edit self) {
   claim if succeeds { @is_consistent() and @is_on_time() }
 
   @packing.finish_orders(edit @wall, @now)
+  @finish_walks()
+  @declare_shortages()
+  @finish_puts()
+}
+
+fn Warehouse.finish_walks(edit self) {
+  proved require @is_consistent()
+  claim if succeeds { @is_consistent() and @picking.is_on_time(@now) }
+
   @sorting.enqueue(@picking.finish_walks(@now))
+}
+
+fn Warehouse.declare_shortages(edit self) {
+  proved require @is_consistent()
+  claim @is_consistent(), (@picking.next_confirmation() else @now) >= @now
+  claim if (old @picking).is_on_time(@now) { @picking.is_on_time(@now) }
+
   while @picking.confirm_shortage(@now) is some(shortage) { @wall.declare_short(shortage, @now) }
+}
+
+fn Warehouse.finish_puts(edit self) {
+  proved require @is_consistent()
+  claim if succeeds { @is_consistent() and @sorting.is_on_time(@now) }
+  claim @picking.next_confirmation() == (old @picking).next_confirmation()
+  claim if (old @picking).is_on_time(@now) { @picking.is_on_time(@now) }
+
   @picking.recycle_all(@sorting.finish_puts(edit @wall, @now), @now)
 }
 

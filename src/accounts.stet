@@ -1,0 +1,88 @@
+// Adds up the books of a warehouse that has stopped. These are all proofs, and none of it runs.
+
+part of warehouse
+
+// How many items are on the bench, in the queue, or on a pick list that nobody has set out with.
+pub spec fn Warehouse.left_in_bins(self, which: Selection) -> Int {
+  @sorting.bench.items(which)
+    + which.in_loads(@sorting.queue.items())
+    + planned(which, @picking.bins[@picking.sent..])
+}
+
+proof fn plans_order(warehouse: Warehouse, order: Int, shelf: Int?) {
+  require warehouse.has_planned_what_was_released(), 0 <= order < warehouse.scenario.orders.size
+
+  spec which = Selection { order, shelf }
+  spec ordered = which.in_order(order, warehouse.scenario.orders[order].lines)
+  claim planned(which, warehouse.picking.bins)
+    == if warehouse.backlog.released_at[order] is none { 0 } else { ordered }
+
+  releases_once(warehouse.backlog, order)
+  counts_one_order(which, order, warehouse.backlog.released_orders(), warehouse.scenario.orders)
+}
+
+pub proof fn plans_each_order(warehouse: Warehouse) {
+  require warehouse.has_planned_what_was_released()
+  claim every order, released_at in warehouse.backlog.released_at {
+    every shelf: Int? {
+      which = Selection { order, shelf }
+      ordered = which.in_order(order, warehouse.scenario.orders[order].lines)
+      planned(which, warehouse.picking.bins) == if released_at is none { 0 } else { ordered }
+    }
+  } by {
+    plans_order(warehouse, order, shelf)
+  }
+}
+
+// Every item on a pick list is in a cubby or a parcel, officially short, or left in a bin.
+proof fn accounts_for_items(warehouse: Warehouse, which: Selection) {
+  require warehouse.has_stopped()
+  claim planned(which, warehouse.picking.bins)
+    == which.in_lots(warehouse.wall.sorted)
+      + which.in_shortages(warehouse.wall.written_off)
+      + warehouse.left_in_bins(which)
+
+  splits_at_sent(which, warehouse.picking.bins, warehouse.picking.sent)
+}
+
+proof fn splits_at_sent(which: Selection, bins: [Bin], sent: Int) {
+  require 0 <= sent <= bins.size,
+    every number, bin in bins { (bin.sent_at is not none) == (number < sent) }
+  claim planned(which, bins) == sent_for(which, bins) + planned(which, bins[sent..])
+
+  prove sent_for(which, bins[..sent]) == planned(which, bins[..sent])
+  prove sent_for(which, bins[sent..]) == 0
+}
+
+// What a released order is missing is left in bins, and any other order hasn't been touched.
+pub proof fn accounts_for_order(warehouse: Warehouse, order: Int) {
+  require warehouse.has_stopped(), 0 <= order < warehouse.wall.orders.size
+
+  spec progress = warehouse.wall.orders[order]
+  spec left = warehouse.left_in_bins(Selection { order })
+  claim left >= 0
+  claim if warehouse.backlog.released_at[order] is none {
+    left == 0 and progress.present == 0 and progress.short == 0
+  } else {
+    left == progress.wanted - progress.present - progress.short
+  }
+
+  plans_order(warehouse, order, none)
+  accounts_for_items(warehouse, Selection { order })
+}
+
+proof fn shelf_is_part_of_order(warehouse: Warehouse, order: Int, shelf: Int) {
+  claim 0
+    <= warehouse.left_in_bins(Selection { order, shelf })
+    <= warehouse.left_in_bins(Selection { order })
+}
+
+proof fn fills_finished_order(warehouse: Warehouse, order: Int, shelf: Int) {
+  require warehouse.has_stopped(), 0 <= order < warehouse.wall.orders.size
+  claim if warehouse.wall.orders[order].is_finished() { warehouse.is_filled(order, shelf) }
+
+  accounts_for_order(warehouse, order)
+  shelf_is_part_of_order(warehouse, order, shelf)
+  plans_order(warehouse, order, shelf)
+  accounts_for_items(warehouse, Selection { order, shelf })
+}

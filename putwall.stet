@@ -6,7 +6,9 @@ import ./src/lots { Selection, Shortage }
 import ./src/picking { Bin, planned, sent_for, shortages_match_stock }
 import ./src/scenario { Equipment, Nanos, Problem, Scenario }
 import ./src/wall { Progress, Stay, take_turns }
-import ./src/warehouse { Warehouse, plans_each_order }
+import ./src/warehouse {
+  Warehouse, accounts_for_order, only_the_limit_holds_orders_back, plans_each_order,
+}
 
 // How far an order got. The first three are only seen after a gridlock.
 pub type Status = unreleased | released | on_wall | packed | all_short
@@ -49,6 +51,15 @@ export fn simulate(scenario: Scenario) -> Report fails Problem {
     Equipment { reach, bins, .. } = scenario.equipment
     (jam.queued_bins.is_empty() or jam.blocking_bins.size == reach)
       and (jam.unpicked_bins.is_empty() or jam.blocking_bins.size + jam.queued_bins.size == bins)
+  }
+
+  // An order is only left unreleased if the limit on open orders has no room for another batch.
+  claim if succeeds {
+    open = result.orders.count(order => order.status is :released | :on_wall)
+    unreleased = result.orders.count(order => order.released_at is none)
+    unreleased == 0
+      or (scenario.policy.max_open_orders is some(limit)
+        and open <= limit < open + min(unreleased, scenario.policy.batch_size))
   }
 
   // A finished order has all that the customer asked for, apart from what's officially short.
@@ -124,11 +135,9 @@ export fn simulate(scenario: Scenario) -> Report fails Problem {
   warehouse.run(scenario.orders) catch clock.Overflow(_) { fail Problem.clock_overflow }
   proof shortages_match_stock(warehouse.picking)
   proof plans_each_order(warehouse)
+  proof only_the_limit_holds_orders_back(warehouse)
 
-  orders = List.filled_by(
-    scenario.orders.size,
-    order => order_report(warehouse.wall.orders[order], warehouse.backlog.released_at[order]),
-  )
+  orders = order_reports(warehouse)
   is_stuck = warehouse.wall.orders.any(progress => not progress.is_finished())
   Report {
     orders,
@@ -137,6 +146,29 @@ export fn simulate(scenario: Scenario) -> Report fails Problem {
     ended_at: warehouse.last_progress_at,
     gridlock: if is_stuck { gridlock.explain(warehouse) } else { none },
   }
+}
+
+fn order_reports(warehouse: Warehouse) -> List<OrderReport> {
+  proved require warehouse.has_stopped()
+  claim result.size == warehouse.wall.orders.size
+  claim every order, report in result {
+    report == order_report(warehouse.wall.orders[order], warehouse.backlog.released_at[order])
+  }
+
+  claim result.count(order => order.status is :released | :on_wall) == warehouse.open_orders()
+  claim result.count(order => order.released_at is none) == result.size - warehouse.backlog.released
+
+  prove every order, progress in warehouse.wall.orders {
+    warehouse.backlog.released_at[order] is not none
+      or (progress.stay is none and progress.short == 0)
+  } by {
+    accounts_for_order(warehouse, order)
+  }
+
+  List.filled_by(
+    warehouse.wall.orders.size,
+    order => order_report(warehouse.wall.orders[order], warehouse.backlog.released_at[order]),
+  )
 }
 
 fn order_report(progress: Progress, released_at: Nanos?) -> OrderReport {

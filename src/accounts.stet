@@ -86,3 +86,53 @@ proof fn fills_finished_order(warehouse: Warehouse, order: Int, shelf: Int) {
   plans_order(warehouse, order, shelf)
   accounts_for_items(warehouse, Selection { order, shelf })
 }
+
+// Says that an order has been released, and isn't finished.
+pub spec fn Warehouse.is_open(self, order: Int) -> Bool {
+  @backlog.released_at.get(order) is some(some(_))
+    and @wall.orders.get(order) is some(progress)
+    and not progress.is_finished()
+}
+
+pub spec fn Warehouse.open_orders(self) -> Int {
+  range_list(0, @wall.orders.size).count(order => @is_open(order))
+}
+
+proof fn counts_open_orders(warehouse: Warehouse) {
+  require warehouse.has_stopped()
+  claim warehouse.backlog.released - warehouse.wall.finished == warehouse.open_orders()
+
+  prove every order, progress in warehouse.wall.orders {
+    if progress.is_finished() { warehouse.backlog.released_at[order] is not none }
+  } by {
+    accounts_for_order(warehouse, order)
+  }
+
+  counts_open_up_to(warehouse, warehouse.wall.orders.size)
+}
+
+proof fn counts_open_up_to(warehouse: Warehouse, end: Int) {
+  require 0 <= end <= warehouse.wall.orders.size
+  require every order, progress in warehouse.wall.orders {
+    if progress.is_finished() { warehouse.backlog.released_at[order] is not none }
+  }
+
+  claim warehouse.backlog.released_at[..end].count(time => time is not none)
+    == warehouse.wall.orders[..end].count(progress => progress.is_finished())
+      + range_list(0, end).count(order => warehouse.is_open(order))
+
+  if end > 0 { counts_open_up_to(warehouse, end - 1) }
+}
+
+pub proof fn only_the_limit_holds_orders_back(warehouse: Warehouse) {
+  require warehouse.has_stopped()
+
+  spec policy = warehouse.scenario.policy
+  spec open = warehouse.open_orders()
+  spec unreleased = warehouse.wall.orders.size - warehouse.backlog.released
+  claim open <= (policy.max_open_orders else open)
+  claim unreleased == 0
+    or (policy.max_open_orders is some(limit) and limit < open + min(unreleased, policy.batch_size))
+
+  counts_open_orders(warehouse)
+}

@@ -7,8 +7,8 @@ type Arrival { order: Int, placed_at: Nanos }
 
 pub type Backlog {
   pub readonly policy: Policy,
-  arrivals: List<Arrival>,  // Every order, oldest first.
-  released: Size = 0,       // How many of those have been released.
+  arrivals: List<Arrival>,          // Every order, oldest first.
+  pub readonly released: Size = 0,  // How many of those have been released.
   last_batch_at: Nanos? = none,
   pub readonly released_at: List<Nanos?>,  // By order.
 }
@@ -23,6 +23,13 @@ pub type Backlog {
   claim every at, arrival in @arrivals {
     (@released_at[arrival.order] is not none) == (at < @released)
   }
+  claim @released == @released_at.count(time => time is not none)
+
+// The limit on open orders has room for all that have been released.
+pub spec fn Backlog.is_within_limit(self, finished: Int) -> Bool {
+  limit = @policy.max_open_orders else return true
+  @released - finished <= limit
+}
 
 pub spec fn Backlog.released_orders(self) -> [Int] {
   @arrivals[..@released].map(arrival => arrival.order)
@@ -78,9 +85,20 @@ pub fn Backlog.can_release(self, now: Nanos, finished: Int) -> Bool {
 pub fn Backlog.release(edit self, now: Nanos) -> List<Int> {
   claim @released_orders() == (old self).released_orders() + result
   claim @released_at.size == old @released_at.size
+  claim every finished: Int {
+    if (old self).can_release(now, finished) returns true { @is_within_limit(finished) }
+  }
 
   batch = @next_batch(now).map(arrival => arrival.order)
-  for order in batch { @released_at[order] = now }
+  for done, order in batch {
+    invariant @released_at.count(time => time is not none) == @released + done
+    invariant every at, arrival in @arrivals {
+      (@released_at[arrival.order] is not none) == (at < @released + done)
+    }
+
+    @released_at[order] = now
+  }
+
   @released += batch.size
   @last_batch_at = now
   batch

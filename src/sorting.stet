@@ -37,6 +37,16 @@ pub spec fn Sorting.has_same_items(self, earlier: Sorting) -> Bool {
   every which: Selection { @items(which) == earlier.items(which) }
 }
 
+// The bench knows which orders have a cubby, and a cubby is only reserved for an item that's
+// coming.
+pub spec fn Sorting.agrees_with(self, wall: Wall) -> Bool {
+  @bench.is_up_to_date(wall) and every order, progress in wall.orders {
+    progress.stay is none
+      or progress.present > 0
+      or any task in @crew.tasks.items() { task.job.lot.order == order }
+  }
+}
+
 pub spec fn Sorting.is_on_time(self, now: Nanos) -> Bool { @crew.is_on_time(now) }
 
 // No sorter is working, the queue can't move up, and nothing within reach has anywhere to go.
@@ -61,8 +71,8 @@ pub fn Sorting.enqueue(edit self, take loads: List<Load>) {
 
 // Moves the queue up, and gives each idle sorter the first bin that has something for the wall.
 pub fn Sorting.start_puts(edit self, edit wall: Wall, now: Nanos) {
-  proved require @bench.is_up_to_date(wall), wall.time <= now
-  claim @bench.is_up_to_date(wall), wall.time <= now
+  proved require @agrees_with(wall), wall.time <= now
+  claim if succeeds { @agrees_with(wall) }, wall.time <= now
   claim if succeeds and @next_end() is none { @is_at_standstill(wall) }
   claim if succeeds {
     @containers() == (old self).containers() and @has_same_items(old self)
@@ -88,8 +98,8 @@ pub fn Sorting.start_puts(edit self, edit wall: Wall, now: Nanos) {
 
 // Ends the puts that are due, and returns the bins that were emptied.
 pub fn Sorting.finish_puts(edit self, edit wall: Wall, now: Nanos) -> List<Int> {
-  proved require @bench.is_up_to_date(wall), wall.time <= now
-  claim @bench.is_up_to_date(wall), wall.time <= now
+  proved require @agrees_with(wall), wall.time <= now
+  claim if succeeds { @agrees_with(wall) }, wall.time <= now
   claim if succeeds { @is_on_time(now) }
   claim if succeeds { @containers() + result.size == (old self).containers() }
 
@@ -103,7 +113,7 @@ pub fn Sorting.finish_puts(edit self, edit wall: Wall, now: Nanos) -> List<Int> 
 
   var emptied = List<Int>()
   while @crew.take_ended(now) is some(task) {
-    invariant @bench.is_up_to_date(wall), wall.time <= now
+    invariant @agrees_with(wall), wall.time <= now
     invariant @containers() + emptied.size == (old self).containers()
     invariant every which: Selection {
       @items(which) + which.in_lots(wall.sorted)
@@ -121,9 +131,9 @@ pub fn Sorting.finish_puts(edit self, edit wall: Wall, now: Nanos) -> List<Int> 
 
 // Has a sorter go on with the same bin, or else set it down. Returns its number if it's empty.
 fn Sorting.carry_on(edit self, sorter: Int, take load: Load, edit wall: Wall, now: Nanos) -> Int? {
-  proved require @bench.is_up_to_date(wall), wall.time <= now
+  proved require @agrees_with(wall), wall.time <= now
   proved require @bench.loads.size + @crew.busy_count() < @reach
-  claim @bench.is_up_to_date(wall), wall.time <= now, wall.sorted == old wall.sorted
+  claim if succeeds { @agrees_with(wall) }, wall.time <= now, wall.sorted == old wall.sorted
   claim if succeeds {
     @containers() == (old self).containers() + Int(result is none)
   }
@@ -148,9 +158,9 @@ fn Sorting.carry_on(edit self, sorter: Int, take load: Load, edit wall: Wall, no
 pub fn Sorting.next_end(self) -> Nanos? { @crew.next_end() }
 
 fn Sorting.start_put(edit self, sorter: Int, take load: Load, edit wall: Wall, now: Nanos) {
-  proved require @bench.is_up_to_date(wall), wall.time <= now
+  proved require @agrees_with(wall), wall.time <= now
   proved require @bench.loads.size + @crew.busy_count() < @reach
-  claim @bench.is_up_to_date(wall), wall.time <= now
+  claim if succeeds { @agrees_with(wall) }, wall.time <= now
   claim if (old self).is_on_time(now) { @is_on_time(now) }
   claim if succeeds { @crew.busy_count() == old @crew.busy_count() + 1 }
   claim identical(@queue, old @queue), identical(@bench.loads, old @bench.loads)

@@ -98,7 +98,11 @@ pub type Wall {
       0 <= stay.cubby < @cubbies.size and stay.since <= (progress.packed_at else @time) <= @time
     }
   }
+  // The count that the limit on open orders goes by is right.
+  claim @finished == @orders.count(progress => progress.is_finished())
   claim every progress in @orders { progress.wanted >= 1 }
+  claim every order in @ready { @orders[order].present > 0 }
+  claim every order in @being_packed { @orders[order].present > 0 }
   // The counts stand for real items, and a cubby has the very ones that were sorted for its order.
   claim every order, progress in @orders {
     progress.present == Selection { order }.in_lots(@sorted)
@@ -112,6 +116,7 @@ pub type Wall {
     0 <= shortage.lot.order < @orders.size
       and shortage.official_at <= (@orders[shortage.lot.order].packed_at else @time)
   }
+  claim every method { @finished >= old @finished }
   // What the customers ordered never changes.
   claim every method { wanted_items(self) == wanted_items(old self) }
 

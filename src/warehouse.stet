@@ -52,9 +52,10 @@ pub spec fn Warehouse.is_filled(self, order: Int, shelf: Int) -> Bool {
 }
 
 pub spec fn Warehouse.is_consistent(self) -> Bool {
-  @sorting.bench.is_up_to_date(@wall)
+  @sorting.agrees_with(@wall)
     and @packing.agrees_with(@wall)
     and @wall.time <= @now
+    and @backlog.is_within_limit(@wall.finished)
     and @has_every_container()
     and @has_every_item()
     and @has_planned_what_was_released()

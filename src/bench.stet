@@ -43,12 +43,21 @@ pub spec fn Bench.items(self, which: Selection) -> Int {
   @loads.entry_list().sum(entry => which.in_lots(entry.value.lots))
 }
 
+pub spec fn Bench.copies_of(self, bin: Int) -> Int {
+  @loads.entry_list().count(entry => entry.value.bin == bin)
+}
+
 pub fn Bench.new() -> Bench { Bench {} }
 
 pub fn Bench.set_down(edit self, take load: Load, wall: Wall) {
   proved require @is_up_to_date(wall)
   claim @is_up_to_date(wall)
   claim @loads.size == old @loads.size + 1
+  claim every bin: Int {
+    @copies_of(bin) == (old self).copies_of(bin) + Int(bin == load.bin)
+  }
+
+  claim every ticket, other in @loads { other == load or (old @loads).get(ticket) == other }
   claim every which: Selection {
     @items(which) == (old self).items(which) + which.in_lots(load.lots)
   }
@@ -88,6 +97,17 @@ pub fn Bench.pick_up(edit self, wall: Wall) -> Load? {
   claim if result is none and @is_up_to_date(wall) { @is_stuck(wall) }
   claim if result is none { identical(@loads, old @loads) }
   claim if result is not none { @loads.size == old @loads.size - 1 }
+  claim every ticket, other in @loads { (old @loads).get(ticket) == other }
+  claim if result is some(load) {
+    any _, other in old @loads { other == load }
+  }
+
+  claim if result is some(load) {
+    every bin: Int {
+      @copies_of(bin) == (old self).copies_of(bin) - Int(bin == load.bin)
+    }
+  }
+
   claim if result is some(load) {
     every which: Selection {
       @items(which) == (old self).items(which) - which.in_lots(load.lots)

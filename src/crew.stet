@@ -46,7 +46,11 @@ pub fn Crew.next_end(self) -> Nanos? { @tasks.peek()?.ends_at }
 
 // Removes a task that has ended. If several end together, the worker who's listed first goes first.
 pub fn Crew.take_ended(edit self, now: Nanos) -> Task<Job>? {
-  claim if result is none { @is_on_time(now) }
+  claim if result is some(task) {
+    task.ends_at <= now and is_permutation(@tasks.items() + [task], (old @tasks).items())
+  } else {
+    @is_on_time(now) and identical(self, old self)
+  }
 
   if (try @next_end()) > now { return none }
   @tasks.pop(ends_sooner)

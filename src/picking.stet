@@ -40,10 +40,16 @@ pub spec fn sent_for(which: Selection, bins: [Bin]) -> Int {
   bins.sum(bin => if bin.sent_at is none { 0 } else { which.in_lots(bin.pick_list) })
 }
 
+// Says that a load has its own bin's number, since everything in it is on that bin's pick list.
+pub spec fn is_listed_in(load: Load, bins: [Bin]) -> Bool {
+  bins.get(load.bin) is some(bin) and every lot in load.lots { bin.lists(lot) }
+}
+
 spec fn Trip.follows(self, bins: [Bin], now: Nanos) -> Bool {
   bins.get(@load.bin) is some(bin)
     and is_by(bin.sent_at, now)
     and 0 <= @stop <= bin.pick_list.size
+    and is_listed_in(@load, bins)
     and @to_visit == bin.pick_list[@stop..]
 }
 
@@ -82,9 +88,25 @@ pub type Picking {
     any bin in @bins { bin.went_for(shortage, @shortage_delay) }
   }
   claim @empty_bins >= 0
+  claim every bin in @bins[@sent..] { bin.emptied_at is none }
+  claim every method {
+    every number, bin in old @bins {
+      @bins.get(number) is some(same) and same.pick_list == bin.pick_list
+    }
+  }
+  claim every method except [pick, walk] {
+    if succeeds {
+      every which: Selection { @overlooked(which) == (old self).overlooked(which) }
+    }
+  }
   claim every method except [finish_walks, pick, walk] {
     if succeeds {
       every which: Selection { @delivered(which) == (old self).delivered(which) }
+    }
+  }
+  claim every method except [finish_walks, pick, walk, recycle, recycle_all] {
+    if succeeds {
+      every bin: Int { @handed_over(bin) == (old self).handed_over(bin) }
     }
   }
   claim every method except [plan] {
@@ -109,8 +131,26 @@ pub spec fn Picking.delivered(self, which: Selection) -> Int {
   which.in_lots(@taken) - @crew.tasks.items().sum(task => which.in_lots(task.job.load.lots))
 }
 
+// This is 1 for a bin that has come back and hasn't been emptied, and 0 for any other number.
+pub spec fn Picking.handed_over(self, bin: Int) -> Int {
+  is_in_use = 0 <= bin < @sent and @bins[bin].emptied_at is none
+  Int(is_in_use) - @crew.tasks.items().count(task => task.job.load.bin == bin)
+}
+
 // The containers that are empty, or that a picker is carrying.
 pub spec fn Picking.containers(self) -> Int { @empty_bins + @crew.busy_count() }
+
+// Says that a trip which had been taken from its picker is under way again.
+spec fn Picking.has_taken_on(self, trip: Trip, earlier: Picking) -> Bool {
+  @containers() == earlier.containers() + 1
+    and (every bin: Int {
+      @handed_over(bin) == earlier.handed_over(bin) - Int(bin == trip.load.bin)
+    })
+    and every which: Selection {
+      @overlooked(which) == earlier.overlooked(which) - which.in_lots(trip.to_visit)
+        and @delivered(which) == earlier.delivered(which) - which.in_lots(trip.load.lots)
+    }
+}
 
 pub spec fn Picking.is_on_time(self, now: Nanos) -> Bool { @crew.is_on_time(now) }
 
@@ -124,6 +164,7 @@ pub spec fn Picking.is_at_standstill(self) -> Bool {
 pub fn Picking.new(scenario: Scenario) -> Picking {
   proved require scenario.is_valid()
   claim result.overlooks_nothing()
+  claim every bin: Int { result.handed_over(bin) == 0 }
   claim every which: Selection { result.delivered(which) == 0 }
 
   Picking {
@@ -143,8 +184,6 @@ pub fn Picking.plan(edit self, batch: [Int], orders: [Order]) {
   claim every which: Selection {
     planned(which, @bins) == planned(which, old @bins) + which.in_orders(batch, orders)
   }
-
-  claim if (old self).overlooks_nothing() { @overlooks_nothing() }
 
   var route = List<Lot>()
   for done, order in batch {
@@ -168,7 +207,7 @@ pub fn Picking.plan(edit self, batch: [Int], orders: [Order]) {
 }
 
 fn cut_into_bins(route: [Lot], capacity: Int) -> List<Bin> {
-  claim every bin in result { bin.sent_at is none }
+  claim every bin in result { bin.sent_at is none and bin.emptied_at is none }
   claim every which: Selection { planned(which, result) == which.in_lots(route) }
 
   var bins = List<Bin>(), room = 0
@@ -206,16 +245,12 @@ pub fn Picking.send_pickers(edit self, now: Nanos) {
 
   claim if (old self).is_on_time(now) { @is_on_time(now) }
   claim if succeeds { @containers() == (old self).containers() }
-  claim if succeeds and (old self).overlooks_nothing() { @overlooks_nothing() }
 
   while @crew.has_idle() and @empty_bins > 0 and @sent < @bins.size { @send_picker(now) }
 }
 
 fn Picking.send_picker(edit self, now: Nanos) {
   proved require @empty_bins > 0
-  claim if succeeds {
-    every which: Selection { @overlooked(which) == (old self).overlooked(which) }
-  }
 
   picker = @crew.call()
   bin = @sent
@@ -229,10 +264,20 @@ fn Picking.send_picker(edit self, now: Nanos) {
 
 // Moves on each picker who has reached a shelf or the wall. Returns the bins that now need sorting.
 pub fn Picking.finish_walks(edit self, now: Nanos) -> List<Load> {
+  proved require every bin: Int { @handed_over(bin) >= 0 }
+  claim if succeeds {
+    every load in result { not load.lots.is_empty() and is_listed_in(load, @bins) }
+  }
+
+  claim if succeeds {
+    every bin: Int {
+      @handed_over(bin) == (old self).handed_over(bin) + result.count(load => load.bin == bin)
+    }
+  }
+
   claim if succeeds { @containers() + result.size == (old self).containers() }
   claim @shortages[..@confirmed] == old @shortages[..old @confirmed]
   claim if succeeds { @is_on_time(now) }
-  claim if succeeds and (old self).overlooks_nothing() { @overlooks_nothing() }
   claim if succeeds {
     every which: Selection {
       @delivered(which) == (old self).delivered(which) + which.in_loads(result)
@@ -247,8 +292,26 @@ pub fn Picking.finish_walks(edit self, now: Nanos) -> List<Load> {
 
   var delivered = List<Load>()
   while @crew.take_ended(now) is some(task) {
+    invariant every load in delivered { not load.lots.is_empty() and is_listed_in(load, @bins) }
+    invariant every number: Int {
+      @handed_over(number)
+        == (old self).handed_over(number) + delivered.count(load => load.bin == number)
+    }
+
+    invariant every which: Selection { @overlooked(which) == (old self).overlooked(which) }
     invariant every which: Selection {
       @delivered(which) == (old self).delivered(which) + which.in_loads(delivered)
+    }
+
+    prove every which: Selection {
+      @overlooked(which) == (old self).overlooked(which) + which.in_lots(task.job.to_visit)
+    }
+
+    prove every which: Selection {
+      @delivered(which)
+        == (old self).delivered(which)
+          + which.in_loads(delivered)
+          + which.in_lots(task.job.load.lots)
     }
 
     bin = task.job.load.bin
@@ -257,22 +320,21 @@ pub fn Picking.finish_walks(edit self, now: Nanos) -> List<Load> {
       continue
     }
 
-    @crew.dismiss(task.worker)
-    @bins[bin].returned_at = now
+    @end_trip(task.worker, bin, now)
     if task.job.load.lots.is_empty() { @recycle(bin, now) } else { delivered.push(task.job.load) }
   }
 
   delivered
 }
 
+fn Picking.end_trip(edit self, picker: Int, bin: Int, now: Nanos) {
+  @crew.dismiss(picker)
+  @bins[bin].returned_at = now
+}
+
 fn Picking.pick(edit self, picker: Int, take trip: Trip, now: Nanos) {
   proved require trip.follows(@bins, now)
-  claim if succeeds {
-    every which: Selection {
-      @overlooked(which) == (old self).overlooked(which) - which.in_lots(trip.to_visit)
-        and @delivered(which) == (old self).delivered(which) - which.in_lots(trip.load.lots)
-    }
-  }
+  claim if succeeds { @has_taken_on(trip, old self) }
 
   wanted = @bins[trip.load.bin].pick_list[trip.stop]
   found = min(wanted.quantity, @shelves[wanted.shelf].stock)
@@ -295,12 +357,7 @@ fn Picking.pick(edit self, picker: Int, take trip: Trip, now: Nanos) {
 
 fn Picking.walk(edit self, picker: Int, take trip: Trip, from: Point, leaves_at: Nanos) {
   proved require trip.follows(@bins, leaves_at)
-  claim if succeeds {
-    every which: Selection {
-      @overlooked(which) == (old self).overlooked(which) - which.in_lots(trip.to_visit)
-        and @delivered(which) == (old self).delivered(which) - which.in_lots(trip.load.lots)
-    }
-  }
+  claim if succeeds { @has_taken_on(trip, old self) }
 
   next = @bins[trip.load.bin].pick_list.get(trip.stop)
   to = if next is some(lot) { @shelves[lot.shelf].location } else { wall_location }
@@ -309,14 +366,29 @@ fn Picking.walk(edit self, picker: Int, take trip: Trip, from: Point, leaves_at:
 }
 
 pub fn Picking.recycle_all(edit self, bins: [Int], now: Nanos) {
-  claim @containers() == (old self).containers() + bins.size
-  claim if (old self).overlooks_nothing() { @overlooks_nothing() }
+  proved require every bin: Int { bins.count_of(bin) <= @handed_over(bin) }
+  claim every bin: Int {
+    @handed_over(bin) == (old self).handed_over(bin) - bins.count_of(bin)
+  }
 
-  for bin in bins { @recycle(bin, now) }
+  claim @containers() == (old self).containers() + bins.size
+
+  for done, bin in bins {
+    invariant every number: Int {
+      @handed_over(number) == (old self).handed_over(number) - bins[..done].count_of(number)
+    }
+
+    @recycle(bin, now)
+  }
 }
 
 // Makes an emptied bin's container available to the pickers again.
 pub fn Picking.recycle(edit self, bin: Int, now: Nanos) {
+  proved require @handed_over(bin) > 0
+  claim every other: Int {
+    @handed_over(other) == (old self).handed_over(other) - Int(other == bin)
+  }
+
   @bins[bin].emptied_at = now
   @empty_bins += 1
 }

@@ -57,6 +57,7 @@ pub spec fn Warehouse.is_consistent(self) -> Bool {
     and @wall.time <= @now
     and @backlog.is_within_limit(@wall.finished)
     and @has_every_container()
+    and @has_every_bin()
     and @has_every_item()
     and @has_planned_what_was_released()
     and @picking.overlooks_nothing()
@@ -74,6 +75,12 @@ pub spec fn Warehouse.has_every_item(self) -> Bool {
   every which: Selection {
     @picking.delivered(which) == @sorting.items(which) + which.in_lots(@wall.sorted)
   }
+}
+
+// The bins at the wall are those that have come back and aren't empty, each under its own number.
+pub spec fn Warehouse.has_every_bin(self) -> Bool {
+  @sorting.is_listed_in(@picking.bins)
+    and every bin: Int { @sorting.copies_of(bin) == @picking.handed_over(bin) }
 }
 
 // A container that wasn't given back would look like a gridlock.

@@ -1,13 +1,16 @@
 // Simulates batch picking into a wall of order cubbies, for a planner that's written in Go.
 
+part src/naming
+
 import ./src/clock
-import ./src/gridlock { Gridlock }
-import ./src/lots { Selection, Shortage }
-import ./src/picking { Bin, planned, sent_for, shortages_match_stock }
+import ./src/gridlock { BlockingBin, Gridlock, StuckOrder, carries }
+import ./src/lots { Load, Selection, Shortage, has_order }
+import ./src/picking { Bin, is_listed_in, planned, sent_for, shortages_match_stock }
 import ./src/scenario { Equipment, Nanos, Problem, Scenario }
 import ./src/wall { Progress, Stay, take_turns }
 import ./src/warehouse {
   Warehouse, accounts_for_order, only_the_limit_holds_orders_back, plans_each_order,
+  waits_for_a_cubby, waits_for_bins_out_of_reach,
 }
 
 // How far an order got. The first three are only seen after a gridlock.
@@ -44,6 +47,13 @@ export fn simulate(scenario: Scenario) -> Report fails Problem {
 
   // Every gridlock comes from `explain`, which can only be called at a standstill.
   claim if succeeds and result.gridlock is not none { gridlock.explain returned _ }
+
+  // A gridlock names the orders and bins that really are waiting on one another.
+  claim if succeeds and result.gridlock is some(jam) {
+    names_stuck_orders(jam, result.orders, result.bins, scenario)
+      and names_blocking_bins(jam, result.orders, result.bins)
+      and names_each_bin_left(jam, result.bins)
+  }
 
   // A bin only queues if the scenario's reach is used up, and is only unpicked if its containers
   // are.
@@ -139,21 +149,25 @@ export fn simulate(scenario: Scenario) -> Report fails Problem {
 
   orders = order_reports(warehouse)
   is_stuck = warehouse.wall.orders.any(progress => not progress.is_finished())
+  jam = if is_stuck { gridlock.explain(warehouse) } else { none }
+  proof if jam is some(found) {
+    reports_stuck_orders(warehouse, found, orders)
+    reports_blocking_bins(warehouse, found, orders)
+    reports_each_bin_left(warehouse, found)
+  }
+
   Report {
     orders,
     bins: warehouse.picking.bins,
     shortages: warehouse.picking.shortages,
     ended_at: warehouse.last_progress_at,
-    gridlock: if is_stuck { gridlock.explain(warehouse) } else { none },
+    gridlock: jam,
   }
 }
 
 fn order_reports(warehouse: Warehouse) -> List<OrderReport> {
   proved require warehouse.has_stopped()
-  claim result.size == warehouse.wall.orders.size
-  claim every order, report in result {
-    report == order_report(warehouse.wall.orders[order], warehouse.backlog.released_at[order])
-  }
+  claim are_reports_of(result, warehouse)
 
   claim result.count(order => order.status is :released | :on_wall) == warehouse.open_orders()
   claim result.count(order => order.released_at is none) == result.size - warehouse.backlog.released

@@ -87,6 +87,60 @@ proof fn fills_finished_order(warehouse: Warehouse, order: Int, shelf: Int) {
   accounts_for_items(warehouse, Selection { order, shelf })
 }
 
+// An order that still has its cubby is partly there, and all that it's missing is out of reach.
+pub proof fn waits_for_bins_out_of_reach(warehouse: Warehouse, cubby: Int) {
+  require warehouse.has_stopped(), 0 <= cubby < warehouse.wall.cubbies.size
+  claim if warehouse.wall.cubbies[cubby].order is some(order) {
+    progress = warehouse.wall.orders[order]
+    missing = progress.wanted - progress.present - progress.short
+    warehouse.is_open(order)
+      and missing > 0
+      and missing
+        == Selection { order }.in_loads(warehouse.sorting.queue.items())
+          + planned(Selection { order }, warehouse.picking.bins[warehouse.picking.sent..])
+  }
+
+  if warehouse.wall.cubbies[cubby].order is some(order) {
+    accounts_for_order(warehouse, order)
+    prove every _, load in warehouse.sorting.bench.loads {
+      Selection { order }.in_lots(load.lots) == 0
+    }
+
+    prove warehouse.sorting.bench.items(Selection { order }) == 0
+  }
+}
+
+// An order that has an item on the bench has been released, and has never had a cubby.
+pub proof fn waits_for_a_cubby(warehouse: Warehouse, ticket: Int, order: Int) {
+  require warehouse.has_stopped()
+  require warehouse.sorting.bench.loads.get(ticket) is some(load) and has_order(load.lots, order)
+  claim warehouse.is_open(order) and warehouse.wall.orders[order].stay is none
+
+  prove Selection { order }.in_lots(warehouse.sorting.bench.loads[ticket].lots) > 0
+  prove warehouse.sorting.bench.items(Selection { order }) > 0
+
+  accounts_for_items(warehouse, Selection { order })
+  counts_no_stranger(order, warehouse.backlog.released_orders(), warehouse.scenario.orders)
+  prove planned(Selection { order }, warehouse.picking.bins) > 0
+  prove 0 <= order < warehouse.wall.orders.size
+  accounts_for_order(warehouse, order)
+}
+
+// An order can only be left unfinished behind a bin that's stuck within reach.
+pub proof fn only_stops_behind_a_bin(warehouse: Warehouse) {
+  require warehouse.has_stopped(), warehouse.sorting.bench.loads.is_empty()
+  claim every progress in warehouse.wall.orders { progress.is_finished() }
+
+  prove warehouse.sorting.queue.is_empty() and warehouse.picking.sent == warehouse.picking.bins.size
+  prove every order in 0..warehouse.wall.orders.size { not warehouse.is_open(order) } by {
+    accounts_for_order(warehouse, order)
+  }
+
+  only_the_limit_holds_orders_back(warehouse)
+  prove warehouse.open_orders() == 0
+  prove every released_at in warehouse.backlog.released_at { released_at is not none }
+}
+
 // Says that an order has been released, and isn't finished.
 pub spec fn Warehouse.is_open(self, order: Int) -> Bool {
   @backlog.released_at.get(order) is some(some(_))

@@ -138,6 +138,8 @@ fn Bench.pick_up_workable(edit self) -> Load? {
 
 // Returns the bins in the order that they were set down.
 pub fn Bench.in_order(self) -> List<Load> {
+  claim is_permutation(result, @loads.entry_list().map(entry => entry.value))
+
   @loads.entry_list().sorted_by(entry => entry.key).map(entry => entry.value)
 }
 

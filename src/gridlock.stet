@@ -2,9 +2,9 @@
 // the wall needs a bin that's out of reach, those bins wait behind the ones within reach, and those
 // need a cubby.
 
-import ./lots { Load }
+import ./lots { Load, Selection, has_order }
 import ./scenario { Nanos }
-import ./warehouse { Warehouse }
+import ./warehouse { Warehouse, only_stops_behind_a_bin, waits_for_bins_out_of_reach }
 
 // An order that has a cubby. The items that it's missing are in `awaited_bins`.
 pub data StuckOrder { order: Int, cubby: Int, missing: Int, awaited_bins: List<Int> }
@@ -21,29 +21,68 @@ pub data Gridlock {
   unpicked_bins: List<Int>,  // These wait for an empty container, in this order.
 }
 
+// Says that a gridlock names what's in each cubby, on the bench, in the queue and still to be
+// picked.
+pub spec fn Gridlock.describes(self, warehouse: Warehouse) -> Bool {
+  Warehouse { wall, sorting, picking, .. } = warehouse
+  @blocking_bins.size == sorting.bench.loads.size >= 1
+    and (every bin: Int {
+      @blocking_bins.count(blocking => blocking.bin == bin) == sorting.bench.copies_of(bin)
+    })
+    and (every blocking in @blocking_bins {
+      any _, load in sorting.bench.loads { blocking.describes(load) }
+    })
+    and @queued_bins == sorting.queue.items().map(load => load.bin)
+    and @unpicked_bins == range_list(picking.sent, picking.bins.size)
+    and @stuck_orders.size == wall.cubbies.size
+    and every cubby, stuck in @stuck_orders {
+      stuck.cubby == cubby
+        and wall.cubbies[cubby].order == stuck.order
+        and stuck.waits_for(sorting.queue.items() + picking.unpicked_loads())
+    }
+}
+
+// Says that this names the load's bin, and just the orders that it has items for.
+pub spec fn BlockingBin.describes(self, load: Load) -> Bool {
+  @bin == load.bin and every order: Int { @orders.has(order) == has_order(load.lots, order) }
+}
+
+// Says that these loads have all that the order is missing, and that it names just those with some.
+pub spec fn StuckOrder.waits_for(self, loads: [Load]) -> Bool {
+  @missing == Selection { order: @order }.in_loads(loads) >= 1
+    and every bin: Int { @awaited_bins.has(bin) == carries(loads, bin, @order) }
+}
+
+pub spec fn carries(loads: [Load], bin: Int, order: Int) -> Bool {
+  any load in loads { load.bin == bin and has_order(load.lots, order) }
+}
+
+spec fn is_indexed(bins_of: Map<Int, List<Int>>, bin: Int, order: Int) -> Bool {
+  bins_of.get(order) is some(bins) and bins.has(bin)
+}
+
 pub fn explain(warehouse: Warehouse) -> Gridlock {
   // Gridlock is declared only when no worker or bin can make progress.
-  proved require warehouse.is_at_standstill()
+  proved require warehouse.has_stopped()
+  proved require any progress in warehouse.wall.orders { not progress.is_finished() }
 
-  // The orders that are said to need a cubby can't get one, and those that are said to have one do.
+  claim result.describes(warehouse)
+
+  // The orders that are said to need a cubby can't get one.
   claim every blocking in result.blocking_bins {
     every order in blocking.orders { warehouse.wall.shuts_out(order) }
   }
 
-  claim result.blocking_bins.size == warehouse.sorting.bench.loads.size
-  claim result.queued_bins.size == warehouse.sorting.queue.size
-  claim result.unpicked_bins.size == warehouse.picking.bins.size - warehouse.picking.sent
-  claim result.stuck_orders.size == warehouse.wall.cubbies.size
-  claim every cubby, stuck in result.stuck_orders {
-    stuck.cubby == cubby and warehouse.wall.cubbies[cubby].order == stuck.order
-  }
-
+  proof if warehouse.sorting.bench.loads.is_empty() { only_stops_behind_a_bin(warehouse) }
   queued = warehouse.sorting.queue.into_list()
   unpicked = warehouse.picking.unpicked()
   bins_of = bins_by_order(queued + unpicked)
 
   var stuck_orders = List<StuckOrder>()
   for cubby, contents in warehouse.wall.cubbies {
+    invariant every stuck in stuck_orders { stuck.waits_for(queued + unpicked) }
+
+    proof waits_for_bins_out_of_reach(warehouse, cubby)
     order = contents.order else panic("a wall that has a free cubby can't be stuck")
     awaited_bins = bins_of.get(order) else panic("a missing item is in some bin")
     missing = warehouse.wall.orders[order].missing()
@@ -60,9 +99,21 @@ pub fn explain(warehouse: Warehouse) -> Gridlock {
 }
 
 fn bins_by_order(loads: [Load]) -> Map<Int, List<Int>> {
+  claim every bin: Int, order: Int { is_indexed(result, bin, order) == carries(loads, bin, order) }
+
   var bins_of = Map<Int, List<Int>>()
-  for load in loads {
-    for lot in load.lots {
+  for done, load in loads {
+    invariant every bin: Int, order: Int {
+      is_indexed(bins_of, bin, order) == carries(loads[..done], bin, order)
+    }
+
+    for at, lot in load.lots {
+      invariant every bin: Int, order: Int {
+        is_indexed(bins_of, bin, order)
+          == (carries(loads[..done], bin, order)
+            or (bin == load.bin and has_order(load.lots[..at], order)))
+      }
+
       edit bins = bins_of.get_or_insert(lot.order, [])
       if bins.last() != load.bin { bins.push(load.bin) }
     }
@@ -72,5 +123,7 @@ fn bins_by_order(loads: [Load]) -> Map<Int, List<Int>> {
 }
 
 fn blocking_bin(load: Load) -> BlockingBin {
+  claim result.describes(load)
+
   BlockingBin { bin: load.bin, orders: Set.of(load.lots.map(lot => lot.order)).keys() }
 }

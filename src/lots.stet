@@ -60,3 +60,11 @@ pub proof fn counts_one_order(which: Selection, number: Int, numbers: [Int], ord
   claim which.in_orders(numbers, orders)
     == numbers.count_of(number) * which.in_order(number, orders[number].lines)
 }
+
+pub spec fn has_order(lots: [Lot], order: Int) -> Bool {
+  any lot in lots { lot.order == order }
+}
+
+pub proof fn counts_no_stranger(order: Int, numbers: [Int], orders: [Order]) {
+  claim 0 <= order < orders.size or Selection { order }.in_orders(numbers, orders) == 0
+}

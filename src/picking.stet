@@ -417,5 +417,13 @@ pub fn Picking.next_confirmation(self) -> Nanos? { @shortages.get(@confirmed)?.o
 
 // Returns the bins that no picker has set out with, and what's meant to go in them.
 pub fn Picking.unpicked(self) -> List<Load> {
+  claim result == @unpicked_loads()
+
   List.filled_by(@bins.size - @sent, i => Load { bin: @sent + i, lots: @bins[@sent + i].pick_list })
+}
+
+pub spec fn Picking.unpicked_loads(self) -> [Load] {
+  claim every which: Selection { which.in_loads(result) == planned(which, @bins[@sent..]) }
+
+  range_list(@sent, @bins.size).map(bin => Load { bin, lots: @bins[bin].pick_list })
 }

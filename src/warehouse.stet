@@ -2,7 +2,7 @@
 
 part accounts
 
-import ./lots { Selection, counts_one_order }
+import ./lots { Selection, counts_no_stranger, counts_one_order, has_order }
 import ./packing { Packing }
 import ./picking { Bin, Picking, planned, sent_for }
 import ./release { Backlog, releases_once }

@@ -9,8 +9,9 @@ import ./src/picking { Bin, is_listed_in, planned, sent_for, shortages_match_sto
 import ./src/scenario { Equipment, Nanos, Problem, Scenario }
 import ./src/wall { Progress, Stay, take_turns }
 import ./src/warehouse {
-  Warehouse, accounts_for_order, only_the_limit_holds_orders_back, plans_each_order,
-  waits_for_a_cubby, waits_for_bins_out_of_reach,
+  Warehouse, accounts_for_order, jams_with_more_orders_than_cubbies,
+  only_the_limit_holds_orders_back, plans_each_order, waits_for_a_cubby,
+  waits_for_bins_out_of_reach,
 }
 
 // How far an order got. The first three are only seen after a gridlock.
@@ -43,6 +44,11 @@ export fn simulate(scenario: Scenario) -> Report fails Problem {
   claim if succeeds { result.orders.size == scenario.orders.size }
   claim if succeeds {
     (result.gridlock is none) == result.orders.all(order => order.status is :packed | :all_short)
+  }
+
+  // A wall with a cubby for every open order never jams.
+  claim if succeeds and scenario.policy.max_open_orders is some(limit) {
+    limit > scenario.equipment.cubbies or result.gridlock is none
   }
 
   // Every gridlock comes from `explain`, which can only be called at a standstill.
@@ -151,6 +157,7 @@ export fn simulate(scenario: Scenario) -> Report fails Problem {
   is_stuck = warehouse.wall.orders.any(progress => not progress.is_finished())
   jam = if is_stuck { gridlock.explain(warehouse) } else { none }
   proof if jam is some(found) {
+    jams_with_more_orders_than_cubbies(warehouse)
     reports_stuck_orders(warehouse, found, orders)
     reports_blocking_bins(warehouse, found, orders)
     reports_each_bin_left(warehouse, found)

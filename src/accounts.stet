@@ -190,3 +190,38 @@ pub proof fn only_the_limit_holds_orders_back(warehouse: Warehouse) {
 
   counts_open_orders(warehouse)
 }
+
+// Each cubby has an open order of its own, and a bin on the bench is waiting with one more.
+pub proof fn jams_with_more_orders_than_cubbies(warehouse: Warehouse) {
+  require warehouse.has_stopped(), not warehouse.sorting.bench.loads.is_empty()
+  claim warehouse.open_orders() > warehouse.scenario.equipment.cubbies
+
+  entry = warehouse.sorting.bench.loads.entry_list()[0]
+  shut_out = entry.value.lots[0].order
+  waits_for_a_cubby(warehouse, entry.key, shut_out)
+  prove warehouse.wall.shuts_out(shut_out)
+
+  on_wall = warehouse.wall.cubbies.map(cubby => cubby.order else shut_out)
+  prove every cubby, order in on_wall { warehouse.is_open(order) } by {
+    waits_for_bins_out_of_reach(warehouse, cubby)
+  }
+
+  open = range_list(0, warehouse.wall.orders.size).filter(order => warehouse.is_open(order))
+  prove every order in on_wall + [shut_out] { warehouse.is_open(order) }
+  prove every order in on_wall + [shut_out] { open.has(order) } by {
+    lists_open_order(warehouse, order)
+  }
+
+  prove every cubby, order in on_wall { warehouse.wall.orders[order].stay?.cubby == cubby }
+  prove (on_wall + [shut_out]).all_distinct(order => order)
+  pigeonhole(on_wall + [shut_out], order => order, open)
+}
+
+proof fn lists_open_order(warehouse: Warehouse, order: Int) {
+  require warehouse.is_open(order)
+  claim range_list(0, warehouse.wall.orders.size)
+    .filter(other => warehouse.is_open(other))
+    .has(order)
+
+  prove range_list(0, warehouse.wall.orders.size)[order] == order
+}

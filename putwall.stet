@@ -101,7 +101,7 @@ export fn simulate(scenario: Scenario) -> Report fails Problem {
     }
   }
 
-  // What counts as short is in the list of shortages, and was official before the order was packed.
+  // What counts as short is in the list of shortages, and was official when the order was complete.
   claim if succeeds {
     every number, order in result.orders {
       order.short == Selection { order: number }.in_shortages(result.shortages)
@@ -111,7 +111,7 @@ export fn simulate(scenario: Scenario) -> Report fails Problem {
   claim if succeeds {
     every shortage in result.shortages {
       result.orders.get(shortage.lot.order) is some(order)
-        and shortage.official_at <= (order.packed_at else shortage.official_at)
+        and shortage.official_at <= (order.complete_at else shortage.official_at)
     }
   }
 
@@ -126,6 +126,17 @@ export fn simulate(scenario: Scenario) -> Report fails Problem {
   claim if succeeds {
     every shortage in result.shortages {
       any bin in result.bins { bin.went_for(shortage, scenario.shortage_delay) }
+    }
+  }
+
+  // A packed order had a cubby, then was complete, and then was packed.
+  claim if succeeds {
+    every order in result.orders {
+      if order.packed_at is some(packed_at) {
+        order.stay is some(stay)
+          and order.complete_at is some(complete_at)
+          and stay.since <= complete_at <= packed_at
+      }
     }
   }
 
@@ -175,7 +186,6 @@ export fn simulate(scenario: Scenario) -> Report fails Problem {
 fn order_reports(warehouse: Warehouse) -> List<OrderReport> {
   proved require warehouse.has_stopped()
   claim are_reports_of(result, warehouse)
-
   claim result.count(order => order.status is :released | :on_wall) == warehouse.open_orders()
   claim result.count(order => order.released_at is none) == result.size - warehouse.backlog.released
 
@@ -193,6 +203,11 @@ fn order_reports(warehouse: Warehouse) -> List<OrderReport> {
 }
 
 fn order_report(progress: Progress, released_at: Nanos?) -> OrderReport {
+  // The planner reads just what the wall recorded.
+  claim result.present == progress.present, result.short == progress.short
+  claim result.released_at == released_at, result.stay == progress.stay
+  claim result.complete_at == progress.complete_at, result.packed_at == progress.packed_at
+
   Progress { present, short, stay, complete_at, packed_at, .. } = progress
   status = status_of(progress, released_at is not none)
   OrderReport { status, present, short, released_at, stay, complete_at, packed_at }

@@ -98,6 +98,16 @@ pub type Wall {
       0 <= stay.cubby < @cubbies.size and stay.since <= (progress.packed_at else @time) <= @time
     }
   }
+  // An order is complete after it gets its cubby, and before it's packed.
+  claim every progress in @orders {
+    if progress.complete_at is some(at) {
+      is_complete(progress)
+        and at <= (progress.packed_at else @time) <= @time
+        and (progress.present == 0 or is_by(progress.stay?.since, at))
+    } else {
+      not is_complete(progress)
+    }
+  }
   // The count that the limit on open orders goes by is right.
   claim @finished == @orders.count(progress => progress.is_finished())
   claim every progress in @orders { progress.wanted >= 1 }
@@ -111,12 +121,21 @@ pub type Wall {
   claim every cubby in @cubbies {
     if cubby.order is some(order) { cubby.lots == @sorted.filter(lot => lot.order == order) }
   }
-  // No order is packed before its shortages are official.
+  // No order is complete before its shortages are official.
   claim every shortage in @written_off {
     0 <= shortage.lot.order < @orders.size
-      and shortage.official_at <= (@orders[shortage.lot.order].packed_at else @time)
+      and shortage.official_at <= (@orders[shortage.lot.order].complete_at else @time)
   }
   claim every method { @finished >= old @finished }
+  // A cubby or a time, once it's recorded, is never rewritten.
+  claim every method {
+    every order, was in old @orders {
+      @orders.get(order) is some(progress)
+        and (was.stay is none or progress.stay == was.stay)
+        and (was.complete_at is none or progress.complete_at == was.complete_at)
+        and (was.packed_at is none or progress.packed_at == was.packed_at)
+    }
+  }
   // What the customers ordered never changes.
   claim every method { wanted_items(self) == wanted_items(old self) }
 
@@ -163,6 +182,7 @@ pub fn Wall.accepts(self, order: Int) -> Bool { @has_free_cubby() or @has_had_cu
 pub fn Wall.reserve(edit self, order: Int, now: Nanos) {
   require @accepts(order)
   proved require @time <= now
+  claim (old @orders)[order].stay is not none or @orders[order].stay?.since == now
 
   if @has_had_cubby(order) { return }
   cubby = @vacated.pop() else @cubbies.size
@@ -175,7 +195,7 @@ pub fn Wall.reserve(edit self, order: Int, now: Nanos) {
 // Puts the items in the cubby that was reserved for their order.
 pub fn Wall.put(edit self, lot: Lot, now: Nanos) {
   require lot.quantity <= @orders[lot.order].missing()
-
+  proved require @time <= now
   claim @sorted == old @sorted + [lot]
 
   stay = @orders[lot.order].stay else panic("a cubby is reserved before anything is put in it")
@@ -183,6 +203,7 @@ pub fn Wall.put(edit self, lot: Lot, now: Nanos) {
   @orders[lot.order].present += lot.quantity
   @sorted = proof_only(@sorted + [lot])
   @last_worked_at = now
+  @time = proof_only(now)
   note_if_complete(lot.order, edit @orders[lot.order], edit @ready, now)
 }
 
@@ -217,6 +238,7 @@ pub fn Wall.next_to_pack(edit self) -> Int? {
 pub fn Wall.pack(edit self, order: Int, now: Nanos) -> ignorable List<Lot> {
   require @being_packed.has(order) and @orders[order].packed_at is none
   proved require @time <= now
+  claim @orders[order].packed_at == now
 
   // The parcel has nobody else's items, and only lacks those that are officially short.
   claim every lot in result { lot.order == order }

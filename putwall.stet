@@ -35,8 +35,9 @@ pub data Report {
   gridlock: Gridlock?,  // This is none if every order finished.
 }
 
-// Runs a scenario until nothing more can happen.
-export fn simulate(scenario: Scenario) -> Report fails Problem {
+// Runs a scenario until nothing more can happen. It can't reach a clock, random numbers or anything
+// else outside, so a scenario always gives the same report.
+export fn simulate(scenario: Scenario) -> Report fails Problem uses nothing {
   // A scenario is only refused if it makes no sense, or if it would outlast the clock.
   claim (fails :invalid(_)) == not scenario.is_valid()
 

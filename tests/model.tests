@@ -27,6 +27,7 @@ type Model {
   ready: List<Int> = [],
   now: Int = 0,
   last_progress_at: Int = 0,
+  wall_worked_at: Int = 0,
 }
 
 const home = Point { x: 0, y: 0 }
@@ -162,6 +163,7 @@ fn Model.finish_tasks(edit self) {
     if @packs[packer]?.until == @now and @packs[packer].take() is some(pack) {
       @orders[pack.order].status = :packed
       @orders[pack.order].packed_at = @now
+      @wall_worked_at = @now
       @free_cubbies.push(@orders[pack.order].stay?.cubby else panic("it has a cubby"))
     }
   }
@@ -181,6 +183,7 @@ fn Model.finish_tasks(edit self) {
   for sorter in 0..@puts.size {
     while @puts[sorter]?.until == @now and @puts[sorter].take() is some(put) {
       @orders[put.lot.order].present += put.lot.quantity
+      @wall_worked_at = @now
       @review(put.lot.order)
       if put.load.lots.is_empty() {
         @bins[put.load.bin].emptied_at = @now
@@ -280,6 +283,7 @@ test "the library agrees with the model" (seed: Int) {
   expect report.ended_at == model.last_progress_at
 
   jam = report.gridlock else return
+  expect jam.wall_stopped_at == model.wall_worked_at
   expect jam.queued_bins == model.queue.map(load => load.bin)
   expect jam.blocking_bins.map(blocking => (blocking.bin, Set.of(blocking.orders)))
     == model.bench.map(load => (load.bin, Set.of(load.lots.map(lot => lot.order))))

@@ -1,8 +1,8 @@
 // Checks the rules in NOTES.md as a planner could, from just a scenario and its report.
 
 import /putwall { Report, simulate }
-import /src/samples { random_warehouse }
-import /src/scenario { Policy, Scenario }
+import /src/samples { order_of, random_warehouse }
+import /src/scenario { Line, Order, Point, Policy, Scenario }
 
 test "two orders never have a cubby at the same time" (seed: Int) {
   scenario = random_warehouse(seed)
@@ -59,7 +59,7 @@ test "in a gridlock, everything waits on something else that's stuck" (seed: Int
   report = simulate(scenario)
   jam = report.gridlock else return
 
-  expect jam.stuck_orders.size == scenario.equipment.cubbies
+  expect jam.stuck_orders.size == scenario.equipment.cubbies and not jam.blocking_bins.is_empty()
   for stuck in jam.stuck_orders {
     expect stuck.missing > 0 and not stuck.awaited_bins.is_empty()
     for bin in stuck.awaited_bins {
@@ -69,7 +69,7 @@ test "in a gridlock, everything waits on something else that's stuck" (seed: Int
   }
 
   for blocking in jam.blocking_bins {
-    expect not blocking.orders.is_empty()
+    expect not blocking.orders.is_empty() and Set.of(blocking.orders).size == blocking.orders.size
     for order in blocking.orders {
       expect report.orders[order].stay is none and is_for(report, blocking.bin, order)
     }
@@ -87,6 +87,59 @@ test "a wall with a cubby for every open order never jams" (seed: Int) {
   batch_size = min(scenario.policy.batch_size, cubbies)
   scenario.policy = Policy { ..scenario.policy, batch_size, max_open_orders: cubbies }
   expect simulate(scenario).gridlock is none
+}
+
+type Extreme =
+  | cubbies
+  | bins
+  | reach
+  | batch_size
+  | open_orders
+  | stock
+  | distance
+  | quantity
+  | late_order
+  | long_delay
+  | slow_sorter
+
+// The proofs say nothing about a run that panics or never ends, and random warehouses are small.
+test "the largest numbers give a report, or overflow the clock" (
+  seed: Int,
+  extremes: List<Extreme>,
+) {
+  most = Int.max_value()
+  var scenario = random_warehouse(seed)
+  for extreme in extremes {
+    match extreme {
+      :cubbies => scenario.equipment.cubbies = most
+      :bins => scenario.equipment.bins = most
+      :reach => scenario.equipment.reach = most
+      :batch_size => scenario.policy = Policy {
+        ..scenario.policy,
+        batch_size: most,
+        max_open_orders: most,
+      }
+      :open_orders => scenario.policy.max_open_orders = most
+      :stock => for edit shelf in scenario.shelves { shelf.stock = most }
+      :distance => scenario.shelves[0].location = Point { x: i32.min_value(), y: i32.max_value() }
+      :quantity => {
+        scenario.equipment.bin_capacity = most
+        scenario.orders.push(Order { placed_at: 0, lines: [Line { shelf: 0, quantity: most }] })
+      }
+      :late_order => scenario.orders.push(order_of([0], most - 1000))
+      :long_delay => scenario.shortage_delay = most - 1000
+      :slow_sorter => scenario.sorters[0].per_item = most / 8
+    }
+  }
+
+  report = simulate(scenario) catch problem {
+    expect problem is :clock_overflow
+    expect extremes.any(extreme => extreme is :quantity | :late_order | :long_delay | :slow_sorter)
+    return
+  }
+
+  expect report.orders.size == scenario.orders.size
+  expect report.gridlock is none or not extremes.has(:cubbies)
 }
 
 test "the random warehouses often jam, and often finish" {

@@ -49,9 +49,6 @@ proof fn splits_at_sent(which: Selection, bins: [Bin], sent: Int) {
   require 0 <= sent <= bins.size,
     every number, bin in bins { (bin.sent_at is not none) == (number < sent) }
   claim planned(which, bins) == sent_for(which, bins) + planned(which, bins[sent..])
-
-  prove sent_for(which, bins[..sent]) == planned(which, bins[..sent])
-  prove sent_for(which, bins[sent..]) == 0
 }
 
 // What a released order is missing is left in bins, and any other order hasn't been touched.
@@ -131,14 +128,12 @@ pub proof fn only_stops_behind_a_bin(warehouse: Warehouse) {
   require warehouse.has_stopped(), warehouse.sorting.bench.loads.is_empty()
   claim every progress in warehouse.wall.orders { progress.is_finished() }
 
-  prove warehouse.sorting.queue.is_empty() and warehouse.picking.sent == warehouse.picking.bins.size
   prove every order in 0..warehouse.wall.orders.size { not warehouse.is_open(order) } by {
     accounts_for_order(warehouse, order)
   }
 
   only_the_limit_holds_orders_back(warehouse)
   prove warehouse.open_orders() == 0
-  prove every released_at in warehouse.backlog.released_at { released_at is not none }
 }
 
 // Says that an order has been released, and isn't finished.
@@ -161,21 +156,6 @@ proof fn counts_open_orders(warehouse: Warehouse) {
   } by {
     accounts_for_order(warehouse, order)
   }
-
-  counts_open_up_to(warehouse, warehouse.wall.orders.size)
-}
-
-proof fn counts_open_up_to(warehouse: Warehouse, end: Int) {
-  require 0 <= end <= warehouse.wall.orders.size
-  require every order, progress in warehouse.wall.orders {
-    if progress.is_finished() { warehouse.backlog.released_at[order] is not none }
-  }
-
-  claim warehouse.backlog.released_at[..end].count(time => time is not none)
-    == warehouse.wall.orders[..end].count(progress => progress.is_finished())
-      + range_list(0, end).count(order => warehouse.is_open(order))
-
-  if end > 0 { counts_open_up_to(warehouse, end - 1) }
 }
 
 pub proof fn only_the_limit_holds_orders_back(warehouse: Warehouse) {
@@ -212,8 +192,6 @@ pub proof fn jams_with_more_orders_than_cubbies(warehouse: Warehouse) {
     lists_open_order(warehouse, order)
   }
 
-  prove every cubby, order in on_wall { warehouse.wall.orders[order].stay?.cubby == cubby }
-  prove (on_wall + [shut_out]).all_distinct(order => order)
   pigeonhole(on_wall + [shut_out], order => order, open)
 }
 

@@ -106,7 +106,6 @@ proof fn reports_awaited_bins(stuck: StuckOrder, waiting: [Load], jam: Gridlock,
 
   claim awaits_its_bins(stuck, jam, bins)
 
-  prove any load in waiting { has_order(load.lots, stuck.order) }
   prove every load in waiting {
     not has_order(load.lots, stuck.order) or stuck.awaited_bins.has(load.bin)
   }

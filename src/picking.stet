@@ -187,10 +187,6 @@ pub fn Picking.plan(edit self, batch: [Int], orders: [Order]) {
 
   var route = List<Lot>()
   for done, order in batch {
-    invariant every which: Selection {
-      which.in_lots(route) == which.in_orders(batch[..done], orders)
-    }
-
     for at, line in orders[order].lines {
       invariant every which: Selection {
         which.in_lots(route)
@@ -212,11 +208,8 @@ fn cut_into_bins(route: [Lot], capacity: Int) -> List<Bin> {
 
   var bins = List<Bin>(), room = 0
   for at, lot in route {
-    invariant every which: Selection { planned(which, bins) == which.in_lots(route[..at]) }
-
     var left = lot.quantity
     while left > 0 {
-      invariant left >= 0
       invariant every which: Selection {
         planned(which, bins)
           == which.in_lots(route[..at])

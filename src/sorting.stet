@@ -156,7 +156,6 @@ pub fn Sorting.finish_puts(edit self, edit wall: Wall, now: Nanos) -> List<Int> 
   var emptied = List<Int>()
   while @crew.take_ended(now) is some(task) {
     invariant @agrees_with(wall), wall.time <= now
-    invariant @containers() + emptied.size == (old self).containers()
     invariant every bin: Int {
       @copies_of(bin) + emptied.count_of(bin) == (old self).copies_of(bin)
     }

@@ -84,7 +84,7 @@ proof fn fills_finished_order(warehouse: Warehouse, order: Int, shelf: Int) {
   accounts_for_items(warehouse, Selection { order, shelf })
 }
 
-// An order that still has its cubby is partly there, and all that it's missing is out of reach.
+// An order that still has its cubby is missing items, and all that it's missing is out of reach.
 pub proof fn waits_for_bins_out_of_reach(warehouse: Warehouse, cubby: Int) {
   require warehouse.has_stopped(), 0 <= cubby < warehouse.wall.cubbies.size
   claim if warehouse.wall.cubbies[cubby].order is some(order) {

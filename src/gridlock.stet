@@ -2,6 +2,7 @@
 // the wall needs a bin that's out of reach, those bins wait behind the ones within reach, and those
 // need a cubby.
 
+import ./bench { Bench }
 import ./lots { Load, Selection, has_order }
 import ./scenario { Nanos }
 import ./warehouse { Warehouse, only_stops_behind_a_bin, waits_for_bins_out_of_reach }
@@ -25,13 +26,8 @@ pub data Gridlock {
 // picked.
 pub spec fn Gridlock.describes(self, warehouse: Warehouse) -> Bool {
   Warehouse { wall, sorting, picking, .. } = warehouse
-  @blocking_bins.size == sorting.bench.loads.size >= 1
-    and (every bin: Int {
-      @blocking_bins.count(blocking => blocking.bin == bin) == sorting.bench.copies_of(bin)
-    })
-    and (every blocking in @blocking_bins {
-      any _, load in sorting.bench.loads { blocking.describes(load) }
-    })
+  are_on(@blocking_bins, sorting.bench)
+    and not @blocking_bins.is_empty()
     and @queued_bins == sorting.queue.items().map(load => load.bin)
     and @unpicked_bins == range_list(picking.sent, picking.bins.size)
     and @stuck_orders.size == wall.cubbies.size
@@ -39,6 +35,17 @@ pub spec fn Gridlock.describes(self, warehouse: Warehouse) -> Bool {
       stuck.cubby == cubby
         and wall.cubbies[cubby].order == stuck.order
         and stuck.waits_for(sorting.queue.items() + picking.unpicked_loads())
+    }
+}
+
+// Says that each bin on the bench is named once, and no other is.
+pub spec fn are_on(named: [BlockingBin], bench: Bench) -> Bool {
+  named.size == bench.loads.size
+    and (every bin: Int {
+      named.count(blocking => blocking.bin == bin) == bench.copies_of(bin)
+    })
+    and every blocking in named {
+      any _, load in bench.loads { blocking.describes(load) }
     }
 }
 
@@ -65,7 +72,6 @@ pub fn explain(warehouse: Warehouse) -> Gridlock {
   // Gridlock is declared only when no worker or bin can make progress.
   proved require warehouse.has_stopped()
   proved require any progress in warehouse.wall.orders { not progress.is_finished() }
-
   claim result.describes(warehouse)
 
   // The orders that are said to need a cubby can't get one.
@@ -80,7 +86,12 @@ pub fn explain(warehouse: Warehouse) -> Gridlock {
 
   var stuck_orders = List<StuckOrder>()
   for cubby, contents in warehouse.wall.cubbies {
-    invariant every stuck in stuck_orders { stuck.waits_for(queued + unpicked) }
+    invariant stuck_orders.size == cubby
+    invariant every at, stuck in stuck_orders {
+      stuck.cubby == at
+        and warehouse.wall.cubbies[at].order == stuck.order
+        and stuck.waits_for(queued + unpicked)
+    }
 
     proof waits_for_bins_out_of_reach(warehouse, cubby)
     order = contents.order else panic("a wall that has a free cubby can't be stuck")
@@ -89,10 +100,13 @@ pub fn explain(warehouse: Warehouse) -> Gridlock {
     stuck_orders.push(StuckOrder { order, cubby, missing, awaited_bins })
   }
 
+  // This step only makes the proof quicker.
+  prove unpicked.map(load => load.bin)
+    == range_list(warehouse.picking.sent, warehouse.picking.bins.size)
   Gridlock {
     wall_stopped_at: warehouse.wall.last_worked_at,
     stuck_orders,
-    blocking_bins: warehouse.sorting.bench.in_order().map(blocking_bin),
+    blocking_bins: blocking_bins(warehouse.sorting.bench),
     queued_bins: queued.map(load => load.bin),
     unpicked_bins: unpicked.map(load => load.bin),
   }
@@ -120,6 +134,12 @@ fn bins_by_order(loads: [Load]) -> Map<Int, List<Int>> {
   }
 
   bins_of
+}
+
+fn blocking_bins(bench: Bench) -> List<BlockingBin> {
+  claim are_on(result, bench)
+
+  bench.in_order().map(blocking_bin)
 }
 
 fn blocking_bin(load: Load) -> BlockingBin {

@@ -16,6 +16,7 @@ pub data Bin {
 }
 
 // `stop` is where in the pick list the picker is heading. After the last stop comes the wall.
+// `to_visit` is the pick list from there on.
 type Trip { load: Load, stop: Int, to_visit: ProofOnly<List<Lot>> }
 
 // Says that these items are all or part of one line of the pick list.
@@ -74,7 +75,10 @@ pub type Picking {
   taken: ProofOnly<List<Lot>> = proof_only([]),  // All that was found on them.
 }
   claim every picker in @pickers { picker.per_meter >= 0 and picker.per_item >= 0 }
+  claim @empty_bins >= 0, @confirmed <= @shortages.size
+  // Bins set out in order, and each trip follows its own bin's pick list.
   claim 0 <= @sent <= @bins.size
+  claim every bin in @bins[@sent..] { bin.emptied_at is none }
   claim every number, bin in @bins { (bin.sent_at is not none) == (number < @sent) }
   claim every task in @crew.tasks.items() { task.job.follows(@bins, task.ends_at) }
   // Stock only leaves a shelf in a picker's bin.
@@ -87,8 +91,7 @@ pub type Picking {
   claim every shortage in @shortages {
     any bin in @bins { bin.went_for(shortage, @shortage_delay) }
   }
-  claim @empty_bins >= 0
-  claim every bin in @bins[@sent..] { bin.emptied_at is none }
+  // A pick list never changes, and most methods leave the totals that are defined below alone.
   claim every method {
     every number, bin in old @bins {
       @bins.get(number) is some(same) and same.pick_list == bin.pick_list
@@ -112,7 +115,6 @@ pub type Picking {
   claim every method except [plan] {
     every which: Selection { planned(which, @bins) == planned(which, old @bins) }
   }
-  claim @confirmed <= @shortages.size
 
 // How many items the pickers were sent for, and have neither reached, taken nor reported short.
 spec fn Picking.overlooked(self, which: Selection) -> Int {

@@ -92,6 +92,7 @@ pub type Wall {
       a == b or take_turns(first.stay, first.packed_at, second.stay, second.packed_at)
     }
   }
+  // A stay is in one of the wall's cubbies, and neither begins nor ends in the future.
   claim @cubbies.size <= max(@capacity, 0)
   claim every progress in @orders {
     if progress.stay is some(stay) {
@@ -110,6 +111,7 @@ pub type Wall {
   }
   // The count that the limit on open orders goes by is right.
   claim @finished == @orders.count(progress => progress.is_finished())
+  // No order counts as finished at the start, or as both packed and entirely short.
   claim every progress in @orders { progress.wanted >= 1 }
   claim every order in @ready { @orders[order].present > 0 }
   claim every order in @being_packed { @orders[order].present > 0 }
@@ -126,6 +128,7 @@ pub type Wall {
     0 <= shortage.lot.order < @orders.size
       and shortage.official_at <= (@orders[shortage.lot.order].complete_at else @time)
   }
+  // A finished order never reopens.
   claim every method { @finished >= old @finished }
   // A cubby or a time, once it's recorded, is never rewritten.
   claim every method {

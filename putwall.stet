@@ -52,8 +52,10 @@ export fn simulate(scenario: Scenario) -> Report fails Problem uses nothing {
     limit > scenario.equipment.cubbies or result.gridlock is none
   }
 
-  // Every gridlock comes from `explain`, which can only be called at a standstill.
-  claim if succeeds and result.gridlock is not none { gridlock.explain returned _ }
+  // Every gridlock is just what `explain` returned, and that can only be called at a standstill.
+  claim if succeeds and result.gridlock is some(jam) {
+    last gridlock.explain returned explained and explained == jam
+  }
 
   // A gridlock names the orders and bins that really are waiting on one another.
   claim if succeeds and result.gridlock is some(jam) {

@@ -16,6 +16,7 @@ SPEC.md is a short brief. These are the guesses that most change the answers.
 5. A gridlock names the orders and bins that really are waiting on one another.
 6. No item is lost or invented, and none is called short while its shelf has stock.
 7. The same scenario always gives the same report.
+8. The wall never jams if there's a limit on open orders, and it's at most the number of cubbies.
 
 ## Other rules
 - Orders are released oldest first, and in list order if they were placed together.

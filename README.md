@@ -61,19 +61,37 @@ With `Reach: 2` or `Cubbies: 3`, all three orders are packed.
 A scenario that makes no sense, such as one with no packers, gives an `*InvalidError` that names the field. A million orders of about three items, in bins of 30, take 4 to 8 seconds and about 1.2 GB. A bin's cost can grow with the square of the lines in it, so bins of many thousands are slow. `SimulateWithin` caps a run's memory.
 
 ## What's proved, and what's tested
-**Proved,** for every run that returns a report:
-- A cubby only ever holds items for one order, and that order has it to itself until it's packed.
-- An order only goes to a packer when the items in its cubby, and those that are officially short, add up to the number ordered.
-- A gridlock is only declared when no worker has a task, no shortage is still to become official, no order can be packed, the queue can't move up, no item within reach can get a cubby, no bin can be sent out, and any unreleased orders are held back by the limit on open orders.
-- The report has every order, and has a gridlock exactly when some order is neither packed nor entirely short.
-- A gridlock names the order that's in each cubby. An order that it says needs a cubby has none, and none is free.
+**Proved,** for every run that returns a report. Most of these are claims on `simulate` in [putwall.stet](putwall.stet), about just the scenario and the report.
 
-**Checked on every run:** no order gets more items than it's missing, and each stuck order waits for at least one bin. A failed check is an error from that call.
+Cubbies:
+- A cubby only ever holds items for one order, and that order has it to itself until it's packed.
+- In the report, each order's cubby is one of the wall's, and two orders never have the same one at the same time. A packed order got its cubby, was complete and was packed, in that order.
+
+Packing and shortages:
+- The pick lists have exactly what the released orders asked for. No item is lost or invented between a shelf and a cubby.
+- An order only goes to a packer when every item is present or officially short. From each shelf, the items in its parcel and its shortages add up to what it ordered.
+- A shelf is short by exactly what the pickers were sent for beyond its stock.
+- A shortage is only official once `ShortageDelay` has passed since the picker found the shelf empty, and its order isn't complete or packed before then.
+
+Gridlock:
+- The report has every order, and has a gridlock exactly when some order is neither packed nor entirely short.
+- A gridlock is only declared when no worker has a task, no shortage is still to become official, no order can be packed, the queue can't move up, no item within reach can get a cubby, no bin can be sent out, and any unreleased orders are held back by the limit on open orders.
+- Those limits are the scenario's cubbies, bins, reach and policy. Every emptied container is given back, and the count of open orders is right.
+- A gridlock names the order in each cubby, how many items it's missing, and just the bins that have those. They're all queued or unpicked.
+- It names at least one blocking bin. Each lists just the orders that it has items for, which have no cubby and can't get one.
+- Every bin that wasn't emptied is named once, as blocking, queued or unpicked, and no other is.
+- The wall never jams if `MaxOpenOrders` is set, and is at most `Cubbies`.
+
+It's also proved that a scenario is refused as invalid exactly when it breaks a rule in [`Scenario.is_valid`](src/scenario.stet). The compiler checks that a run uses no clock, random numbers or other outside input, so a scenario always gives the same report.
+
+**Where the proofs stop.** They don't say that a run returns: it could panic, never end, run out of memory or overflow the clock. They put the times above in order, but don't say how long anything takes, apart from the delay on a shortage. They end where the report is handed to Go.
+
+**Checked on every run:** no order gets more items than it's missing, or is packed twice, and indexes and sums stay in range. A failed check is an error from that call.
 
 **Only tested,** by examples, by rules over random warehouses, and against a separate model whose clock ticks:
-- All times, the release policy, routes and stock, and that the items are the very ones ordered, with none lost between a shelf and a cubby.
-- What the proof about gridlock takes as given: the counts of empty bins and of open orders, and that the run uses the scenario's equipment and policy.
-- Which bins a gridlock names.
-- That a valid scenario gets a report, and that the wall never jams if `MaxOpenOrders` is set to at most `Cubbies`.
+- That a valid scenario gets a report, or with huge numbers may overflow the clock.
+- How long walks, puts and packing take, when a batch is released, and the times of bins and of the run's end.
+- Which orders share a batch, how a route is sorted, and that a bin holds no more than its capacity.
+- Which worker, bin, lot or cubby goes first, and the order of the blocking and awaited bins.
 
-The Go package and the planner have only their Go tests, which test/hosts.sh runs. Those include runs of 100,000 orders, and goroutines that get the same report from one scenario.
+The Go package and the planner have only their Go tests, which test/hosts.sh runs. Those compare every field of reports that were worked out by hand, and include runs of 100,000 orders, and goroutines that get the same report from one scenario.

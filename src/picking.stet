@@ -368,13 +368,7 @@ pub fn Picking.recycle_all(edit self, bins: [Int], now: Nanos) {
 
   claim @containers() == (old self).containers() + bins.size
 
-  for done, bin in bins {
-    invariant every number: Int {
-      @handed_over(number) == (old self).handed_over(number) - bins[..done].count_of(number)
-    }
-
-    @recycle(bin, now)
-  }
+  for bin in bins { @recycle(bin, now) }
 }
 
 // Makes an emptied bin's container available to the pickers again.

@@ -85,3 +85,20 @@ test "orders that the policy holds back are reported as unreleased" {
   scenario.orders.push(order_of([0]))
   expect simulate(scenario).orders[3].status == :unreleased
 }
+
+test "a batch that's held back for good doesn't overflow the clock, however late it's due" {
+  var scenario = jam()
+  scenario.policy.max_open_orders = 3
+  scenario.orders.push(order_of([0], 1))
+  for edit order in scenario.orders { order.placed_at += 1 }
+  forever = Int.max_value()
+  if each(true, false) {
+    scenario.policy.max_wait = forever
+  } else {
+    scenario.policy.interval = forever
+  }
+
+  report = simulate(scenario)
+  expect report.gridlock is not none and report.ended_at == 91
+  expect report.orders[3].status == :unreleased
+}

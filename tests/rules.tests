@@ -142,6 +142,36 @@ test "the largest numbers give a report, or overflow the clock" (
   expect report.gridlock is none or not extremes.has(:cubbies)
 }
 
+// No claim says when an overflow is right, so this moves a day up against the end of the clock.
+test "a run overflows the clock exactly if a time in its report wouldn't fit" (seed: Int) {
+  scenario = random_warehouse(seed)
+  last_placed = scenario.orders.map(order => order.placed_at).max() else return
+  times = times_in(simulate(scenario))
+  latest = times.max() else panic("every report has an end")
+
+  delay = Int.max_value() - max(latest, last_placed)
+  expect times_in(simulate(postponed(scenario, delay))) == times.map(time => time + delay)
+  if latest > last_placed {
+    expect simulate(postponed(scenario, delay + 1)) fails :clock_overflow
+  }
+}
+
+fn postponed(take scenario: Scenario, delay: Int) -> Scenario {
+  for edit order in scenario.orders { order.placed_at += delay }
+  scenario
+}
+
+fn times_in(report: Report) -> List<Int> {
+  var times: List<Int?> = [report.ended_at, report.gridlock?.wall_stopped_at]
+  for order in report.orders {
+    times.extend([order.released_at, order.stay?.since, order.complete_at, order.packed_at])
+  }
+
+  for bin in report.bins { times.extend([bin.sent_at, bin.returned_at, bin.emptied_at]) }
+  for shortage in report.shortages { times.push(shortage.official_at) }
+  times.filter_map(time => time)
+}
+
 test "the random warehouses often jam, and often finish" {
   reports = List.filled_by(200, seed => simulate(random_warehouse(seed)))
   expect 30 <= reports.count(report => report.gridlock is not none) <= 170

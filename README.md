@@ -89,7 +89,7 @@ It's also proved that a scenario is refused as invalid exactly when it breaks a 
 **Checked on every run:** no order gets more items than it's missing, or is packed twice, and indexes and sums stay in range. A failed check is an error from that call.
 
 **Only tested,** by examples, by rules over random warehouses, and against a separate model whose clock ticks:
-- That a valid scenario gets a report, or with huge numbers may overflow the clock.
+- That a valid scenario gets a report, and only overflows the clock if a time in the report wouldn't fit.
 - How long walks, puts and packing take, when a batch is released, and the times of bins and of the run's end.
 - Which orders share a batch, how a route is sorted, and that a bin holds no more than its capacity.
 - Which worker, bin, lot or cubby goes first, and the order of the blocking and awaited bins.

@@ -38,7 +38,7 @@ pub data Report {
 // Runs a scenario until nothing more can happen. It can't reach a clock, random numbers or anything
 // else outside, so a scenario always gives the same report.
 export fn simulate(scenario: Scenario) -> Report fails Problem uses nothing {
-  // A scenario is only refused if it makes no sense, or if it would outlast the clock.
+  // A scenario is refused as invalid exactly if it makes no sense.
   claim (fails :invalid(_)) == not scenario.is_valid()
 
   // No order is forgotten: they all finish, or else there's a gridlock.

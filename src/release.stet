@@ -40,11 +40,14 @@ pub proof fn releases_once(backlog: Backlog, order: Int) {
   claim backlog.released_orders().count_of(order) == Int(backlog.released_at[order] is not none)
 }
 
-// No order is left, or the limit on open orders has no room for a batch of those that are waiting.
+// No order is left, or the limit on open orders has no room for a batch of those that are waiting,
+// now or when the policy's waits are over.
 pub spec fn Backlog.is_at_standstill(self, now: Nanos, finished: Int) -> Bool {
   if @released >= @arrivals.size { return true }
   limit = @policy.max_open_orders else return false
-  waiting = @arrivals[@released..].count(arrival => arrival.placed_at <= now)
+  waited_out = max(now, @arrivals[@released].placed_at + @policy.max_wait)
+  rested = if @last_batch_at is some(previous) { previous + @policy.interval } else { now }
+  waiting = @arrivals[@released..].count(arrival => arrival.placed_at <= max(waited_out, rested))
   @released - finished + min(waiting, @policy.batch_size) > limit
 }
 
@@ -57,28 +60,30 @@ pub fn Backlog.new(policy: Policy, orders: [Order]) -> Backlog {
   Backlog { policy, arrivals, released_at: List.filled(orders.size, none) }
 }
 
-// Returns when the next batch is due, or none if no order is left. The limit on open orders may
-// hold the batch back after that.
-pub fn Backlog.due_at(self) -> Nanos? {
+// Returns when the next batch goes out, given how many orders are finished. It's none if no order
+// is left, or if the batch has to wait for more to finish.
+pub fn Backlog.next_release(self, now: Nanos, finished: Int) -> Nanos? {
+  claim if succeeds and result is none { @is_at_standstill(now, finished) }
+  claim if succeeds and result is some(time) { time >= now }
+
+  due = max(try @due_at(), i128(now))
+  if @policy.max_open_orders is some(limit)
+      and @released - finished + @next_batch(due).size > limit {
+    return none
+  }
+
+  clock.to_nanos(due)
+}
+
+// This may be past the end of the clock, which only matters if the batch goes out.
+fn Backlog.due_at(self) -> i128? {
   left = @arrivals[@released..]
   oldest = try left.first()
 
   var due = i128(oldest.placed_at) + @policy.max_wait
   if left.get(@policy.batch_size - 1) is some(last) { due = min(due, i128(last.placed_at)) }
   if @last_batch_at is some(previous) { due = max(due, i128(previous) + @policy.interval) }
-  clock.to_nanos(due)
-}
-
-// Says whether a batch may go out now, given how many orders are finished.
-pub fn Backlog.can_release(self, now: Nanos, finished: Int) -> Bool {
-  claim if succeeds and not result and not (@due_at() is some(time) and time > now) {
-    @is_at_standstill(now, finished)
-  }
-
-  due = @due_at() else return false
-  if due > now { return false }
-  limit = @policy.max_open_orders else return true
-  @released - finished + @next_batch(now).size <= limit
+  due
 }
 
 // Releases the next batch, and returns its orders.
@@ -86,7 +91,9 @@ pub fn Backlog.release(edit self, now: Nanos) -> List<Int> {
   claim @released_orders() == (old self).released_orders() + result
   claim @released_at.size == old @released_at.size
   claim every finished: Int {
-    if (old self).can_release(now, finished) returns true { @is_within_limit(finished) }
+    if (old self).next_release(now, finished) returns some(time) and time == now {
+      @is_within_limit(finished)
+    }
   }
 
   batch = @next_batch(now).map(arrival => arrival.order)
@@ -104,7 +111,7 @@ pub fn Backlog.release(edit self, now: Nanos) -> List<Int> {
   batch
 }
 
-fn Backlog.next_batch(self, now: Nanos) -> [Arrival] {
+fn Backlog.next_batch(self, now: i128) -> [Arrival] {
   claim result.size <= @policy.batch_size
   claim result.size <= @arrivals[@released..].count(arrival => arrival.placed_at <= now)
 

@@ -145,7 +145,7 @@ fn Warehouse.start_work(edit self, orders: [Order]) {
     @is_at_standstill()
   }
 
-  while @backlog.can_release(@now, @wall.finished) { @picking.plan(@backlog.release(@now), orders) }
+  while @next_release() == @now { @picking.plan(@backlog.release(@now), orders) }
   @picking.send_pickers(@now)
   @sorting.start_puts(edit @wall, @now)
   @packing.start_orders(edit @wall, @now)
@@ -191,11 +191,7 @@ fn Warehouse.next_work_end(self) -> Nanos? {
   earlier(at_shelves, earlier(@sorting.next_end(), @packing.next_end()))
 }
 
-// A batch that's already due is waiting for an order to finish, and not for the clock.
-fn Warehouse.next_release(self) -> Nanos? {
-  due = try @backlog.due_at()
-  if due > @now { due } else { none }
-}
+fn Warehouse.next_release(self) -> Nanos? { @backlog.next_release(@now, @wall.finished) }
 
 // Here, none means never.
 fn earlier(a: Nanos?, b: Nanos?) -> Nanos? {

@@ -1,5 +1,5 @@
 import ./src/samples { order_of, small_warehouse }
-import ./src/scenario { Packer, Policy }
+import ./src/scenario { Packer, Point, Policy, Shelf }
 
 test "one order is picked, sorted and packed" {
   report = simulate(small_warehouse([order_of([0, 1], placed_at: 100)]))
@@ -55,6 +55,15 @@ test "an order that's entirely short makes room for the next release" {
   orders = simulate(scenario).orders
   expect orders[0].status == :all_short and orders[0].stay is none and orders[0].packed_at is none
   expect orders[1].status == :packed and orders[1].released_at == 10
+}
+
+test "a run ends with its last order, though a picker is still walking back with nothing" {
+  var scenario = small_warehouse([order_of([0, 1])])
+  scenario.shelves[1] = Shelf { location: Point { x: 1000, y: 0 }, stock: 0 }
+  scenario.equipment.bin_capacity = 1
+  report = simulate(scenario)
+  expect report.orders[0].packed_at == 1047 and report.bins[1].returned_at == 2025
+  expect report.ended_at == 1047
 }
 
 test "a bad scenario is refused" {

@@ -2,7 +2,7 @@
 
 part src/naming
 
-import ./src/clock
+import ./src/clock { is_by }
 import ./src/gridlock { BlockingBin, Gridlock, StuckOrder, carries }
 import ./src/lots { Load, Selection, Shortage, has_order }
 import ./src/picking { Bin, is_listed_in, planned, sent_for, shortages_match_stock }
@@ -27,6 +27,14 @@ pub data OrderReport {
   packed_at: Nanos?,
 }
 
+spec fn OrderReport.finished_at(self) -> Nanos? {
+  match @status {
+    :packed => @packed_at
+    :all_short => @complete_at
+    :unreleased | :released | :on_wall => none
+  }
+}
+
 pub data Report {
   orders: List<OrderReport>,  // In the scenario's order.
   bins: List<Bin>,
@@ -45,6 +53,13 @@ export fn simulate(scenario: Scenario) -> Report fails Problem uses nothing {
   claim if succeeds { result.orders.size == scenario.orders.size }
   claim if succeeds {
     (result.gridlock is none) == result.orders.all(order => order.status is :packed | :all_short)
+  }
+
+  // A run that doesn't jam ends just when its last order finishes.
+  claim if succeeds and result.gridlock is none {
+    (every order in result.orders { is_by(order.finished_at(), result.ended_at) })
+      and (result.orders.is_empty()
+        or any order in result.orders { order.finished_at() == result.ended_at })
   }
 
   // A wall with a cubby for every open order never jams.

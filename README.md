@@ -74,7 +74,7 @@ Packing and shortages:
 - A shortage is only official once `ShortageDelay` has passed since the picker found the shelf empty, and its order isn't complete or packed before then.
 
 Gridlock:
-- The report has every order, and has a gridlock exactly when some order is neither packed nor entirely short.
+- The report has every order, and has a gridlock exactly when some order is neither packed nor entirely short. If there's none, `EndedAt` is just when the last order finished.
 - A gridlock is only declared when no worker has a task, no shortage is still to become official, no order can be packed, the queue can't move up, no item within reach can get a cubby, no bin can be sent out, and any unreleased orders are held back by the limit on open orders.
 - Those limits are the scenario's cubbies, bins, reach and policy. Every emptied container is given back, and the count of open orders is right.
 - A gridlock names the order in each cubby, how many items it's missing, and just the bins that have those. They're all queued or unpicked.
@@ -90,7 +90,7 @@ It's also proved that a scenario is refused as invalid exactly when it breaks a 
 
 **Only tested,** by examples, by rules over random warehouses, and against a separate model whose clock ticks:
 - That a valid scenario gets a report, and only overflows the clock if a time in the report wouldn't fit.
-- How long walks, puts and packing take, when a batch is released, and the times of bins and of the run's end.
+- How long walks, puts and packing take, when a batch is released, and the times of bins, and when a gridlock began and was complete.
 - Which orders share a batch, how a route is sorted, and that a bin holds no more than its capacity.
 - Which worker, bin, lot or cubby goes first, and the order of the blocking and awaited bins.
 

@@ -192,13 +192,26 @@ export fn simulate(scenario: Scenario) -> Report fails Problem uses nothing {
     reports_each_bin_left(warehouse, found)
   }
 
+  // Pickers may still be walking back from empty shelves when the last order finishes.
+  ended_at = if is_stuck { warehouse.last_progress_at } else { last_finish(orders) }
   Report {
     orders,
     bins: warehouse.picking.bins,
     shortages: warehouse.picking.shortages,
-    ended_at: warehouse.last_progress_at,
+    ended_at,
     gridlock: jam,
   }
+}
+
+fn last_finish(orders: [OrderReport]) -> Nanos {
+  proved require every order in orders {
+    order.finished_at() is some(at) and (order.packed_at else order.complete_at) == at
+  }
+
+  claim every order in orders { is_by(order.finished_at(), result) }
+  claim orders.is_empty() or any order in orders { order.finished_at() == result }
+
+  orders.filter_map(order => order.packed_at else order.complete_at).max() else 0
 }
 
 fn order_reports(warehouse: Warehouse) -> List<OrderReport> {
@@ -206,6 +219,15 @@ fn order_reports(warehouse: Warehouse) -> List<OrderReport> {
   claim are_reports_of(result, warehouse)
   claim result.count(order => order.status is :released | :on_wall) == warehouse.open_orders()
   claim result.count(order => order.released_at is none) == result.size - warehouse.backlog.released
+  claim every order in result {
+    order.status is not :all_short or order.complete_at is not none
+  }
+
+  prove every order, progress in warehouse.wall.orders {
+    progress.short != progress.wanted or progress.complete_at is not none
+  } by {
+    accounts_for_order(warehouse, order)
+  }
 
   prove every order, progress in warehouse.wall.orders {
     warehouse.backlog.released_at[order] is not none

@@ -27,6 +27,7 @@ type Model {
   ready: List<Int> = [],
   now: Int = 0,
   last_progress_at: Int = 0,
+  last_finish_at: Int = 0,
   wall_worked_at: Int = 0,
 }
 
@@ -163,6 +164,7 @@ fn Model.finish_tasks(edit self) {
     if @packs[packer]?.until == @now and @packs[packer].take() is some(pack) {
       @orders[pack.order].status = :packed
       @orders[pack.order].packed_at = @now
+      @last_finish_at = @now
       @wall_worked_at = @now
       @free_cubbies.push(@orders[pack.order].stay?.cubby else panic("it has a cubby"))
     }
@@ -262,7 +264,12 @@ fn Model.review(edit self, number: Int) {
   }
 
   order.complete_at = @now
-  if order.present == 0 { order.status = :all_short } else { @ready.push(number) }
+  if order.present == 0 {
+    order.status = :all_short
+    @last_finish_at = @now
+  } else {
+    @ready.push(number)
+  }
 }
 
 // This is longer than any task or wait in a random warehouse. The model runs on for that long after
@@ -280,7 +287,8 @@ test "the library agrees with the model" (seed: Int) {
   expect report.orders == model.orders
   expect report.bins == model.bins
   expect report.shortages == model.shortages
-  expect report.ended_at == model.last_progress_at
+  expect report.ended_at
+    == if report.gridlock is none { model.last_finish_at } else { model.last_progress_at }
 
   jam = report.gridlock else return
   expect jam.wall_stopped_at == model.wall_worked_at

@@ -60,3 +60,17 @@ func TestLargeFestival(t *testing.T) {
 		})
 	}
 }
+
+func TestWholeFestivalInOneBin(t *testing.T) {
+	scenario := largeFestival(5000)
+	scenario.Packers = scenario.Packers[:1]
+	scenario.Equipment = Equipment{Cubbies: 24, Bins: 1, BinCapacity: math.MaxInt, Reach: 1}
+	scenario.Policy = Policy{BatchSize: 5000, MaxWait: time.Hour}
+
+	report, err := SimulateWithin(scenario, 16<<20)
+	if err != nil {
+		t.Fatal(err)
+	}
+	expect(t, len(report.Bins), 1)
+	expect(t, report.Gridlock, nil)
+}

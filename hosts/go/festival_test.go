@@ -1,6 +1,7 @@
 package putwall
 
 import (
+	"fmt"
 	"math"
 	"math/rand/v2"
 	"testing"
@@ -73,4 +74,51 @@ func TestWholeFestivalInOneBin(t *testing.T) {
 	}
 	expect(t, len(report.Bins), 1)
 	expect(t, report.Gridlock, nil)
+}
+
+// Whatever the equipment and the policy, a run's cost has to follow the number of lines that were
+// ordered. Time is compared with an ordinary run, so that a slow machine makes no difference.
+func TestEveryKindOfWarehouseCostsAboutTheSame(t *testing.T) {
+	const orders, bytesPerOrder, slowdown, unlimited = 50_000, 4096, 20, math.MaxInt
+
+	ordinary := largeFestival(orders)
+	ordinary.Equipment = Equipment{Cubbies: 500, Bins: 1000, BinCapacity: 30, Reach: 400}
+	timeOf := func(t *testing.T, scenario Scenario) time.Duration {
+		start := time.Now()
+		if _, err := SimulateWithin(scenario, orders*bytesPerOrder); err != nil {
+			t.Fatal(err)
+		}
+		return time.Since(start)
+	}
+
+	kinds := []Scenario{ordinary}
+	kinds = vary(kinds, func(s *Scenario, n int) { s.Equipment.Cubbies = n }, 24, unlimited)
+	kinds = vary(kinds, func(s *Scenario, n int) { s.Equipment.BinCapacity = n }, 1, 3000, unlimited)
+	kinds = vary(kinds, func(s *Scenario, n int) { s.Equipment.Bins, s.Equipment.Reach = n, n }, 2, unlimited)
+	kinds = vary(kinds, func(s *Scenario, n int) { s.Policy = Policy{BatchSize: n, MaxWait: time.Hour} }, 1, unlimited)
+	kinds = vary(kinds, func(s *Scenario, n int) { s.Packers = s.Packers[:n] }, 1, 40)
+
+	usual := timeOf(t, ordinary)
+	for _, kind := range kinds {
+		t.Run(fmt.Sprintf("%+v %+v %d packers", kind.Equipment, kind.Policy, len(kind.Packers)), func(t *testing.T) {
+			// A run that looks slow is timed again beside an ordinary one, in case the machine got busy.
+			if timeOf(t, kind) <= slowdown*usual {
+				return
+			}
+			if took, usual := timeOf(t, kind), timeOf(t, ordinary); took > slowdown*usual {
+				t.Errorf("took %v, and an ordinary warehouse takes %v", took, usual)
+			}
+		})
+	}
+}
+
+// vary returns each scenario with each of the values.
+func vary(scenarios []Scenario, set func(*Scenario, int), values ...int) (varied []Scenario) {
+	for _, scenario := range scenarios {
+		for _, value := range values {
+			set(&scenario, value)
+			varied = append(varied, scenario)
+		}
+	}
+	return varied
 }

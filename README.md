@@ -58,7 +58,7 @@ bin 0 waits for a cubby for orders [2]
 
 With `Reach: 2` or `Cubbies: 3`, all three orders are packed.
 
-A scenario that makes no sense, such as one with no packers, gives an `*InvalidError` that names the field. A million orders of about three items, in bins of 30, take 4 to 8 seconds and about 1.2 GB. A bin's cost can grow with the square of the lines in it, so bins of many thousands are slow. `SimulateWithin` caps a run's memory.
+A scenario that makes no sense, such as one with no packers, gives an `*InvalidError` that names the field. A million orders of about three items take 3 to 5 seconds and under 1 GB, in bins of 30 or all in one. The report lists every bin, so a line of a billion items in small bins can use up the machine's memory. `SimulateWithin` caps a run's memory.
 
 ## What's proved, and what's tested
 **Proved,** for every run that returns a report. Most of these are claims on `simulate` in [putwall.stet](putwall.stet), about just the scenario and the report.
@@ -86,7 +86,7 @@ It's also proved that a scenario is refused as invalid exactly when it breaks a 
 
 **Where the proofs stop.** They don't say that a run returns: it could panic, never end, run out of memory or overflow the clock. They put the times above in order, but don't say how long anything takes, apart from the delay on a shortage. They end where the report is handed to Go.
 
-**Checked on every run:** no order gets more items than it's missing, or is packed twice, and indexes and sums stay in range. A failed check is an error from that call.
+**Checked on every run:** no order gets more items than it's missing, or is packed twice, a sorter only works on a bin that was picked up, and indexes and sums stay in range. A failed check is an error from that call.
 
 **Only tested,** by examples, by rules over random warehouses, and against a separate model whose clock ticks:
 - That a valid scenario gets a report, and only overflows the clock if a time in the report wouldn't fit.
@@ -94,4 +94,4 @@ It's also proved that a scenario is refused as invalid exactly when it breaks a 
 - Which orders share a batch, how a route is sorted, and that a bin holds no more than its capacity.
 - Which worker, bin, lot or cubby goes first, and the order of the blocking and awaited bins.
 
-The Go package and the planner have only their Go tests, which test/hosts.sh runs. Those compare every field of reports that were worked out by hand, and include runs of 100,000 orders, and goroutines that get the same report from one scenario.
+The Go package and the planner have only their Go tests, which test/hosts.sh runs. Those compare every field of reports that were worked out by hand, and include runs of 100,000 orders, limits on time and memory for very different equipment, and goroutines that get the same report from one scenario.

@@ -99,8 +99,8 @@ pub proof fn waits_for_bins_out_of_reach(warehouse: Warehouse, cubby: Int) {
 
   if warehouse.wall.cubbies[cubby].order is some(order) {
     accounts_for_order(warehouse, order)
-    prove every _, load in warehouse.sorting.bench.loads {
-      Selection { order }.in_lots(load.lots) == 0
+    prove every _, place in warehouse.sorting.bench.places {
+      Selection { order }.in_lots(place.tray.lots()) == 0
     }
 
     prove warehouse.sorting.bench.items(Selection { order }) == 0
@@ -108,12 +108,13 @@ pub proof fn waits_for_bins_out_of_reach(warehouse: Warehouse, cubby: Int) {
 }
 
 // An order that has an item on the bench has been released, and has never had a cubby.
-pub proof fn waits_for_a_cubby(warehouse: Warehouse, ticket: Int, order: Int) {
+pub proof fn waits_for_a_cubby(warehouse: Warehouse, bin: Int, order: Int) {
   require warehouse.has_stopped()
-  require warehouse.sorting.bench.loads.get(ticket) is some(load) and has_order(load.lots, order)
+  require warehouse.sorting.bench.places.get(bin) is some(place)
+    and has_order(place.tray.lots(), order)
   claim warehouse.is_open(order) and warehouse.wall.orders[order].stay is none
 
-  prove Selection { order }.in_lots(warehouse.sorting.bench.loads[ticket].lots) > 0
+  prove Selection { order }.in_lots(warehouse.sorting.bench.places[bin].tray.lots()) > 0
   prove warehouse.sorting.bench.items(Selection { order }) > 0
 
   accounts_for_items(warehouse, Selection { order })
@@ -125,7 +126,7 @@ pub proof fn waits_for_a_cubby(warehouse: Warehouse, ticket: Int, order: Int) {
 
 // An order can only be left unfinished behind a bin that's stuck within reach.
 pub proof fn only_stops_behind_a_bin(warehouse: Warehouse) {
-  require warehouse.has_stopped(), warehouse.sorting.bench.loads.is_empty()
+  require warehouse.has_stopped(), warehouse.sorting.bench.places.is_empty()
   claim every progress in warehouse.wall.orders { progress.is_finished() }
 
   prove every order in 0..warehouse.wall.orders.size { not warehouse.is_open(order) } by {
@@ -173,11 +174,11 @@ pub proof fn only_the_limit_holds_orders_back(warehouse: Warehouse) {
 
 // Each cubby has an open order of its own, and a bin on the bench is waiting with one more.
 pub proof fn jams_with_more_orders_than_cubbies(warehouse: Warehouse) {
-  require warehouse.has_stopped(), not warehouse.sorting.bench.loads.is_empty()
+  require warehouse.has_stopped(), not warehouse.sorting.bench.places.is_empty()
   claim warehouse.open_orders() > warehouse.scenario.equipment.cubbies
 
-  entry = warehouse.sorting.bench.loads.entry_list()[0]
-  shut_out = entry.value.lots[0].order
+  entry = warehouse.sorting.bench.places.entry_list()[0]
+  shut_out = entry.value.tray.lots()[0].order
   waits_for_a_cubby(warehouse, entry.key, shut_out)
   prove warehouse.wall.shuts_out(shut_out)
 

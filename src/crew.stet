@@ -21,12 +21,7 @@ pub fn Crew.new(size: Int) -> Crew<Job> {
   Crew { size, idle: Heap.of(List.filled_by(size, worker => worker), is_lower), tasks: Heap() }
 }
 
-pub fn Crew.busy_count(self) -> Int {
-  // The claims about a standstill take 0 to mean that nobody has a task.
-  claim (result == 0) == @tasks.is_empty()
-
-  @tasks.size
-}
+pub spec fn Crew.busy_count(self) -> Int { @tasks.size }
 
 pub fn Crew.has_idle(self) -> Bool { @tasks.size < @size }
 

@@ -12,6 +12,6 @@ test "tasks end in order of time, and then of worker" {
 
   crew.dismiss(2)
   crew.dismiss(1)
-  expect crew.has_idle() and crew.busy_count() == 1
+  expect crew.has_idle() and crew.tasks.size == 1
   expect crew.call() == 1
 }

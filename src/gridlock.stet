@@ -3,7 +3,7 @@
 // need a cubby.
 
 import ./bench { Bench }
-import ./lots { Load, Selection, has_order }
+import ./lots { Load, Lot, Selection, has_order }
 import ./scenario { Nanos }
 import ./warehouse { Warehouse, only_stops_behind_a_bin, waits_for_bins_out_of_reach }
 
@@ -40,18 +40,18 @@ pub spec fn Gridlock.describes(self, warehouse: Warehouse) -> Bool {
 
 // Says that each bin on the bench is named once, and no other is.
 pub spec fn are_on(named: [BlockingBin], bench: Bench) -> Bool {
-  named.size == bench.loads.size
+  named.size == bench.places.size
     and (every bin: Int {
-      named.count(blocking => blocking.bin == bin) == bench.copies_of(bin)
+      named.count(blocking => blocking.bin == bin) == Int(bench.places.has(bin))
     })
     and every blocking in named {
-      any _, load in bench.loads { blocking.describes(load) }
+      bench.places.get(blocking.bin) is some(place) and blocking.describes(place.tray.lots())
     }
 }
 
-// Says that this names the load's bin, and just the orders that it has items for.
-pub spec fn BlockingBin.describes(self, load: Load) -> Bool {
-  @bin == load.bin and every order: Int { @orders.has(order) == has_order(load.lots, order) }
+// Says that this names just the orders that these lots are for.
+pub spec fn BlockingBin.describes(self, lots: [Lot]) -> Bool {
+  every order: Int { @orders.has(order) == has_order(lots, order) }
 }
 
 // Says that these loads have all that the order is missing, and that it names just those with some.
@@ -79,7 +79,7 @@ pub fn explain(warehouse: Warehouse) -> Gridlock {
     every order in blocking.orders { warehouse.wall.shuts_out(order) }
   }
 
-  proof if warehouse.sorting.bench.loads.is_empty() { only_stops_behind_a_bin(warehouse) }
+  proof if warehouse.sorting.bench.places.is_empty() { only_stops_behind_a_bin(warehouse) }
   queued = warehouse.sorting.queue.into_list()
   unpicked = warehouse.picking.unpicked()
   bins_of = bins_by_order(queued + unpicked)
@@ -143,7 +143,7 @@ fn blocking_bins(bench: Bench) -> List<BlockingBin> {
 }
 
 fn blocking_bin(load: Load) -> BlockingBin {
-  claim result.describes(load)
+  claim result.bin == load.bin and result.describes(load.lots)
 
   BlockingBin { bin: load.bin, orders: Set.of(load.lots.map(lot => lot.order)).keys() }
 }

@@ -115,32 +115,31 @@ proof fn reports_blocking_bins(warehouse: Warehouse, jam: Gridlock, orders: [Ord
   require warehouse.has_stopped(), jam.describes(warehouse), are_reports_of(orders, warehouse)
   claim names_blocking_bins(jam, orders, warehouse.picking.bins)
 
-  prove every ticket, load in warehouse.sorting.bench.loads {
-    every lot in load.lots { orders.get(lot.order)?.status == :released }
+  prove every bin, place in warehouse.sorting.bench.places {
+    every lot in place.tray.lots() { orders.get(lot.order)?.status == :released }
   } by {
-    waits_for_a_cubby(warehouse, ticket, lot.order)
+    waits_for_a_cubby(warehouse, bin, lot.order)
   }
 
-  prove every _, load in warehouse.sorting.bench.loads {
-    every blocking in jam.blocking_bins {
-      if blocking.describes(load) { awaits_a_cubby(blocking, orders, warehouse.picking.bins) }
-    }
+  prove every blocking in jam.blocking_bins {
+    awaits_a_cubby(blocking, orders, warehouse.picking.bins)
   } by {
-    reports_blocking_bin(blocking, load, orders, warehouse.picking.bins)
+    lots = warehouse.sorting.bench.places[blocking.bin].tray.lots()
+    reports_blocking_bin(blocking, lots, orders, warehouse.picking.bins)
   }
 }
 
 proof fn reports_blocking_bin(
   blocking: BlockingBin,
-  load: Load,
+  lots: [Lot],
   orders: [OrderReport],
   bins: [Bin],
 ) {
-  require not load.lots.is_empty(), is_listed_in(load, bins)
-  require every lot in load.lots { orders.get(lot.order)?.status == :released }
-  claim if blocking.describes(load) { awaits_a_cubby(blocking, orders, bins) }
+  require not lots.is_empty(), are_listed_in(blocking.bin, lots, bins), blocking.describes(lots)
+  require every lot in lots { orders.get(lot.order)?.status == :released }
+  claim awaits_a_cubby(blocking, orders, bins)
 
-  prove has_order(load.lots, load.lots[0].order)
+  prove has_order(lots, lots[0].order)
 }
 
 proof fn reports_each_bin_left(warehouse: Warehouse, jam: Gridlock) {

@@ -43,7 +43,11 @@ pub spec fn sent_for(which: Selection, bins: [Bin]) -> Int {
 
 // Says that a load has its own bin's number, since everything in it is on that bin's pick list.
 pub spec fn is_listed_in(load: Load, bins: [Bin]) -> Bool {
-  bins.get(load.bin) is some(bin) and every lot in load.lots { bin.lists(lot) }
+  are_listed_in(load.bin, load.lots, bins)
+}
+
+pub spec fn are_listed_in(number: Int, lots: [Lot], bins: [Bin]) -> Bool {
+  bins.get(number) is some(bin) and every lot in lots { bin.lists(lot) }
 }
 
 spec fn Trip.follows(self, bins: [Bin], now: Nanos) -> Bool {

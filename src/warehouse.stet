@@ -53,6 +53,7 @@ pub spec fn Warehouse.is_filled(self, order: Int, shelf: Int) -> Bool {
 
 pub spec fn Warehouse.is_consistent(self) -> Bool {
   @sorting.agrees_with(@wall)
+    and @sorting.unattended() == 0
     and @packing.agrees_with(@wall)
     and @wall.time <= @now
     and @backlog.is_within_limit(@wall.finished)

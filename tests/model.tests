@@ -5,7 +5,7 @@ import /putwall { OrderReport, simulate }
 import /src/lots { Load, Lot, Shortage }
 import /src/picking { Bin }
 import /src/samples { random_warehouse }
-import /src/scenario { Point, Scenario }
+import /src/scenario { Point, Policy, Scenario }
 import /src/wall { Stay }
 
 type Walk { until: Int, load: Load, stops: List<Lot> }
@@ -276,8 +276,16 @@ fn Model.review(edit self, number: Int) {
 // the library has stopped, so it would find any progress that the library had given up on.
 const overtime = 150
 
-test "the library agrees with the model" (seed: Int) {
-  scenario = random_warehouse(seed)
+test "the library agrees with the model" (seed: Int) { expect_agreement(random_warehouse(seed)) }
+
+test "the library agrees with the model when a bin has many lots" (seed: Int) {
+  var scenario = random_warehouse(seed)
+  scenario.equipment.bin_capacity *= 10
+  scenario.policy = Policy { batch_size: 24, max_wait: 80 }
+  expect_agreement(scenario)
+}
+
+fn expect_agreement(scenario: Scenario) {
   report = simulate(scenario)
 
   last_release = report.orders.filter_map(order => order.released_at).max() else 0

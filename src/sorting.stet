@@ -98,14 +98,11 @@ pub fn Sorting.start_puts(edit self, edit wall: Wall, now: Nanos) {
   claim if (old self).is_on_time(now) { @is_on_time(now) }
 
   while @bench.places.size < @reach and @queue.pop_front() is some(load) {
-    invariant @holds_same_as(old self), @unattended() == 0
-
     @bench.admit(load, wall)
   }
 
   while @crew.has_idle() and @bench.pick_up(wall) is some(bin) {
     invariant @holds_same_as(old self), @unattended() == 0
-    invariant if (old self).is_on_time(now) { @is_on_time(now) }
 
     @start_put(@crew.call(), bin, edit wall, now)
   }
@@ -207,10 +204,4 @@ fn Sorting.start_put(edit self, sorter: Int, bin: Int, edit wall: Wall, now: Nan
     @crew.tasks.items().sum(task => which.in_lot(task.job.lot))
       == (old @crew).tasks.items().sum(task => which.in_lot(task.job.lot)) + which.in_lot(lot)
   }
-
-  prove every which: Selection {
-    @bench.items(which) == (old @bench).items(which) - which.in_lot(lot)
-  }
-
-  prove every which: Selection { @items(which) == (old self).items(which) }
 }

@@ -57,6 +57,19 @@ test "the last of the stock goes to the picker who gets there first" {
   expect picking.bins[0].emptied_at == 180
 }
 
+test "a picker takes one line at a time, so a later picker can get the last of the stock" {
+  var given = small_warehouse(List.filled(3, order_of([0])))
+  given.shelves[0].stock = 2
+  given.equipment.bin_capacity = 2
+  given.pickers = [Picker { per_meter: 1, per_item: 50 }, Picker { per_meter: 2, per_item: 50 }]
+
+  // They arrive at 10 and 20, and the first only starts on its second line at 60.
+  var picking = started(given)
+  expect picking.deliveries()
+    == [Load { bin: 0, lots: [lot(0, 0, 1)] }, Load { bin: 1, lots: [lot(2, 0, 1)] }]
+  expect picking.shortages == [Shortage { lot: lot(1, 0, 1), official_at: 60 }]
+}
+
 test "a shortage is only official after the delay" {
   var given = small_warehouse([order_of([0])])
   given.orders[0].lines[0].quantity = 3

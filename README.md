@@ -68,7 +68,7 @@ Cubbies:
 - In the report, each order's cubby is one of the wall's, and two orders never have the same one at the same time. A packed order got its cubby, was complete and was packed, in that order.
 
 Packing and shortages:
-- The pick lists have exactly what the released orders asked for. No item is lost or invented between a shelf and a cubby.
+- The pick lists have exactly what the released orders asked for, and none has more than a bin's capacity. No item is lost or invented between a shelf and a cubby.
 - An order only goes to a packer when every item is present or officially short. From each shelf, the items in its parcel and its shortages add up to what it ordered.
 - A shelf is short by exactly what the pickers were sent for beyond its stock.
 - A shortage is only official once `ShortageDelay` has passed since the picker found the shelf empty, and its order isn't complete or packed before then.
@@ -91,7 +91,7 @@ It's also proved that a scenario is refused as invalid exactly when it breaks a 
 **Only tested,** by examples, by rules over random warehouses, and against a separate model whose clock ticks:
 - That a valid scenario gets a report, and only overflows the clock if a time in the report wouldn't fit.
 - How long walks, puts and packing take, when a batch is released, and the times of bins, and when a gridlock began and was complete.
-- Which orders share a batch, how a route is sorted, and that a bin holds no more than its capacity.
+- Which orders share a batch, how a route is sorted, and that a bin is filled before the next is begun.
 - Which worker, bin, lot or cubby goes first, and the order of the blocking and awaited bins.
 
 The Go package and the planner have only their Go tests, which test/hosts.sh runs. Those compare every field of reports that were worked out by hand, and include runs of 100,000 orders, limits on time and memory for very different equipment, and goroutines that get the same report from one scenario.

@@ -119,6 +119,11 @@ export fn simulate(scenario: Scenario) -> Report fails Problem uses nothing {
     }
   }
 
+  // No bin is overfilled, which could hide a gridlock.
+  claim if succeeds {
+    every bin in result.bins { bin.fits(scenario.equipment.bin_capacity) }
+  }
+
   // What counts as short is in the list of shortages, and was official when the order was complete.
   claim if succeeds {
     every number, order in result.orders {

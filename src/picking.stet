@@ -26,6 +26,10 @@ pub spec fn Bin.lists(self, lot: Lot) -> Bool {
   }
 }
 
+pub spec fn Bin.fits(self, capacity: Int) -> Bool {
+  @pick_list.sum(lot => lot.quantity) <= capacity
+}
+
 // Says that a picker set out for these items, at least `delay` before they were officially short.
 pub spec fn Bin.went_for(self, shortage: Shortage, delay: Nanos) -> Bool {
   @lists(shortage.lot) and @sent_at is some(sent_at) and sent_at + delay <= shortage.official_at
@@ -62,7 +66,7 @@ const wall_location = Point { x: 0, y: 0 }
 
 pub type Picking {
   pickers: List<Picker>,
-  bin_capacity: Int,
+  pub readonly bin_capacity: Int,
   pub readonly shortage_delay: Nanos,
 
   shelves: List<Shelf>,  // With the stock that's left.
@@ -80,6 +84,7 @@ pub type Picking {
 }
   claim every picker in @pickers { picker.per_meter >= 0 and picker.per_item >= 0 }
   claim @empty_bins >= 0, @confirmed <= @shortages.size
+  claim @bin_capacity >= 1, every bin in @bins { bin.fits(@bin_capacity) }
   // Bins set out in order, and each trip follows its own bin's pick list.
   claim 0 <= @sent <= @bins.size
   claim every bin in @bins[@sent..] { bin.emptied_at is none }
@@ -209,13 +214,20 @@ pub fn Picking.plan(edit self, batch: [Int], orders: [Order]) {
 }
 
 fn cut_into_bins(route: [Lot], capacity: Int) -> List<Bin> {
+  proved require capacity >= 1
   claim every bin in result { bin.sent_at is none and bin.emptied_at is none }
+  claim every bin in result { bin.fits(capacity) }
   claim every which: Selection { planned(which, result) == which.in_lots(route) }
 
   var bins = List<Bin>(), room = 0
   for at, lot in route {
+    invariant every bin in bins { bin.fits(capacity) }
+    invariant room >= 0, room == 0 or (bins.last() is some(last) and last.fits(capacity - room))
+
     var left = lot.quantity
     while left > 0 {
+      invariant every bin in bins { bin.fits(capacity) }
+      invariant room >= 0, room == 0 or (bins.last() is some(last) and last.fits(capacity - room))
       invariant every which: Selection {
         planned(which, bins)
           == which.in_lots(route[..at])

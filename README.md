@@ -67,7 +67,8 @@ Cubbies:
 - A cubby only ever holds items for one order, and that order has it to itself until it's packed.
 - In the report, each order's cubby is one of the wall's, and two orders never have the same one at the same time. A packed order got its cubby, was complete and was packed, in that order.
 
-Packing and shortages:
+Picking, packing and shortages:
+- No order is released before it's placed.
 - The pick lists have exactly what the released orders asked for, and none has more than a bin's capacity. No item is lost or invented between a shelf and a cubby.
 - An order only goes to a packer when every item is present or officially short. From each shelf, the items in its parcel and its shortages add up to what it ordered.
 - A shelf is short by exactly what the pickers were sent for beyond its stock.
@@ -90,7 +91,7 @@ It's also proved that a scenario is refused as invalid exactly when it breaks a 
 
 **Only tested,** by examples, by rules over random warehouses, and against a separate model whose clock ticks:
 - That a valid scenario gets a report, and only overflows the clock if a time in the report wouldn't fit.
-- How long walks, puts and packing take, when a batch is released, and the times of bins, and when a gridlock began and was complete.
+- How long walks, puts and packing take, just when a batch is released, and the times of bins, and when a gridlock began and was complete.
 - Which orders share a batch, how a route is sorted, and that a bin is filled before the next is begun.
 - Which worker, bin, lot or cubby goes first, and the order of the blocking and awaited bins.
 

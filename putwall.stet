@@ -6,6 +6,7 @@ import ./src/clock { is_by }
 import ./src/gridlock { BlockingBin, Gridlock, StuckOrder, carries }
 import ./src/lots { Load, Lot, Selection, Shortage, has_order }
 import ./src/picking { Bin, are_listed_in, is_listed_in, planned, sent_for, shortages_match_stock }
+import ./src/release { releases_after_placing }
 import ./src/scenario { Equipment, Nanos, Problem, Scenario }
 import ./src/wall { Progress, Stay, take_turns }
 import ./src/warehouse {
@@ -85,6 +86,13 @@ export fn simulate(scenario: Scenario) -> Report fails Problem uses nothing {
     Equipment { reach, bins, .. } = scenario.equipment
     (jam.queued_bins.is_empty() or jam.blocking_bins.size == reach)
       and (jam.unpicked_bins.is_empty() or jam.blocking_bins.size + jam.queued_bins.size == bins)
+  }
+
+  // No order is released before it's placed.
+  claim if succeeds {
+    every number, order in result.orders {
+      if order.released_at is some(at) { at >= scenario.orders[number].placed_at }
+    }
   }
 
   // An order is only left unreleased if the limit on open orders has no room for another batch.
@@ -185,6 +193,7 @@ export fn simulate(scenario: Scenario) -> Report fails Problem uses nothing {
   warehouse.run(scenario.orders) catch clock.Overflow(_) { fail Problem.clock_overflow }
   proof shortages_match_stock(warehouse.picking)
   proof plans_each_order(warehouse)
+  proof releases_after_placing(warehouse.backlog, scenario.orders)
   proof only_the_limit_holds_orders_back(warehouse)
 
   orders = order_reports(warehouse)

@@ -24,6 +24,22 @@ pub type Backlog {
     (@released_at[arrival.order] is not none) == (at < @released)
   }
   claim @released == @released_at.count(time => time is not none)
+  // No order is released before it's placed.
+  claim every arrival in @arrivals {
+    arrival.placed_at <= (@released_at[arrival.order] else arrival.placed_at)
+  }
+
+// Says that each order is in line with its own time of placing.
+pub spec fn Backlog.is_for(self, orders: [Order]) -> Bool {
+  every arrival in @arrivals { orders.get(arrival.order)?.placed_at == arrival.placed_at }
+}
+
+pub proof fn releases_after_placing(backlog: Backlog, orders: [Order]) {
+  require backlog.is_for(orders), backlog.released_at.size == orders.size
+  claim every number, order in orders {
+    order.placed_at <= (backlog.released_at[number] else order.placed_at)
+  }
+}
 
 // The limit on open orders has room for all that have been released.
 pub spec fn Backlog.is_within_limit(self, finished: Int) -> Bool {
@@ -53,6 +69,7 @@ pub spec fn Backlog.is_at_standstill(self, now: Nanos, finished: Int) -> Bool {
 
 pub fn Backlog.new(policy: Policy, orders: [Order]) -> Backlog {
   claim result.released_at.size == orders.size and result.released_orders() == []
+  claim result.is_for(orders)
 
   var arrivals =
     List.filled_by(orders.size, i => Arrival { order: i, placed_at: orders[i].placed_at })
@@ -99,6 +116,10 @@ pub fn Backlog.release(edit self, now: Nanos) -> List<Int> {
   batch = @next_batch(now).map(arrival => arrival.order)
   for done, order in batch {
     invariant @released_at.count(time => time is not none) == @released + done
+    invariant every arrival in @arrivals {
+      arrival.placed_at <= (@released_at[arrival.order] else arrival.placed_at)
+    }
+
     invariant every at, arrival in @arrivals {
       (@released_at[arrival.order] is not none) == (at < @released + done)
     }
@@ -113,6 +134,7 @@ pub fn Backlog.release(edit self, now: Nanos) -> List<Int> {
 
 fn Backlog.next_batch(self, now: i128) -> [Arrival] {
   claim result.size <= @policy.batch_size
+  claim every arrival in result { arrival.placed_at <= now }
   claim result.size <= @arrivals[@released..].count(arrival => arrival.placed_at <= now)
 
   oldest = @arrivals[@released..].first_items(@policy.batch_size)

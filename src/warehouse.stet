@@ -31,6 +31,7 @@ pub type Warehouse {
   claim @sorting.reach == @scenario.equipment.reach
   claim @picking.bin_capacity == @scenario.equipment.bin_capacity
   claim @backlog.policy == @scenario.policy, @backlog.released_at.size == @scenario.orders.size
+  claim @backlog.is_for(@scenario.orders)
   claim @picking.stocked == @scenario.shelves, @picking.shortage_delay == @scenario.shortage_delay
   claim wanted_items(@wall) == @scenario.orders.map(order => order.lines.sum(line => line.quantity))
 

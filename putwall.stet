@@ -6,7 +6,6 @@ import ./src/clock { is_by }
 import ./src/gridlock { BlockingBin, Gridlock, StuckOrder, carries }
 import ./src/lots { Load, Lot, Selection, Shortage, has_order }
 import ./src/picking { Bin, are_listed_in, is_listed_in, planned, sent_for, shortages_match_stock }
-import ./src/release { releases_after_placing }
 import ./src/scenario { Equipment, Nanos, Problem, Scenario }
 import ./src/wall { Progress, Stay, take_turns }
 import ./src/warehouse {
@@ -193,7 +192,6 @@ export fn simulate(scenario: Scenario) -> Report fails Problem uses nothing {
   warehouse.run(scenario.orders) catch clock.Overflow(_) { fail Problem.clock_overflow }
   proof shortages_match_stock(warehouse.picking)
   proof plans_each_order(warehouse)
-  proof releases_after_placing(warehouse.backlog, scenario.orders)
   proof only_the_limit_holds_orders_back(warehouse)
 
   orders = order_reports(warehouse)

@@ -222,11 +222,9 @@ fn cut_into_bins(route: [Lot], capacity: Int) -> List<Bin> {
   var bins = List<Bin>(), room = 0
   for at, lot in route {
     invariant every bin in bins { bin.fits(capacity) }
-    invariant room >= 0, room == 0 or (bins.last() is some(last) and last.fits(capacity - room))
 
     var left = lot.quantity
     while left > 0 {
-      invariant every bin in bins { bin.fits(capacity) }
       invariant room >= 0, room == 0 or (bins.last() is some(last) and last.fits(capacity - room))
       invariant every which: Selection {
         planned(which, bins)

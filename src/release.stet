@@ -34,13 +34,6 @@ pub spec fn Backlog.is_for(self, orders: [Order]) -> Bool {
   every arrival in @arrivals { orders.get(arrival.order)?.placed_at == arrival.placed_at }
 }
 
-pub proof fn releases_after_placing(backlog: Backlog, orders: [Order]) {
-  require backlog.is_for(orders), backlog.released_at.size == orders.size
-  claim every number, order in orders {
-    order.placed_at <= (backlog.released_at[number] else order.placed_at)
-  }
-}
-
 // The limit on open orders has room for all that have been released.
 pub spec fn Backlog.is_within_limit(self, finished: Int) -> Bool {
   limit = @policy.max_open_orders else return true

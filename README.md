@@ -91,8 +91,9 @@ It's also proved that a scenario is refused as invalid exactly when it breaks a 
 
 **Only tested,** by examples, by rules over random warehouses, and against a separate model whose clock ticks:
 - That a valid scenario gets a report, and only overflows the clock if a time in the report wouldn't fit.
-- How long walks, puts and packing take, just when a batch is released, and the times of bins, and when a gridlock began and was complete.
+- How long walks, puts and packing take, just when a batch is released, and the times of bins, and the two times of a gridlock.
 - Which orders share a batch, how a route is sorted, and that a bin is filled before the next is begun.
+- The status of an unfinished order that the gridlock doesn't name.
 - Which worker, bin, lot or cubby goes first, and the order of the blocking and awaited bins.
 
 The Go package and the planner have only their Go tests, which test/hosts.sh runs. Those compare every field of reports that were worked out by hand, and include runs of 100,000 orders, limits on time and memory for very different equipment, and goroutines that get the same report from one scenario.

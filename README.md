@@ -91,7 +91,7 @@ It's also proved that a scenario is refused as invalid exactly when it breaks a 
 
 **Only tested,** by examples, by rules over random warehouses, and against a separate model whose clock ticks:
 - That a valid scenario gets a report, and only overflows the clock if a time in the report wouldn't fit.
-- How long walks, puts and packing take, just when a batch is released, and the times of bins, and the two times of a gridlock.
+- How long walks, puts and packing take, just when a batch is released, the times of bins, and the two times of a gridlock.
 - Which orders share a batch, how a route is sorted, and that a bin is filled before the next is begun.
 - The status of an unfinished order that the gridlock doesn't name.
 - Which worker, bin, lot or cubby goes first, and the order of the blocking and awaited bins.

@@ -32,6 +32,12 @@ pub data Policy {
   max_open_orders: Int? = none,  // The most orders that may be released and not yet finished.
 }
 
+// Comes to a stalled wall, and swaps its bins or lends it a container.
+pub data Supervisor {
+  delay: Nanos,  // From a call until the arrival.
+  spares: Int,   // How many containers can be in use beyond the equipment's bins.
+}
+
 pub data Scenario {
   shelves: List<Shelf>,
   orders: List<Order>,
@@ -41,6 +47,7 @@ pub data Scenario {
   equipment: Equipment,
   policy: Policy,
   shortage_delay: Nanos = 0,  // From finding a shelf empty until the item is officially short.
+  supervisor: Supervisor? = none,
 }
 
 // `field` is a path into the scenario, such as "orders[3].lines[0].quantity".
@@ -57,6 +64,7 @@ pub spec fn Scenario.is_valid(self) -> Bool {
     and @equipment.is_valid()
     and @policy.is_valid()
     and @shortage_delay >= 0
+    and if @supervisor is some(supervisor) { supervisor.is_valid() }
 }
 
 pub spec fn Order.is_valid(self, shelf_count: Int) -> Bool {
@@ -86,6 +94,8 @@ pub spec fn Policy.is_valid(self) -> Bool {
     and (@max_open_orders else @batch_size) >= @batch_size
 }
 
+pub spec fn Supervisor.is_valid(self) -> Bool { @delay >= 0 and @spares >= 0 }
+
 // Fails with the first field that makes no sense. A warehouse with no packer, say, is refused here,
 // so that it isn't mistaken for a gridlock.
 pub fn Scenario.validate(self) {
@@ -97,6 +107,7 @@ pub fn Scenario.validate(self) {
   @equipment.validate()
   @policy.validate()
   at_least(0, @shortage_delay, () => "shortage_delay")
+  if @supervisor is some(supervisor) { supervisor.validate() }
 }
 
 fn Order.validate(self, number: Int, shelf_count: Int) {
@@ -152,6 +163,11 @@ fn Policy.validate(self) {
   if @max_open_orders is some(limit) {
     at_least(@batch_size, limit, () => "policy.max_open_orders")
   }
+}
+
+fn Supervisor.validate(self) {
+  at_least(0, @delay, () => "supervisor.delay")
+  at_least(0, @spares, () => "supervisor.spares")
 }
 
 // The field's name is only built if it's needed, since there may be millions of fields.

@@ -61,3 +61,12 @@ test "a policy has to be able to release a full batch" {
   expect is_refused("policy.max_open_orders", (edit s) => s.policy.max_open_orders = 2)
   expect complaint((edit s) => s.policy.max_open_orders = 3) == "nothing"
 }
+
+test "a supervisor's delay and spares may be anything but negative" {
+  fine = each(0, Int.max_value())
+  expect complaint((edit s) => s.supervisor = Supervisor { delay: fine, spares: fine }) == "nothing"
+  expect complaint((edit s) => s.supervisor = Supervisor { delay: -1, spares: fine })
+    == "supervisor.delay is -1, but must be at least 0"
+  expect complaint((edit s) => s.supervisor = Supervisor { delay: fine, spares: -1 })
+    == "supervisor.spares is -1, but must be at least 0"
+}

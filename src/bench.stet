@@ -1,5 +1,8 @@
 // The bins that are within reach. There may be thousands, each with thousands of lots, so a lot
 // that has no cubby isn't looked at again until its order gets one, or it's first in its bin.
+//
+// Queued bins that the supervisor has looked through are kept here too. So it's known which of them
+// are awaited, and a swap costs the same however large its bins or long the queue.
 
 import ./lots { Load, Lot, Selection }
 import ./picking { Bin, are_listed_in }
@@ -10,27 +13,39 @@ import ./wall { Wall }
 // A bin gets the next ticket each time that it's set down, and the lowest ticket goes first.
 pub type Ticket = Int
 
+pub type Side = near | queued  // A near bin is within reach.
+
 // The ticket is none while a sorter holds the bin.
-pub data Place { tray: Tray, ticket: Ticket? = none }
+pub data Place { tray: Tray, side: Side, ticket: Ticket? = none }
 
 type Turn { ticket: Ticket, bin: Int }
 type Slot { bin: Int, at: Int }
 
-pub type Bench {
-  pub readonly places: Map<Int, Place> = Map(),  // By bin.
-  next_ticket: Ticket = 0,
-  waiting_on: Map<Int, List<Slot>> = Map(),  // The lots of each order that has no cubby.
-
-  // These two may also have the turns of bins that have since been picked up.
+// The order of the bins on one side. It may also have the turns of bins that have since been moved
+// or picked up.
+type Row {
   line: Deque<Turn> = Deque(),    // The bins that have been set down.
   workable: Heap<Turn> = Heap(),  // Those with a lot whose order has a cubby.
 }
+
+pub type Bench {
+  pub readonly places: Map<Int, Place> = Map(),  // By bin.
+  pub readonly within_reach: Int = 0,            // How many of those are near.
+  next_ticket: Ticket = 0,
+  waiting_on: Map<Int, List<Slot>> = Map(),  // The lots of each order that has no cubby.
+  near: Row = Row {},
+  queued: Row = Row {},
+}
+  claim @within_reach == @places.entry_list().count(entry => entry.value.side is :near)
   // No bin is left out of the index, and an empty one never waits.
   claim every bin, place in @places {
     if place.ticket is some(ticket) {
+      row = if place.side is :near { @near } else { @queued }
       not place.tray.lots().is_empty()
-        and @line.has(Turn { ticket, bin })
-        and (place.tray.reserved.is_empty() or @workable.items().has(Turn { ticket, bin }))
+        and row.line.has(Turn { ticket, bin })
+        and (place.tray.reserved.is_empty() or row.workable.items().has(Turn { ticket, bin }))
+    } else {
+      place.side is :near
     }
   }
   // Nor is any lot.
@@ -53,11 +68,11 @@ pub spec fn Bench.is_up_to_date(self, wall: Wall) -> Bool {
   every order, _ in @waiting_on { wall.orders.get(order)?.stay is none }
 }
 
-// Every bin has something in it, and none of that has anywhere to go.
+// Every bin has something in it, and nothing within reach has anywhere to go.
 pub spec fn Bench.is_stuck(self, wall: Wall) -> Bool {
   every _, place in @places {
     not place.tray.lots().is_empty()
-      and every lot in place.tray.lots() { wall.shuts_out(lot.order) }
+      and (place.side is :queued or every lot in place.tray.lots() { wall.shuts_out(lot.order) })
   }
 }
 
@@ -85,11 +100,12 @@ pub spec fn Bench.holds_same_as(self, earlier: Bench) -> Bool {
 
 pub fn Bench.new() -> Bench { Bench {} }
 
-// Sets down a bin that has just come within reach.
-pub fn Bench.admit(edit self, load: Load, wall: Wall) {
+// Sets down a new bin, behind the others on that side.
+pub fn Bench.admit(edit self, load: Load, side: Side, wall: Wall) {
   proved require @is_up_to_date(wall), not @places.has(load.bin)
   claim @is_up_to_date(wall), @held() == (old self).held()
   claim @places.size == old @places.size + 1
+  claim @within_reach == old @within_reach + Int(side is :near)
   claim every bin: Int {
     @places.has(bin) == ((old @places).has(bin) or bin == load.bin)
   }
@@ -124,20 +140,29 @@ pub fn Bench.admit(edit self, load: Load, wall: Wall) {
     }
   }
 
-  @places[load.bin] = Place { tray }
-  @set_down(load.bin)
+  @places[load.bin] = Place { tray, side: :near }
+  @within_reach += 1
+  @set_down(load.bin, side)
 }
 
-// Puts a bin that a sorter was holding behind the others.
-pub fn Bench.set_down(edit self, bin: Int) {
-  require @places[bin].ticket is none and not @is_emptied(bin)
-  claim @holds_same_as(old self), @held() == (old self).held() - 1
+// Puts a bin behind the others on that side.
+pub fn Bench.set_down(edit self, bin: Int, side: Side) {
+  require not @is_emptied(bin)
+
+  spec was = old @places[bin]
+  claim @holds_same_as(old self), @held() == (old self).held() - Int(was.ticket is none)
+  claim @within_reach == old @within_reach + Int(side is :near) - Int(was.side is :near)
 
   turn = Turn { ticket: @next_ticket, bin }
   @next_ticket += 1
-  @places[bin].ticket = turn.ticket
-  @line.push_back(turn)
-  if not @places[bin].tray.reserved.is_empty() { @workable.push(turn, is_earlier) }
+  edit place = @places[bin]
+  @within_reach += Int(side is :near) - Int(place.side is :near)
+  place.side = side
+  place.ticket = turn.ticket
+
+  edit row = if side is :near { @near } else { @queued }
+  row.line.push_back(turn)
+  if not place.tray.reserved.is_empty() { row.workable.push(turn, is_earlier) }
 }
 
 // Takes away a bin that a sorter has emptied, which frees its place.
@@ -147,6 +172,7 @@ pub fn Bench.remove(edit self, bin: Int) {
   claim every which: Selection { @items(which) == (old self).items(which) }
 
   @places.swap_remove(bin)
+  @within_reach -= 1
 }
 
 pub fn Bench.is_emptied(self, bin: Int) -> Bool { @places[bin].tray.is_empty() }
@@ -160,13 +186,49 @@ pub fn Bench.pick_up(edit self, wall: Wall) -> Int? {
   claim @holds_same_as(old self), @held() == (old self).held() + Int(result is not none)
   claim if result is none and @held() == 0 and @is_up_to_date(wall) { @is_stuck(wall) }
 
-  loop {
-    turn = try if wall.has_free_cubby() { @line.pop_front() } else { @workable.pop(is_earlier) }
-    if edit @places.get(turn.bin) is some(place) and place.ticket == turn.ticket {
-      place.ticket = none
-      return turn.bin
-    }
+  bin = try if wall.has_free_cubby() { @first(:near) } else { @first_awaited(:near) }
+  @places[bin].ticket = none
+  bin
+}
+
+// Returns the bin that's at the front on this side.
+pub fn Bench.first(edit self, side: Side) -> Int? {
+  claim identical(@places, old @places)
+  claim if result is some(bin) {
+    @places.get(bin) is some(place) and place.waits_on(side)
+  } else {
+    every _, place in @places { not place.waits_on(side) }
   }
+
+  edit row = if side is :near { @near } else { @queued }
+  loop {
+    turn = try row.line.first()
+    if turn.is_current(@places, side) { return turn.bin }
+    row.line.pop_front()
+  }
+}
+
+// Returns the first bin on this side that has an item for an order with a cubby.
+pub fn Bench.first_awaited(edit self, side: Side) -> Int? {
+  claim identical(@places, old @places)
+  claim if result is some(bin) {
+    @places.get(bin) is some(place) and place.waits_on(side)
+  } else {
+    every _, place in @places { not place.waits_on(side) or place.tray.reserved.is_empty() }
+  }
+
+  edit row = if side is :near { @near } else { @queued }
+  loop {
+    turn = try row.workable.peek()
+    if turn.is_current(@places, side) { return turn.bin }
+    row.workable.pop(is_earlier)
+  }
+}
+
+pub spec fn Place.waits_on(self, side: Side) -> Bool { @side == side and @ticket is not none }
+
+fn Turn.is_current(self, places: Map<Int, Place>, side: Side) -> Bool {
+  places.get(@bin) is some(place) and place.side == side and place.ticket == @ticket
 }
 
 // Takes the next lot from a bin that a sorter is holding, and reserves its cubby.
@@ -217,17 +279,18 @@ fn Bench.mark_reserved(edit self, slot: Slot) {
 
   edit place = @places[slot.bin]
   if place.ticket is some(ticket) and place.tray.reserved.is_empty() {
-    @workable.push(Turn { ticket, bin: slot.bin }, is_earlier)
+    edit row = if place.side is :near { @near } else { @queued }
+    row.workable.push(Turn { ticket, bin: slot.bin }, is_earlier)
   }
 
   place.tray.mark_reserved(slot.at)
 }
 
-// Returns the bins in the order that they were set down.
-pub fn Bench.in_order(self) -> List<Load> {
-  claim result.size == @places.size
+// Returns the bins on one side, in the order that they were set down.
+pub fn Bench.in_order(self, side: Side) -> List<Load> {
+  claim result.size == if side is :near { @within_reach } else { @places.size - @within_reach }
   claim every bin: Int {
-    result.count(load => load.bin == bin) == Int(@places.has(bin))
+    result.count(load => load.bin == bin) == Int(@places.get(bin)?.side == side)
   }
 
   claim every load in result {
@@ -235,6 +298,7 @@ pub fn Bench.in_order(self) -> List<Load> {
   }
 
   @places.entry_list()
+    .filter(entry => entry.value.side == side)
     .sorted_by(entry => entry.value.ticket else panic("no sorter is holding a bin"))
     .map(entry => Load { bin: entry.key, lots: entry.value.tray.contents() })
 }

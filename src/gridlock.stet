@@ -80,7 +80,7 @@ pub fn explain(warehouse: Warehouse) -> Gridlock {
   }
 
   proof if warehouse.sorting.bench.places.is_empty() { only_stops_behind_a_bin(warehouse) }
-  queued = warehouse.sorting.queue.into_list()
+  queued = warehouse.sorting.queued()
   unpicked = warehouse.picking.unpicked()
   bins_of = bins_by_order(queued + unpicked)
 
@@ -139,7 +139,7 @@ fn bins_by_order(loads: [Load]) -> Map<Int, List<Int>> {
 fn blocking_bins(bench: Bench) -> List<BlockingBin> {
   claim are_on(result, bench)
 
-  bench.in_order().map(blocking_bin)
+  bench.in_order(:near).map(blocking_bin)
 }
 
 fn blocking_bin(load: Load) -> BlockingBin {

@@ -11,16 +11,21 @@ import ./wall { Wall }
 // A sorter holds a bin while putting away one lot that came out of it.
 type Put { bin: Int, lot: Lot }
 
-// A bin keeps its place on the bench until it's empty, even while a sorter holds it.
+// The bins that changed places, each in their order.
+pub data Swap { brought_in: List<Int> = [], sent_back: List<Int> = [] }
+
+// A bin keeps its place within reach until it's empty or swapped, even while a sorter holds it.
 pub type Sorting {
   sorters: List<Sorter>,
   pub readonly reach: Int,
   crew: Crew<Put>,
   pub readonly bench: Bench = Bench(),
-  pub readonly queue: Deque<Load> = Deque(),  // These are out of reach.
+
+  // These are out of reach, behind any queued bins that the bench has.
+  pub readonly queue: Deque<Load> = Deque(),
 }
   claim every sorter in @sorters { sorter.per_item >= 0 }
-  claim @bench.places.size <= @reach
+  claim @bench.within_reach <= @reach
   // An empty bin never waits, so it can't be what blocks the others.
   claim every load in @queue { not load.lots.is_empty() }
 
@@ -69,7 +74,7 @@ pub spec fn Sorting.is_on_time(self, now: Nanos) -> Bool { @crew.is_on_time(now)
 // No sorter is working, the queue can't move up, and nothing within reach has anywhere to go.
 pub spec fn Sorting.is_at_standstill(self, wall: Wall) -> Bool {
   @crew.busy_count() == 0
-    and (@queue.is_empty() or @bench.places.size >= @reach)
+    and (@containers() == @bench.within_reach or @bench.within_reach >= @reach)
     and @bench.is_stuck(wall)
 }
 
@@ -97,8 +102,12 @@ pub fn Sorting.start_puts(edit self, edit wall: Wall, now: Nanos) {
   claim if succeeds { @holds_same_as(old self) }
   claim if (old self).is_on_time(now) { @is_on_time(now) }
 
-  while @bench.places.size < @reach and @queue.pop_front() is some(load) {
-    @bench.admit(load, wall)
+  while @bench.within_reach < @reach and @bench.first(:queued) is some(bin) {
+    @bench.set_down(bin, :near)
+  }
+
+  while @bench.within_reach < @reach and @queue.pop_front() is some(load) {
+    @bench.admit(load, :near, wall)
   }
 
   while @crew.has_idle() and @bench.pick_up(wall) is some(bin) {
@@ -107,6 +116,29 @@ pub fn Sorting.start_puts(edit self, edit wall: Wall, now: Nanos) {
     @start_put(@crew.call(), bin, edit wall, now)
   }
 }
+
+// Returns the first queued bin that has an item for an order with a cubby.
+pub fn Sorting.first_awaited(edit self, wall: Wall) -> Int? {
+  while @queue.pop_front() is some(load) { @bench.admit(load, :queued, wall) }
+  @bench.first_awaited(:queued)
+}
+
+// Brings as many awaited bins within reach as fit, and sends as many blocking bins to the back.
+pub fn Sorting.swap(edit self, wall: Wall) -> Swap {
+  var moved = Swap {}
+  while moved.brought_in.size < @reach and @first_awaited(wall) is some(awaited) {
+    blocking = @bench.first(:near) else panic("a bin only queues behind others")
+    @bench.set_down(blocking, :queued)
+    @bench.set_down(awaited, :near)
+    moved.sent_back.push(blocking)
+    moved.brought_in.push(awaited)
+  }
+
+  moved
+}
+
+// Returns all of the bins that are out of reach, from the front of the queue to the back.
+pub fn Sorting.queued(self) -> List<Load> { @bench.in_order(:queued) + @queue.into_list() }
 
 // Ends the puts that are due, and returns the bins that were emptied.
 pub fn Sorting.finish_puts(edit self, edit wall: Wall, now: Nanos) -> List<Int> {
@@ -183,7 +215,7 @@ fn Sorting.carry_on(edit self, sorter: Int, bin: Int, edit wall: Wall, now: Nano
 
   @crew.dismiss(sorter)
   is_emptied = @bench.is_emptied(bin)
-  if is_emptied { @bench.remove(bin) } else { @bench.set_down(bin) }
+  if is_emptied { @bench.remove(bin) } else { @bench.set_down(bin, :near) }
   is_emptied
 }
 

@@ -24,7 +24,7 @@ test "an item that has no cubby stays in its bin until one is freed" {
   var wall = Wall(1, [2, 1]), sorting = sorting_with(1, 1, [[0, 1, 0]])
   expect sorting.run(edit wall, 0) == []
   expect wall.orders[0].complete_at == 6
-  expect sorting.bench.in_order()[0].lots.map(lot => lot.order) == [1]
+  expect sorting.bench.in_order(:near)[0].lots.map(lot => lot.order) == [1]
 
   expect wall.next_to_pack() == 0
   wall.pack(0, 10)
@@ -56,4 +56,47 @@ test "two sorters can fill one cubby at the same time" {
   var wall = Wall(2, [2]), sorting = sorting_with(2, 2, [[0], [0]])
   expect sorting.run(edit wall, 0) == [0, 1]
   expect wall.cubbies.size == 1 and wall.orders[0].complete_at == 3
+}
+
+fn numbers(loads: [Load]) -> List<Int> { loads.map(load => load.bin) }
+
+test "a swap brings in the awaited bins in queue order, but no more than the reach" {
+  var wall = Wall(1, [4, 4]), sorting = sorting_with(1, 2, [[0, 1], [1], [1], [0], [1], [0], [0]])
+  expect sorting.run(edit wall, 0) == []
+
+  // Bin 0 was set down after bin 1.
+  expect sorting.swap(wall) == Swap { brought_in: [3, 5], sent_back: [1, 0] }
+  expect numbers(sorting.bench.in_order(:near)) == [3, 5]
+  expect numbers(sorting.queued()) == [2, 4, 6, 1, 0]
+}
+
+test "a bin that's brought in stands behind the blocking bins that stay" {
+  var wall = Wall(1, [2, 2]), sorting = sorting_with(1, 2, [[0], [1], [1], [0]])
+  expect sorting.run(edit wall, 0) == [0]
+  expect sorting.swap(wall) == Swap { brought_in: [3], sent_back: [1] }
+  expect numbers(sorting.bench.in_order(:near)) == [2, 3]
+}
+
+test "a bin that was sent back keeps its items, and moves up ahead of later bins" {
+  var wall = Wall(1, [2, 3]), sorting = sorting_with(1, 1, [[0, 1, 1], [0]])
+  expect sorting.run(edit wall, 0) == []
+  expect sorting.swap(wall).sent_back == [0]
+  sorting.enqueue([Load { bin: 2, lots: [Lot { order: 1, shelf: 0, quantity: 1 }] }])
+  expect sorting.run(edit wall, 10) == [1]
+
+  expect wall.next_to_pack() == 0
+  wall.pack(0, 20)
+  expect sorting.run(edit wall, 20) == [0, 2]
+  expect wall.orders[1].complete_at == 29
+}
+
+test "a queued bin that was passed over is awaited once its order gets a cubby" {
+  var wall = Wall(1, [1, 2, 1]), sorting = sorting_with(1, 1, [[0, 1, 2], [1]])
+  expect sorting.run(edit wall, 0) == []
+  expect sorting.first_awaited(wall) is none
+
+  expect wall.next_to_pack() == 0
+  wall.pack(0, 10)
+  expect sorting.run(edit wall, 10) == []
+  expect sorting.first_awaited(wall) == 1
 }

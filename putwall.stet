@@ -7,6 +7,7 @@ import ./src/gridlock { BlockingBin, Gridlock, StuckOrder, carries }
 import ./src/lots { Load, Lot, Selection, Shortage, has_order }
 import ./src/picking { Bin, are_listed_in, is_listed_in, planned, sent_for, shortages_match_stock }
 import ./src/scenario { Equipment, Nanos, Problem, Scenario }
+import ./src/supervision { Visit }
 import ./src/wall { Progress, Stay, take_turns }
 import ./src/warehouse {
   Warehouse, accounts_for_order, jams_with_more_orders_than_cubbies,
@@ -41,6 +42,7 @@ pub data Report {
   shortages: List<Shortage>,
   ended_at: Nanos,      // When the last order finished, or the gridlock was complete.
   gridlock: Gridlock?,  // This is none if every order finished.
+  visits: List<Visit>,  // The supervisor's, in order.
 }
 
 // Runs a scenario until nothing more can happen. It can't reach a clock, random numbers or anything
@@ -212,6 +214,7 @@ export fn simulate(scenario: Scenario) -> Report fails Problem uses nothing {
     shortages: warehouse.picking.shortages,
     ended_at,
     gridlock: jam,
+    visits: warehouse.supervision.visits,
   }
 }
 

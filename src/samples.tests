@@ -1,7 +1,9 @@
 // Builds the small scenarios that tests start from.
 
 import random { Rng }
-import ./scenario { Equipment, Line, Order, Packer, Picker, Point, Policy, Scenario, Shelf, Sorter }
+import ./scenario {
+  Equipment, Line, Order, Packer, Picker, Point, Policy, Scenario, Shelf, Sorter, Supervisor,
+}
 
 // An order for one item from each of these shelves.
 pub fn order_of(shelves: [Int], placed_at: Int = 0) -> Order {
@@ -53,6 +55,13 @@ pub fn random_warehouse(seed: Int) -> Scenario {
     },
     shortage_delay: rng.below(3) * rng.below(30),
   }
+}
+
+// The same warehouse, with a supervisor who often arrives at once or after the wall has changed.
+pub fn supervised_warehouse(seed: Int) -> Scenario {
+  var rng = random.new(~seed)
+  supervisor = Supervisor { delay: rng.below(3) * rng.below(30), spares: rng.below(4) }
+  Scenario { ..random_warehouse(seed), supervisor }
 }
 
 fn random_shelf(edit rng: Rng) -> Shelf {

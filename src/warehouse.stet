@@ -1,4 +1,5 @@
-// Runs release, picking, sorting and packing on one clock, which jumps from event to event.
+// Runs release, picking, sorting, packing and the supervisor on one clock, which jumps from event
+// to event.
 
 part accounts
 
@@ -7,8 +8,12 @@ import ./packing { Packing }
 import ./picking { Bin, Picking, planned, sent_for }
 import ./release { Backlog, releases_once }
 import ./scenario { Nanos, Order, Scenario }
-import ./sorting { Sorting }
+import ./sorting { Sorting, Swap }
+import ./supervision { Supervision }
 import ./wall { Wall, wanted_items }
+
+// What the supervisor can do for a stalled wall.
+type Remedy = swap
 
 pub type Warehouse {
   pub readonly backlog: Backlog,
@@ -16,6 +21,7 @@ pub type Warehouse {
   pub readonly sorting: Sorting,
   pub readonly wall: Wall,
   packing: Packing,
+  pub readonly supervision: Supervision,
 
   pub readonly scenario: ProofOnly<Scenario>,
   now: Nanos = 0,
@@ -113,6 +119,7 @@ pub fn Warehouse.new(scenario: Scenario) -> Warehouse {
     sorting: Sorting(scenario.sorters, scenario.equipment.reach),
     wall: Wall(scenario.equipment.cubbies, wanted),
     packing: Packing(scenario.packers),
+    supervision: Supervision(scenario.supervisor),
     scenario: proof_only(scenario),
   }
 }
@@ -134,7 +141,18 @@ pub fn Warehouse.run(edit self, orders: [Order]) {
   loop {
     @start_work(orders)
     work_at = @next_work_end()
-    @now = earlier(work_at, @next_release()) else return
+
+    // Calls and arrivals come last at their instant, after even the tasks that take no time.
+    if work_at != @now {
+      if @supervision.next_arrival() == @now {
+        @visit()
+        continue
+      }
+
+      if @supervision.can_call() and @remedy() is not none { @supervision.call(@now) }
+    }
+
+    @now = earlier(earlier(work_at, @next_release()), @supervision.next_arrival()) else return
     if work_at == @now { @last_progress_at = @now }
     @finish_work()
   }
@@ -187,6 +205,29 @@ fn Warehouse.finish_puts(edit self) {
   claim if (old @picking).is_on_time(@now) { @picking.is_on_time(@now) }
 
   @picking.recycle_all(@sorting.finish_puts(edit @wall, @now), @now)
+}
+
+// A bin is within reach, yet no sorter or packer has a task.
+fn Warehouse.is_stalled(self) -> Bool {
+  @sorting.bench.within_reach > 0 and @sorting.next_end() is none and @packing.next_end() is none
+}
+
+// This only edits the indexes that it looks in.
+fn Warehouse.remedy(edit self) -> Remedy? {
+  if not @is_stalled() { return none }
+  if @sorting.first_awaited(@wall) is not none { return :swap }
+  none
+}
+
+// The remedy is chosen on arrival, since the wall may have changed since the call.
+fn Warehouse.visit(edit self) {
+  match @remedy() {
+    some(:swap) => {
+      Swap { brought_in, sent_back } = @sorting.swap(@wall)
+      @supervision.end_visit(brought_in, sent_back)
+    }
+    none => @supervision.end_visit()
+  }
 }
 
 fn Warehouse.next_work_end(self) -> Nanos? {

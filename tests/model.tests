@@ -4,8 +4,9 @@
 import /putwall { OrderReport, simulate }
 import /src/lots { Load, Lot, Shortage }
 import /src/picking { Bin }
-import /src/samples { random_warehouse }
+import /src/samples { random_warehouse, supervised_warehouse }
 import /src/scenario { Point, Policy, Scenario }
+import /src/supervision { Visit }
 import /src/wall { Stay }
 
 type Walk { until: Int, load: Load, stops: List<Lot> }
@@ -25,6 +26,8 @@ type Model {
   queue: List<Load> = [],
   bench: List<Load> = [],
   ready: List<Int> = [],
+  called_at: Int? = none,
+  visits: List<Visit> = [],
   now: Int = 0,
   last_progress_at: Int = 0,
   last_finish_at: Int = 0,
@@ -54,14 +57,14 @@ fn Model.new(scenario: Scenario) -> Model {
   }
 }
 
-// A tick has several rounds if some task takes no time.
+// A tick has several rounds if some task takes no time, or the supervisor visits.
 fn Model.tick(edit self) {
   loop {
     if @has_ended_task() { @last_progress_at = @now }
     @finish_tasks()
     @release()
     @start_tasks()
-    if not @has_ended_task() { break }
+    if not @has_ended_task() and not @supervise() { break }
   }
 
   @now += 1
@@ -272,14 +275,52 @@ fn Model.review(edit self, number: Int) {
   }
 }
 
+// Returns true if there was a visit.
+fn Model.supervise(edit self) -> Bool {
+  supervisor = @scenario.supervisor else return false
+  swapped = if @is_stalled() { @awaited_in_queue() } else { [] }
+  if @called_at is none and not swapped.is_empty() { @called_at = @now }
+
+  called_at = @called_at else return false
+  if @now < called_at + supervisor.delay { return false }
+
+  brought_in = swapped.first_items(@scenario.equipment.reach)
+  sent_back = copy @bench[..brought_in.size]
+  @bench = @bench[brought_in.size..] + brought_in
+  @queue = @queue.filter(load => not brought_in.has(load)) + sent_back
+  @visits.push(Visit {
+    called_at,
+    arrived_at: @now,
+    brought_in: brought_in.map(load => load.bin),
+    sent_back: sent_back.map(load => load.bin),
+  })
+
+  @called_at = none
+  true
+}
+
+fn Model.is_stalled(self) -> Bool {
+  not @bench.is_empty() and @puts.all(put => put is none) and @packs.all(pack => pack is none)
+}
+
+fn Model.is_awaited(self, lots: [Lot]) -> Bool {
+  lots.any(lot => @orders[lot.order].status == :on_wall)
+}
+
+fn Model.awaited_in_queue(self) -> List<Load> { @queue.filter(load => @is_awaited(load.lots)) }
+
 // This is longer than any task or wait in a random warehouse. The model runs on for that long after
 // the library has stopped, so it would find any progress that the library had given up on.
 const overtime = 150
 
 test "the library agrees with the model" (seed: Int) { expect_agreement(random_warehouse(seed)) }
 
+test "the library agrees with the model when there's a supervisor" (seed: Int) {
+  expect_agreement(supervised_warehouse(seed))
+}
+
 test "the library agrees with the model when a bin has many lots" (seed: Int) {
-  var scenario = random_warehouse(seed)
+  var scenario = each(random_warehouse(seed), supervised_warehouse(seed))
   scenario.equipment.bin_capacity *= 10
   scenario.policy = Policy { batch_size: 24, max_wait: 80 }
   expect_agreement(scenario)
@@ -295,6 +336,7 @@ fn expect_agreement(scenario: Scenario) {
   expect report.orders == model.orders
   expect report.bins == model.bins
   expect report.shortages == model.shortages
+  expect report.visits == model.visits and model.called_at is none
   expect report.ended_at
     == if report.gridlock is none { model.last_finish_at } else { model.last_progress_at }
 

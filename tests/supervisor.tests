@@ -1,0 +1,82 @@
+import /putwall { Report, simulate }
+import /src/samples { order_of, small_warehouse }
+import /src/scenario { Equipment, Scenario, Supervisor }
+import /src/supervision { Visit }
+
+// Three orders each want an item from these shelves, and share two cubbies.
+fn jam(shelves: [Int], delay: Int = 60, spares: Int = 0) -> Scenario {
+  var scenario = small_warehouse(List.filled(3, order_of(shelves)))
+  for edit shelf in scenario.shelves { shelf.stock = 50 }
+  scenario.packers[0].per_item = 0
+  scenario.equipment.bins = 4
+  scenario.supervisor = Supervisor { delay, spares }
+  scenario
+}
+
+// The shortage of order 0's second item sets the wall going while the supervisor is on the way.
+fn clearing_jam(delay: Int) -> Scenario {
+  var scenario = jam([0, 2], delay)
+  scenario.orders[0] = order_of([0, 1])
+  scenario.shelves[1].stock = 0
+  scenario.shortage_delay = 70
+  scenario
+}
+
+fn swapped(called_at: Int, arrived_at: Int, brought_in: [Int], sent_back: [Int]) -> Visit {
+  Visit { called_at, arrived_at, brought_in, sent_back }
+}
+
+fn packed_at(report: Report) -> List<Int> { report.orders.filter_map(order => order.packed_at) }
+
+test "a swap clears a jam" {
+  report = simulate(jam([0, 1]))
+  expect report.visits == [swapped(90, 150, [1], [0])]
+  expect packed_at(report) == [173, 193, 213]
+}
+
+test "a supervisor with no delay arrives at the instant of the call" {
+  report = simulate(jam([0, 1], delay: 0))
+  expect report.visits == [swapped(90, 90, [1], [0])]
+  expect packed_at(report) == [113, 133, 153]
+}
+
+test "with no supervisor, a jam is a gridlock" {
+  report = simulate(Scenario { ..jam([0, 1]), supervisor: none })
+  expect report.visits == [] and report.gridlock is not none and report.ended_at == 90
+}
+
+test "the remedy is chosen on arrival" {
+  var scenario = jam([0, 1, 2], delay: 400)
+  scenario.equipment = Equipment { cubbies: 1, bins: 9, bin_capacity: 1, reach: 2 }
+  report = simulate(scenario)
+  expect report.visits == [swapped(120, 520, [3, 6], [1, 2]), swapped(552, 952, [1], [5])]
+  expect packed_at(report) == [546, 975, 1004]
+}
+
+test "a wasted visit is listed, even after the last order, and doesn't end the run" {
+  (delay, arrived_at) = each((60, 165), (1000, 1105))
+  report = simulate(clearing_jam(delay))
+  expect report.visits == [Visit { called_at: 105, arrived_at }]
+  expect packed_at(report) == [145, 171, 191] and report.ended_at == 191
+}
+
+test "a call or an arrival comes after a shortage at the same instant" {
+  expect simulate(clearing_jam(19)).visits[0] == swapped(105, 124, [1], [0])
+  expect simulate(clearing_jam(20)).visits == [Visit { called_at: 105, arrived_at: 125 }]
+  expect simulate(Scenario { ..clearing_jam(0), shortage_delay: 50 }).visits == []
+}
+
+test "a negative delay or number of spares is refused" {
+  (delay, spares, field) = each((-1, 0, "supervisor.delay"), (60, -1, "supervisor.spares"))
+  expect simulate(jam([0, 1], delay, spares)) fails :invalid(bad) and bad.field == field
+}
+
+test "the longest delay only overflows the clock if the supervisor is called" {
+  expect simulate(clearing_jam(Int.max_value())) fails :clock_overflow
+
+  var scenario = jam([0, 1], delay: Int.max_value())
+  expect simulate(scenario) fails :clock_overflow
+  scenario.equipment.cubbies = 3
+  report = simulate(scenario)
+  expect report.visits == [] and report.gridlock is none
+}

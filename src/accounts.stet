@@ -6,7 +6,7 @@ part of warehouse
 pub spec fn Warehouse.left_in_bins(self, which: Selection) -> Int {
   @sorting.bench.items(which)
     + which.in_loads(@sorting.queue.items())
-    + planned(which, @picking.bins[@picking.sent..])
+    + unsent(which, @picking.bins)
 }
 
 proof fn plans_order(warehouse: Warehouse, order: Int, shelf: Int?) {
@@ -42,13 +42,11 @@ proof fn accounts_for_items(warehouse: Warehouse, which: Selection) {
       + which.in_shortages(warehouse.wall.written_off)
       + warehouse.left_in_bins(which)
 
-  splits_at_sent(which, warehouse.picking.bins, warehouse.picking.sent)
+  splits_at_sent(which, warehouse.picking.bins)
 }
 
-proof fn splits_at_sent(which: Selection, bins: [Bin], sent: Int) {
-  require 0 <= sent <= bins.size,
-    every number, bin in bins { (bin.sent_at is not none) == (number < sent) }
-  claim planned(which, bins) == sent_for(which, bins) + planned(which, bins[sent..])
+proof fn splits_at_sent(which: Selection, bins: [Bin]) {
+  claim planned(which, bins) == sent_for(which, bins) + unsent(which, bins)
 }
 
 // What a released order is missing is left in bins, and any other order hasn't been touched.
@@ -94,7 +92,7 @@ pub proof fn waits_for_bins_out_of_reach(warehouse: Warehouse, cubby: Int) {
       and missing > 0
       and missing
         == Selection { order }.in_loads(warehouse.sorting.queue.items())
-          + planned(Selection { order }, warehouse.picking.bins[warehouse.picking.sent..])
+          + unsent(Selection { order }, warehouse.picking.bins)
   }
 
   if warehouse.wall.cubbies[cubby].order is some(order) {

@@ -4,6 +4,7 @@
 
 import ./bench { Bench }
 import ./lots { Load, Lot, Selection, has_order }
+import ./picking { unsent_numbers }
 import ./scenario { Nanos }
 import ./warehouse { Warehouse, only_stops_behind_a_bin, waits_for_bins_out_of_reach }
 
@@ -29,7 +30,7 @@ pub spec fn Gridlock.describes(self, warehouse: Warehouse) -> Bool {
   are_on(@blocking_bins, sorting.bench)
     and not @blocking_bins.is_empty()
     and @queued_bins == sorting.queue.items().map(load => load.bin)
-    and @unpicked_bins == range_list(picking.sent, picking.bins.size)
+    and @unpicked_bins == unsent_numbers(picking.bins)
     and @stuck_orders.size == wall.cubbies.size
     and every cubby, stuck in @stuck_orders {
       stuck.cubby == cubby
@@ -101,8 +102,7 @@ pub fn explain(warehouse: Warehouse) -> Gridlock {
   }
 
   // This step only makes the proof quicker.
-  prove unpicked.map(load => load.bin)
-    == range_list(warehouse.picking.sent, warehouse.picking.bins.size)
+  prove unpicked.map(load => load.bin) == unsent_numbers(warehouse.picking.bins)
   Gridlock {
     wall_stopped_at: warehouse.wall.last_worked_at,
     stuck_orders,

@@ -146,12 +146,6 @@ proof fn reports_each_bin_left(warehouse: Warehouse, jam: Gridlock) {
   require warehouse.has_stopped(), jam.describes(warehouse)
   claim names_each_bin_left(jam, warehouse.picking.bins)
 
-  bins = warehouse.picking.bins
-  sent = warehouse.picking.sent
-  range_list_join(0, sent, bins.size)
-  prove range_list(0, sent).filter(number => bins[number].sent_at is none) == []
-  prove range_list(sent, bins.size).filter(number => bins[number].sent_at is none)
-    == range_list(sent, bins.size)
   prove every number: Int {
     jam.queued_bins.count_of(number)
       == warehouse.sorting.queue.items().count(load => load.bin == number)

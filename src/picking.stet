@@ -45,6 +45,15 @@ pub spec fn sent_for(which: Selection, bins: [Bin]) -> Int {
   bins.sum(bin => if bin.sent_at is none { 0 } else { which.in_lots(bin.pick_list) })
 }
 
+// How many items are on the pick lists that nobody has set out with.
+pub spec fn unsent(which: Selection, bins: [Bin]) -> Int {
+  bins.sum(bin => if bin.sent_at is none { which.in_lots(bin.pick_list) } else { 0 })
+}
+
+pub spec fn unsent_numbers(bins: [Bin]) -> [Int] {
+  range_list(0, bins.size).filter(number => bins[number].sent_at is none)
+}
+
 // Says that a load has its own bin's number, since everything in it is on that bin's pick list.
 pub spec fn is_listed_in(load: Load, bins: [Bin]) -> Bool {
   are_listed_in(load.bin, load.lots, bins)
@@ -68,13 +77,14 @@ pub type Picking {
   pickers: List<Picker>,
   pub readonly bin_capacity: Int,
   pub readonly shortage_delay: Nanos,
+  pub readonly spares: Int,
 
   shelves: List<Shelf>,  // With the stock that's left.
   crew: Crew<Trip>,
 
   pub readonly bins: List<Bin> = [],
-  pub readonly sent: Int = 0,  // How many of those a picker has set out with.
-  pub readonly empty_bins: Int,
+  pub readonly next: Int = 0,    // The first of those that no picker has set out with.
+  pub readonly empty_bins: Int,  // This is below 0 by the number of spares in use.
 
   pub readonly shortages: List<Shortage> = [],
   pub readonly confirmed: Size = 0,  // How many of those are official.
@@ -83,12 +93,13 @@ pub type Picking {
   taken: ProofOnly<List<Lot>> = proof_only([]),  // All that was found on them.
 }
   claim every picker in @pickers { picker.per_meter >= 0 and picker.per_item >= 0 }
-  claim @empty_bins >= 0, @confirmed <= @shortages.size
+  claim @spares >= 0, @empty_bins >= -@spares, @confirmed <= @shortages.size
   claim @bin_capacity >= 1, every bin in @bins { bin.fits(@bin_capacity) }
-  // Bins set out in order, and each trip follows its own bin's pick list.
-  claim 0 <= @sent <= @bins.size
-  claim every bin in @bins[@sent..] { bin.emptied_at is none }
-  claim every number, bin in @bins { (bin.sent_at is not none) == (number < @sent) }
+  // No bin is passed over, and each trip follows its own bin's pick list.
+  claim 0 <= @next <= @bins.size, @bins.get(@next)?.sent_at is none
+  claim every number, bin in @bins {
+    if bin.sent_at is none { number >= @next and bin.emptied_at is none }
+  }
   claim every task in @crew.tasks.items() { task.job.follows(@bins, task.ends_at) }
   // Stock only leaves a shelf in a picker's bin.
   claim @shelves.size == @stocked.size
@@ -144,7 +155,8 @@ pub spec fn Picking.delivered(self, which: Selection) -> Int {
 
 // This is 1 for a bin that has come back and hasn't been emptied, and 0 for any other number.
 pub spec fn Picking.handed_over(self, bin: Int) -> Int {
-  is_in_use = 0 <= bin < @sent and @bins[bin].emptied_at is none
+  is_in_use =
+    @bins.get(bin) is some(found) and found.sent_at is not none and found.emptied_at is none
   Int(is_in_use) - @crew.tasks.items().count(task => task.job.load.bin == bin)
 }
 
@@ -169,7 +181,7 @@ pub spec fn Picking.is_on_time(self, now: Nanos) -> Bool { @crew.is_on_time(now)
 pub spec fn Picking.is_at_standstill(self) -> Bool {
   @crew.busy_count() == 0
     and @confirmed >= @shortages.size
-    and (@sent >= @bins.size or @empty_bins <= 0)
+    and (@next >= @bins.size or @empty_bins <= 0)
 }
 
 pub fn Picking.new(scenario: Scenario) -> Picking {
@@ -182,6 +194,7 @@ pub fn Picking.new(scenario: Scenario) -> Picking {
     pickers: scenario.pickers,
     bin_capacity: scenario.equipment.bin_capacity,
     shortage_delay: scenario.shortage_delay,
+    spares: scenario.supervisor?.spares else 0,
     shelves: scenario.shelves,
     crew: Crew.new(scenario.pickers.size),
     empty_bins: scenario.equipment.bins,
@@ -255,17 +268,21 @@ pub fn Picking.send_pickers(edit self, now: Nanos) {
   claim if (old self).is_on_time(now) { @is_on_time(now) }
   claim if succeeds { @containers() == (old self).containers() }
 
-  while @crew.has_idle() and @empty_bins > 0 and @sent < @bins.size { @send_picker(now) }
+  while @crew.has_idle() and @empty_bins > 0 and @next < @bins.size { @send_picker(@next, now) }
 }
 
-fn Picking.send_picker(edit self, now: Nanos) {
-  proved require @empty_bins > 0
+// Says that no picker is out, and that a container is left if the spares are counted.
+pub fn Picking.can_lend(self) -> Bool { @next_arrival() is none and @empty_bins > -@spares }
+
+// Sends the first idle picker out with a bin. Only a loan is out of turn, or takes a spare.
+pub fn Picking.send_picker(edit self, bin: Int, now: Nanos) {
+  require @bins[bin].sent_at is none
+  proved require (bin == @next and @empty_bins > 0) or @can_lend()
 
   picker = @crew.call()
-  bin = @sent
   @bins[bin].picker = picker
   @bins[bin].sent_at = now
-  @sent += 1
+  while @bins.get(@next)?.sent_at is not none { @next += 1 }
   @empty_bins -= 1
   trip = Trip { load: Load { bin, lots: [] }, stop: 0, to_visit: proof_only(@bins[bin].pick_list) }
   @walk(picker, trip, wall_location, now)
@@ -422,11 +439,14 @@ pub fn Picking.next_confirmation(self) -> Nanos? { @shortages.get(@confirmed)?.o
 pub fn Picking.unpicked(self) -> List<Load> {
   claim result == @unpicked_loads()
 
-  List.filled_by(@bins.size - @sent, i => Load { bin: @sent + i, lots: @bins[@sent + i].pick_list })
+  List
+    .filled_by(@bins.size, bin => bin)
+    .filter(bin => @bins[bin].sent_at is none)
+    .map(bin => Load { bin, lots: @bins[bin].pick_list })
 }
 
 pub spec fn Picking.unpicked_loads(self) -> [Load] {
-  claim every which: Selection { which.in_loads(result) == planned(which, @bins[@sent..]) }
+  claim every which: Selection { which.in_loads(result) == unsent(which, @bins) }
 
-  range_list(@sent, @bins.size).map(bin => Load { bin, lots: @bins[bin].pick_list })
+  unsent_numbers(@bins).map(bin => Load { bin, lots: @bins[bin].pick_list })
 }

@@ -1,4 +1,5 @@
 import ./samples { order_of, small_warehouse }
+import ./scenario { Supervisor }
 
 // Plans all of the orders as one batch, and sends the pickers out at time 0.
 fn started(given: Scenario) -> Picking {
@@ -43,6 +44,29 @@ test "a picker waits for an empty bin" {
   picking.recycle(0, 60)
   picking.send_pickers(60)
   expect picking.bins[1].sent_at == 60
+}
+
+test "a bin can go out of turn in a spare, and the others then wait for the usual containers" {
+  var given = small_warehouse([order_of([0, 0, 0, 0])])
+  given.equipment.bins = 1
+  given.equipment.bin_capacity = 1
+  given.supervisor = Supervisor { delay: 0, spares: 1 }
+  var picking = started(given)
+  expect not picking.can_lend()
+  expect picking.deliveries().size == 1 and picking.can_lend()
+
+  picking.send_picker(2, 50)
+  expect picking.deliveries().size == 1 and not picking.can_lend()
+  expect picking.unpicked().map(load => load.bin) == [1, 3]
+
+  picking.recycle(2, 100)
+  picking.send_pickers(100)
+  picking.recycle(0, 110)
+  picking.send_pickers(110)
+  expect picking.deliveries().size == 1
+  picking.recycle(1, 200)
+  picking.send_pickers(200)
+  expect picking.bins.map(bin => bin.sent_at) == [0, 110, 50, 200]
 }
 
 test "the last of the stock goes to the picker who gets there first" {

@@ -5,7 +5,7 @@ part accounts
 
 import ./lots { Selection, counts_no_stranger, counts_one_order, has_order }
 import ./packing { Packing }
-import ./picking { Bin, Picking, planned, sent_for }
+import ./picking { Bin, Picking, planned, sent_for, unsent }
 import ./release { Backlog, releases_once }
 import ./scenario { Nanos, Order, Scenario }
 import ./sorting { Sorting, Swap }
@@ -35,6 +35,7 @@ pub type Warehouse {
   claim @scenario.is_valid()
   claim @wall.capacity == @scenario.equipment.cubbies
   claim @sorting.reach == @scenario.equipment.reach
+  claim @picking.spares == (@scenario.supervisor?.spares else 0)
   claim @picking.bin_capacity == @scenario.equipment.bin_capacity
   claim @backlog.policy == @scenario.policy, @backlog.released_at.size == @scenario.orders.size
   claim @backlog.is_for(@scenario.orders)

@@ -3,12 +3,13 @@
 import ./clock
 import ./scenario { Nanos, Supervisor }
 
-// A visit swaps some bins, or does nothing.
+// A visit swaps some bins, sends one out on loan, or does nothing.
 pub data Visit {
   called_at: Nanos,
   arrived_at: Nanos,
   brought_in: List<Int> = [],  // These bins came within reach, in this order.
   sent_back: List<Int> = [],   // These went to the back of the queue, in this order.
+  loaned: Int? = none,
 }
 
 pub type Supervision {
@@ -36,7 +37,8 @@ pub fn Supervision.end_visit(
   edit self,
   take brought_in: List<Int> = [],
   take sent_back: List<Int> = [],
+  loaned: Int? = none,
 ) {
   visit = @expected.take() else panic("the supervisor only comes when called")
-  @visits.push(Visit { ..visit, brought_in, sent_back })
+  @visits.push(Visit { ..visit, brought_in, sent_back, loaned })
 }

@@ -31,6 +31,9 @@ pub type Wall {
   pub readonly cubbies: List<Cubby> = [],
   vacated: List<Int> = [],
 
+  // The orders that have got a cubby since `take_newcomers` was last called.
+  newcomers: List<Int> = [],
+
   // The complete orders that no packer has started on, oldest first.
   pub readonly ready: Deque<Int> = Deque(),
   pub readonly being_packed: Set<Int> = Set(),
@@ -192,8 +195,11 @@ pub fn Wall.reserve(edit self, order: Int, now: Nanos) {
   if cubby == @cubbies.size { @cubbies.push(Cubby {}) }
   @cubbies[cubby].order = order
   @orders[order].stay = Stay { cubby, since: now }
+  @newcomers.push(order)
   @time = proof_only(now)
 }
+
+pub fn Wall.take_newcomers(edit self) -> List<Int> { replace(edit @newcomers, []) }
 
 // Puts the items in the cubby that was reserved for their order.
 pub fn Wall.put(edit self, lot: Lot, now: Nanos) {

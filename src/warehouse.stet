@@ -3,6 +3,7 @@
 
 part accounts
 
+import ./lookout { Lookout }
 import ./lots { Selection, counts_no_stranger, counts_one_order, has_order }
 import ./packing { Packing }
 import ./picking { Bin, Picking, planned, sent_for, unsent }
@@ -13,7 +14,7 @@ import ./supervision { Supervision }
 import ./wall { Wall, wanted_items }
 
 // What the supervisor can do for a stalled wall.
-type Remedy = swap
+type Remedy = swap | loan(Int)
 
 pub type Warehouse {
   pub readonly backlog: Backlog,
@@ -22,6 +23,7 @@ pub type Warehouse {
   pub readonly wall: Wall,
   packing: Packing,
   pub readonly supervision: Supervision,
+  lookout: Lookout = Lookout(),
 
   pub readonly scenario: ProofOnly<Scenario>,
   now: Nanos = 0,
@@ -217,7 +219,8 @@ fn Warehouse.is_stalled(self) -> Bool {
 fn Warehouse.remedy(edit self) -> Remedy? {
   if not @is_stalled() { return none }
   if @sorting.first_awaited(@wall) is not none { return :swap }
-  none
+  if not @picking.can_lend() { return none }
+  :loan(try @lookout.first_awaited(@picking.bins, edit @wall))
 }
 
 // The remedy is chosen on arrival, since the wall may have changed since the call.
@@ -226,6 +229,10 @@ fn Warehouse.visit(edit self) {
     some(:swap) => {
       Swap { brought_in, sent_back } = @sorting.swap(@wall)
       @supervision.end_visit(brought_in, sent_back)
+    }
+    some(:loan(bin)) => {
+      @picking.send_picker(bin, @now)
+      @supervision.end_visit(loaned: bin)
     }
     none => @supervision.end_visit()
   }

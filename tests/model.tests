@@ -128,16 +128,9 @@ fn Model.plan_bins(edit self, batch: [Int]) {
 
 fn Model.start_tasks(edit self) {
   for picker in 0..@walks.size {
-    in_use = @bins.count(bin => bin.sent_at is not none and bin.emptied_at is none)
-    if @walks[picker] is not none or in_use == @scenario.equipment.bins { continue }
+    if @walks[picker] is not none or @in_use() >= @scenario.equipment.bins { continue }
     next = @bins.find_where(bin => bin.sent_at is none) else break
-    @bins[next].picker = picker
-    @bins[next].sent_at = @now
-    @set_off(
-      picker,
-      Walk { until: @now, load: Load { bin: next, lots: [] }, stops: @bins[next].pick_list },
-      home,
-    )
+    @send_out(picker, next)
   }
 
   held = @puts.count(put => put is not none)
@@ -160,6 +153,17 @@ fn Model.start_tasks(edit self) {
       order,
     }
   }
+}
+
+fn Model.in_use(self) -> Int {
+  @bins.count(bin => bin.sent_at is not none and bin.emptied_at is none)
+}
+
+fn Model.send_out(edit self, picker: Int, bin: Int) {
+  @bins[bin].picker = picker
+  @bins[bin].sent_at = @now
+  walk = Walk { until: @now, load: Load { bin, lots: [] }, stops: @bins[bin].pick_list }
+  @set_off(picker, walk, home)
 }
 
 fn Model.finish_tasks(edit self) {
@@ -279,7 +283,8 @@ fn Model.review(edit self, number: Int) {
 fn Model.supervise(edit self) -> Bool {
   supervisor = @scenario.supervisor else return false
   swapped = if @is_stalled() { @awaited_in_queue() } else { [] }
-  if @called_at is none and not swapped.is_empty() { @called_at = @now }
+  loaned = if @is_stalled() and swapped.is_empty() { @bin_to_lend(supervisor.spares) } else { none }
+  if @called_at is none and (not swapped.is_empty() or loaned is not none) { @called_at = @now }
 
   called_at = @called_at else return false
   if @now < called_at + supervisor.delay { return false }
@@ -288,11 +293,13 @@ fn Model.supervise(edit self) -> Bool {
   sent_back = copy @bench[..brought_in.size]
   @bench = @bench[brought_in.size..] + brought_in
   @queue = @queue.filter(load => not brought_in.has(load)) + sent_back
+  if loaned is some(bin) { @send_out(0, bin) }
   @visits.push(Visit {
     called_at,
     arrived_at: @now,
     brought_in: brought_in.map(load => load.bin),
     sent_back: sent_back.map(load => load.bin),
+    loaned,
   })
 
   @called_at = none
@@ -308,6 +315,12 @@ fn Model.is_awaited(self, lots: [Lot]) -> Bool {
 }
 
 fn Model.awaited_in_queue(self) -> List<Load> { @queue.filter(load => @is_awaited(load.lots)) }
+
+fn Model.bin_to_lend(self, spares: Int) -> Int? {
+  if @walks.any(walk => walk is not none) { return none }
+  if @in_use() >= @scenario.equipment.bins + spares { return none }
+  @bins.find_where(bin => bin.sent_at is none and @is_awaited(bin.pick_list))
+}
 
 // This is longer than any task or wait in a random warehouse. The model runs on for that long after
 // the library has stopped, so it would find any progress that the library had given up on.

@@ -1,4 +1,5 @@
 import /putwall { Report, simulate }
+import /src/gridlock { BlockingBin, Gridlock, StuckOrder }
 import /src/samples { order_of, small_warehouse }
 import /src/scenario { Equipment, Scenario, Supervisor }
 import /src/supervision { Visit }
@@ -26,6 +27,15 @@ fn swapped(called_at: Int, arrived_at: Int, brought_in: [Int], sent_back: [Int])
   Visit { called_at, arrived_at, brought_in, sent_back }
 }
 
+fn lent(called_at: Int, arrived_at: Int, bin: Int) -> Visit {
+  Visit { called_at, arrived_at, loaned: bin }
+}
+
+fn with_one_bin(take scenario: Scenario) -> Scenario {
+  scenario.equipment.bins = 1
+  scenario
+}
+
 fn packed_at(report: Report) -> List<Int> { report.orders.filter_map(order => order.packed_at) }
 
 test "a swap clears a jam" {
@@ -43,6 +53,59 @@ test "a supervisor with no delay arrives at the instant of the call" {
 test "with no supervisor, a jam is a gridlock" {
   report = simulate(Scenario { ..jam([0, 1]), supervisor: none })
   expect report.visits == [] and report.gridlock is not none and report.ended_at == 90
+}
+
+test "a supervisor who has no remedy isn't called" {
+  report = simulate(with_one_bin(jam([0, 1])))
+  expect report.visits == [] and report.gridlock is not none and report.ended_at == 41
+}
+
+test "a loan fetches a bin that has no container, and a swap then brings it in" {
+  report = simulate(with_one_bin(jam([0, 1], spares: 1)))
+  expect report.visits == [lent(41, 101, 1), swapped(156, 216, [1], [0])]
+  expect packed_at(report) == [239, 259, 279]
+  expect simulate(with_one_bin(jam([0, 1], spares: Int.max_value()))) == report
+}
+
+test "it's a gridlock once the spares run out" {
+  report = simulate(with_one_bin(jam([0, 1, 2], spares: 1)))
+  expect report.visits == [lent(41, 101, 1), swapped(156, 216, [1], [0])]
+  expect report.ended_at == 222
+  expect report.gridlock == Gridlock {
+    wall_stopped_at: 222,
+    stuck_orders: [
+      StuckOrder { order: 0, cubby: 0, missing: 1, awaited_bins: [2] },
+      StuckOrder { order: 1, cubby: 1, missing: 1, awaited_bins: [2] },
+    ],
+    blocking_bins: [BlockingBin { bin: 1, orders: [2] }],
+    queued_bins: [0],
+    unpicked_bins: [2],
+  }
+}
+
+test "one more spare clears that gridlock" {
+  report = simulate(with_one_bin(jam([0, 1, 2], spares: 2)))
+  expect report.visits == [
+    lent(41, 101, 1),
+    swapped(156, 216, [1], [0]),
+    lent(222, 282, 2),
+    swapped(357, 417, [2], [1]),
+  ]
+  expect packed_at(report) == [440, 460, 480]
+}
+
+test "a loan goes ahead of its turn, and the spare is used again" {
+  var scenario = jam([0, 1], spares: 1)
+  scenario.equipment = Equipment { cubbies: 1, bins: 1, bin_capacity: 1, reach: 1 }
+  report = simulate(scenario)
+  expect report.visits == [
+    lent(53, 113, 3),
+    swapped(158, 218, [3], [1]),
+    lent(269, 329, 4),
+    swapped(374, 434, [4], [2]),
+  ]
+  expect report.bins[3].emptied_at == 221 and report.bins[2].sent_at == 244
+  expect packed_at(report) == [241, 457, 528]
 }
 
 test "the remedy is chosen on arrival" {

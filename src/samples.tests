@@ -57,11 +57,24 @@ pub fn random_warehouse(seed: Int) -> Scenario {
   }
 }
 
-// The same warehouse, with a supervisor who often arrives at once or after the wall has changed.
+// A random warehouse with a supervisor. Most have large batches and small bins, so that the wall
+// often stalls. Many have an empty shelf, so that it sometimes gets going again by itself.
 pub fn supervised_warehouse(seed: Int) -> Scenario {
-  var rng = random.new(~seed)
-  supervisor = Supervisor { delay: rng.below(3) * rng.below(30), spares: rng.below(4) }
-  Scenario { ..random_warehouse(seed), supervisor }
+  var scenario = random_warehouse(seed), rng = random.new(~seed)
+  scenario.supervisor = Supervisor { delay: rng.below(3) * rng.below(30), spares: rng.below(3) }
+  if rng.chance(0.8) {
+    scenario.policy = Policy { batch_size: 4 + rng.below(20), max_wait: 80 }
+    scenario.equipment.cubbies = 1 + rng.below(2)
+    scenario.equipment.bin_capacity = 1 + rng.below(3)
+    scenario.equipment.bins += rng.below(2) * rng.below(20)
+  }
+
+  if rng.chance(0.5) {
+    scenario.shelves[rng.below(scenario.shelves.size)].stock = 0
+    scenario.shortage_delay = rng.below(140)
+  }
+
+  scenario
 }
 
 fn random_shelf(edit rng: Rng) -> Shelf {

@@ -1,11 +1,17 @@
 // Checks the rules in NOTES.md as a planner could, from just a scenario and its report.
 
 import /putwall { Report, simulate }
-import /src/samples { order_of, random_warehouse }
+import /src/samples { order_of, random_warehouse, supervised_warehouse }
 import /src/scenario { Line, Order, Point, Policy, Scenario }
+import /src/supervision { Visit }
+
+// The rules hold both without a supervisor and with one.
+fn either_warehouse(seed: Int) -> Scenario {
+  each(random_warehouse(seed), supervised_warehouse(seed))
+}
 
 test "two orders never have a cubby at the same time" (seed: Int) {
-  scenario = random_warehouse(seed)
+  scenario = either_warehouse(seed)
   orders = simulate(scenario).orders
   for i, order in orders {
     stay = order.stay else continue
@@ -19,7 +25,7 @@ test "two orders never have a cubby at the same time" (seed: Int) {
 }
 
 test "an order is packed after all of its items have arrived or are officially short" (seed: Int) {
-  scenario = random_warehouse(seed)
+  scenario = either_warehouse(seed)
   report = simulate(scenario)
   for number, order in report.orders {
     packed_at = order.packed_at else continue
@@ -36,7 +42,7 @@ test "an order is packed after all of its items have arrived or are officially s
 }
 
 test "a shelf is short by exactly what pickers wanted beyond its stock" (seed: Int) {
-  scenario = random_warehouse(seed)
+  scenario = either_warehouse(seed)
   report = simulate(scenario)
   wanted = report.bins.filter(bin => bin.sent_at is not none).flat_map(bin => bin.pick_list)
   short = report.shortages.map(shortage => shortage.lot)
@@ -48,14 +54,14 @@ test "a shelf is short by exactly what pickers wanted beyond its stock" (seed: I
 }
 
 test "every order finishes unless there's a gridlock" (seed: Int) {
-  report = simulate(random_warehouse(seed))
+  report = simulate(either_warehouse(seed))
   is_done = report.orders.all(order => order.status is :packed | :all_short)
   expect is_done == (report.gridlock is none)
   expect is_done == report.bins.all(bin => bin.emptied_at is not none)
 }
 
 test "in a gridlock, everything waits on something else that's stuck" (seed: Int) {
-  scenario = random_warehouse(seed)
+  scenario = either_warehouse(seed)
   report = simulate(scenario)
   jam = report.gridlock else return
 
@@ -77,16 +83,56 @@ test "in a gridlock, everything waits on something else that's stuck" (seed: Int
 
   in_use = jam.blocking_bins.size + jam.queued_bins.size
   expect jam.queued_bins.is_empty() or jam.blocking_bins.size == scenario.equipment.reach
-  expect jam.unpicked_bins.is_empty() or in_use == scenario.equipment.bins
+  spares = scenario.supervisor?.spares else 0
+  expect jam.unpicked_bins.is_empty() or in_use == scenario.equipment.bins + spares
   expect report.bins.count(bin => bin.emptied_at is none) == in_use + jam.unpicked_bins.size
 }
 
 test "a wall with a cubby for every open order never jams" (seed: Int) {
-  var scenario = random_warehouse(seed)
+  var scenario = either_warehouse(seed)
   cubbies = scenario.equipment.cubbies
   batch_size = min(scenario.policy.batch_size, cubbies)
   scenario.policy = Policy { ..scenario.policy, batch_size, max_open_orders: cubbies }
   expect simulate(scenario).gridlock is none
+}
+
+test "a supervised run only jams with no awaited bin queued, and every spare in use" (seed: Int) {
+  scenario = supervised_warehouse(seed)
+  report = simulate(scenario)
+  jam = report.gridlock else return
+  expect jam.stuck_orders.all(stuck => not stuck.awaited_bins.any(bin => jam.queued_bins.has(bin)))
+
+  in_use = report.bins.count(bin => bin.sent_at is not none and bin.emptied_at is none)
+  expect in_use - scenario.equipment.bins == scenario.supervisor?.spares
+}
+
+test "the supervisor only acts on a wall that's full of incomplete orders" (seed: Int) {
+  scenario = supervised_warehouse(seed)
+  report = simulate(scenario)
+  for visit in report.visits.filter(does_something) {
+    now = visit.arrived_at
+
+    // Tasks that take no time may follow the visit at that instant, so the ends are included.
+    holders = report.orders.count(order => {
+      is_by(order.stay?.since, now) and not is_by(order.complete_at, now - 1)
+    })
+
+    expect holders >= scenario.equipment.cubbies
+  }
+}
+
+test "a run in which no visit does anything is the same as one with no supervisor" (seed: Int) {
+  // Few runs have only wasted visits, so this looks at several.
+  for offset in 0..10 {
+    scenario = supervised_warehouse(seed ^ offset)
+    report = simulate(scenario)
+    if report.visits.any(does_something) { continue }
+    expect Report { ..report, visits: [] } == simulate(Scenario { ..scenario, supervisor: none })
+  }
+}
+
+fn does_something(visit: Visit) -> Bool {
+  not visit.brought_in.is_empty() or visit.loaned is not none
 }
 
 type Extreme =
@@ -101,6 +147,8 @@ type Extreme =
   | late_order
   | long_delay
   | slow_sorter
+  | spares
+  | slow_supervisor
 
 // The proofs say nothing about a run that panics or never ends, and random warehouses are small.
 test "the largest numbers give a report, or overflow the clock" (
@@ -108,7 +156,7 @@ test "the largest numbers give a report, or overflow the clock" (
   extremes: List<Extreme>,
 ) {
   most = Int.max_value()
-  var scenario = random_warehouse(seed)
+  var scenario = either_warehouse(seed)
   for extreme in extremes {
     match extreme {
       :cubbies => scenario.equipment.cubbies = most
@@ -129,22 +177,28 @@ test "the largest numbers give a report, or overflow the clock" (
       :late_order => scenario.orders.push(order_of([0], most - 1000))
       :long_delay => scenario.shortage_delay = most - 1000
       :slow_sorter => scenario.sorters[0].per_item = most / 8
+      :spares => if edit scenario.supervisor is some(supervisor) { supervisor.spares = most }
+      :slow_supervisor => if edit scenario.supervisor is some(supervisor) {
+        supervisor.delay = most / 4
+      }
     }
   }
 
   report = simulate(scenario) catch problem {
     expect problem is :clock_overflow
     expect extremes.any(extreme => extreme is :quantity | :late_order | :long_delay | :slow_sorter)
+      or (extremes.has(:slow_supervisor) and scenario.supervisor is not none)
     return
   }
 
   expect report.orders.size == scenario.orders.size
   expect report.gridlock is none or not extremes.has(:cubbies)
+  expect report.gridlock is none or scenario.supervisor?.spares != most
 }
 
 // No claim says when an overflow is right, so this moves a day up against the end of the clock.
 test "a run overflows the clock exactly if a time in its report wouldn't fit" (seed: Int) {
-  scenario = random_warehouse(seed)
+  scenario = either_warehouse(seed)
   last_placed = scenario.orders.map(order => order.placed_at).max() else return
   times = times_in(simulate(scenario))
   latest = times.max() else panic("every report has an end")
@@ -169,6 +223,7 @@ fn times_in(report: Report) -> List<Int> {
 
   for bin in report.bins { times.extend([bin.sent_at, bin.returned_at, bin.emptied_at]) }
   for shortage in report.shortages { times.push(shortage.official_at) }
+  for visit in report.visits { times.extend([visit.called_at, visit.arrived_at]) }
   times.filter_map(time => time)
 }
 
@@ -176,6 +231,16 @@ test "the random warehouses often jam, and often finish" {
   reports = List.filled_by(200, seed => simulate(random_warehouse(seed)))
   expect 30 <= reports.count(report => report.gridlock is not none) <= 170
   expect reports.count(report => not report.shortages.is_empty()) >= 30
+}
+
+test "the supervised warehouses have every kind of visit, and some still jam" {
+  reports = List.filled_by(1000, seed => simulate(supervised_warehouse(seed)))
+  expect reports.count(report => report.gridlock is not none) >= 30
+  expect reports.count(report => report.visits.any(visit => visit.brought_in.size > 1)) >= 30
+  expect reports.count(report => report.visits.any(visit => visit.loaned is not none)) >= 30
+  expect reports.any(
+    report => not report.visits.is_empty() and not report.visits.any(does_something)
+  )
 }
 
 fn is_by(time: Int?, deadline: Int) -> Bool { time is some(at) and at <= deadline }

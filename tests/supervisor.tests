@@ -123,6 +123,22 @@ test "a wasted visit is listed, even after the last order, and doesn't end the r
   expect packed_at(report) == [145, 171, 191] and report.ended_at == 191
 }
 
+test "a wasted visit doesn't postpone a gridlock's times" {
+  var scenario = clearing_jam(1000)
+  scenario.equipment.bins = 2
+
+  // The last of these orders fills both containers, so the others' second items can't be picked.
+  scenario.orders.extend([
+    order_of([0, 2], 300),
+    order_of([0, 2], 300),
+    order_of([0, 0, 0, 0], 300),
+  ])
+  report = simulate(scenario)
+  expect report.visits == [Visit { called_at: 105, arrived_at: 1105 }]
+  expect report.gridlock?.wall_stopped_at == 341 and report.ended_at == 370
+  expect Report { ..report, visits: [] } == simulate(Scenario { ..scenario, supervisor: none })
+}
+
 test "a call or an arrival comes after a shortage at the same instant" {
   expect simulate(clearing_jam(19)).visits[0] == swapped(105, 124, [1], [0])
   expect simulate(clearing_jam(20)).visits == [Visit { called_at: 105, arrived_at: 125 }]

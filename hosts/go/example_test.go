@@ -41,3 +41,38 @@ func ExampleSimulate() {
 	// order 1 waits for bins [1]
 	// bin 0 waits for a cubby for orders [2]
 }
+
+// This is the same jam with a supervisor, which is also in README.md.
+func ExampleSupervisor() {
+	teaAndPot := putwall.Order{Lines: []putwall.Line{{Shelf: 0, Quantity: 1}, {Shelf: 1, Quantity: 1}}}
+	scenario := putwall.Scenario{
+		Shelves:   []putwall.Shelf{{X: 10, Stock: 50}, {X: 20, Stock: 50}},
+		Orders:    []putwall.Order{teaAndPot, teaAndPot, teaAndPot},
+		Pickers:   []putwall.Picker{{PerMeter: time.Second, PerItem: 5 * time.Second}},
+		Sorters:   []putwall.Sorter{{PerItem: 3 * time.Second}},
+		Packers:   []putwall.Packer{{PerOrder: 20 * time.Second}},
+		Equipment: putwall.Equipment{Cubbies: 2, Bins: 4, BinCapacity: 3, Reach: 1},
+		Policy:    putwall.Policy{BatchSize: 3},
+	}
+	scenario.Supervisor = &putwall.Supervisor{Delay: time.Minute, Spares: 1}
+	report, err := putwall.Simulate(scenario)
+	if err != nil {
+		log.Fatal(err)
+	}
+	for _, visit := range report.Visits {
+		fmt.Println("called at", visit.CalledAt, "and arrived at", visit.ArrivedAt)
+		if len(visit.BroughtIn) > 0 {
+			fmt.Println("brought in bins", visit.BroughtIn, "and sent back", visit.SentBack)
+		}
+		if visit.Loaned.Valid {
+			fmt.Println("lent a spare to bin", visit.Loaned.Value)
+		}
+	}
+	if report.Gridlock == nil {
+		fmt.Println("every order was done by", report.EndedAt)
+	}
+	// Output:
+	// called at 1m30s and arrived at 2m30s
+	// brought in bins [1] and sent back [0]
+	// every order was done by 3m33s
+}

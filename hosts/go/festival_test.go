@@ -91,16 +91,19 @@ func TestEveryKindOfWarehouseCostsAboutTheSame(t *testing.T) {
 		return time.Since(start)
 	}
 
+	supervisors := []*Supervisor{nil, {Delay: time.Minute, Spares: unlimited}}
 	kinds := []Scenario{ordinary}
 	kinds = vary(kinds, func(s *Scenario, n int) { s.Equipment.Cubbies = n }, 24, unlimited)
 	kinds = vary(kinds, func(s *Scenario, n int) { s.Equipment.BinCapacity = n }, 1, 3000, unlimited)
 	kinds = vary(kinds, func(s *Scenario, n int) { s.Equipment.Bins, s.Equipment.Reach = n, n }, 2, unlimited)
 	kinds = vary(kinds, func(s *Scenario, n int) { s.Policy = Policy{BatchSize: n, MaxWait: time.Hour} }, 1, unlimited)
 	kinds = vary(kinds, func(s *Scenario, n int) { s.Packers = s.Packers[:n] }, 1, 40)
+	kinds = vary(kinds, func(s *Scenario, n int) { s.Supervisor = supervisors[n] }, 0, 1)
 
 	usual := timeOf(t, ordinary)
 	for _, kind := range kinds {
-		t.Run(fmt.Sprintf("%+v %+v %d packers", kind.Equipment, kind.Policy, len(kind.Packers)), func(t *testing.T) {
+		name := fmt.Sprintf("%+v %+v %d packers %+v", kind.Equipment, kind.Policy, len(kind.Packers), kind.Supervisor)
+		t.Run(name, func(t *testing.T) {
 			// A run that looks slow is timed again beside an ordinary one, in case the machine got busy.
 			if timeOf(t, kind) <= slowdown*usual {
 				return

@@ -122,6 +122,10 @@ func scenarioToC(s Scenario, pins *runtime.Pinner) (c C.putwall_Scenario) {
 		max_open_orders: C.putwall_IntOrNone{is_some: limit != 0, value: toC(limit)},
 	}
 	c.shortage_delay = toC(s.ShortageDelay)
+	if s.Supervisor != nil {
+		c.supervisor.is_some = true
+		c.supervisor.value = C.putwall_Supervisor{delay: toC(s.Supervisor.Delay), spares: toC(s.Supervisor.Spares)}
+	}
 	return c
 }
 
@@ -152,6 +156,7 @@ func reportFromC(c *C.putwall_Report) *Report {
 		Bins:      listFromC(&c.bins.data, c.bins.size, binFromC),
 		Shortages: listFromC(&c.shortages.data, c.shortages.size, shortageFromC),
 		EndedAt:   time.Duration(c.ended_at),
+		Visits:    listFromC(&c.visits.data, c.visits.size, visitFromC),
 	}
 	if c.gridlock.is_some {
 		report.Gridlock = gridlockFromC(&c.gridlock.value)
@@ -199,6 +204,16 @@ func shortageFromC(c *C.putwall_Shortage) Shortage {
 
 func lotFromC(c *C.putwall_Lot) Lot {
 	return Lot{Order: int(c.order), Shelf: int(c.shelf), Quantity: int(c.quantity)}
+}
+
+func visitFromC(c *C.putwall_Visit) Visit {
+	return Visit{
+		CalledAt:  time.Duration(c.called_at),
+		ArrivedAt: time.Duration(c.arrived_at),
+		BroughtIn: intsFromC(&c.brought_in),
+		SentBack:  intsFromC(&c.sent_back),
+		Loaned:    optionalFromC[int](c.loaned),
+	}
 }
 
 func gridlockFromC(c *C.putwall_Gridlock) *Gridlock {

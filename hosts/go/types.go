@@ -13,6 +13,7 @@ type Scenario struct {
 	Equipment     Equipment
 	Policy        Policy
 	ShortageDelay time.Duration // From finding a shelf empty until the item is officially short.
+	Supervisor    *Supervisor   // With nil, nobody comes to a stalled wall.
 }
 
 // Shelf has Stock items of one product. X and Y are in meters from the wall.
@@ -55,6 +56,14 @@ type Policy struct {
 	MaxOpenOrders int           // The most that may be released and unfinished, or 0 for no limit.
 }
 
+// Supervisor is called to a stalled wall, where a bin is within reach but no sorter or packer has a
+// task. A bin is awaited if it has an item for an order with a cubby. The supervisor swaps awaited
+// bins from the queue with blocking ones, or else lends a container to an awaited bin that's unpicked.
+type Supervisor struct {
+	Delay  time.Duration // From a call until the arrival.
+	Spares int           // How many containers can be in use beyond the equipment's Bins.
+}
+
 // Report is what happened in a run.
 type Report struct {
 	Orders    []OrderReport // In the scenario's order.
@@ -62,6 +71,7 @@ type Report struct {
 	Shortages []Shortage
 	EndedAt   time.Duration // When the last order finished, or the gridlock was complete.
 	Gridlock  *Gridlock     // This is nil if every order finished.
+	Visits    []Visit       // The supervisor's, in order.
 }
 
 // Optional is a value that's only there if Valid is true, such as the time of a step that an order
@@ -115,6 +125,15 @@ type Bin struct {
 type Shortage struct {
 	Lot
 	OfficialAt time.Duration
+}
+
+// Visit is a swap, a loan, or neither if the wall had no remedy by the time that the supervisor
+// arrived. One that did nothing may be later than the report's EndedAt.
+type Visit struct {
+	CalledAt, ArrivedAt time.Duration
+	BroughtIn           []int         // These bins came within reach, in this order.
+	SentBack            []int         // These went to the back of the queue, in this order.
+	Loaned              Optional[int] // This bin was sent out in a spare container.
 }
 
 // Gridlock names a circle of waits. Each stuck order needs a queued or unpicked bin, those wait for

@@ -48,6 +48,14 @@ func occupancyChart(report *putwall.Report, cubbies int) string {
 	return string(chart)
 }
 
+func printVisits(out io.Writer, supervisor putwall.Supervisor, report *putwall.Report) {
+	fmt.Fprintf(out, "  The supervisor takes %v, and has %d spares. Visits: %d.\n",
+		supervisor.Delay, supervisor.Spares, len(report.Visits))
+	if report.Gridlock == nil {
+		fmt.Fprintf(out, "  Every order was finished by %v.\n", report.EndedAt)
+	}
+}
+
 func printGridlock(out io.Writer, report *putwall.Report) {
 	jam := report.Gridlock
 	fmt.Fprintf(out, "  GRIDLOCK at %v. The wall stopped at %v.\n", report.EndedAt, jam.WallStoppedAt)

@@ -1,4 +1,5 @@
 // Planner invents the first orders of a shopping festival, and compares three ways to release them.
+// It then runs the one that jams again, with a supervisor.
 package main
 
 import (
@@ -54,17 +55,21 @@ func festival(seed uint64, orders uint, cubbies int) putwall.Scenario {
 
 func compare(out io.Writer, scenario putwall.Scenario) error {
 	cubbies := scenario.Equipment.Cubbies
+	greedy := putwall.Policy{BatchSize: 3 * cubbies, MaxOpenOrders: 6 * cubbies}
 	plans := []struct {
-		name   string
-		policy putwall.Policy
+		name       string
+		policy     putwall.Policy
+		supervisor *putwall.Supervisor
 	}{
-		{"Cautious", putwall.Policy{BatchSize: (cubbies + 1) / 2, MaxOpenOrders: cubbies}},
-		{"Bold", putwall.Policy{BatchSize: cubbies, MaxOpenOrders: 3 * cubbies}},
-		{"Greedy", putwall.Policy{BatchSize: 3 * cubbies, MaxOpenOrders: 6 * cubbies}},
+		{"Cautious", putwall.Policy{BatchSize: (cubbies + 1) / 2, MaxOpenOrders: cubbies}, nil},
+		{"Bold", putwall.Policy{BatchSize: cubbies, MaxOpenOrders: 3 * cubbies}, nil},
+		{"Greedy", greedy, nil},
+		{"Greedy, with a supervisor", greedy, &putwall.Supervisor{Delay: time.Minute, Spares: 4}},
 	}
 	for _, plan := range plans {
 		scenario.Policy = plan.policy
 		scenario.Policy.MaxWait = 2 * time.Minute
+		scenario.Supervisor = plan.supervisor
 		report, err := putwall.Simulate(scenario)
 		if err != nil {
 			return err
@@ -74,6 +79,9 @@ func compare(out io.Writer, scenario putwall.Scenario) error {
 			plan.name, plan.policy.BatchSize, plan.policy.MaxOpenOrders, cubbies)
 		printCompletions(out, scenario, report)
 		fmt.Fprintf(out, "  Cubbies in use: 0s |%s| %v\n", occupancyChart(report, cubbies), report.EndedAt)
+		if plan.supervisor != nil {
+			printVisits(out, *plan.supervisor, report)
+		}
 		if report.Gridlock != nil {
 			printGridlock(out, report)
 		}

@@ -29,6 +29,22 @@ func TestOnlyTheGreedyPlanJams(t *testing.T) {
 	}
 }
 
+func TestSupervisedPlanShowsItsVisitsAndHowTheDayEnded(t *testing.T) {
+	for cubbies, want := range map[int]string{
+		24: "takes 1m0s, and has 4 spares. Visits: 65.\n  Every order was finished by 3h9m44s.",
+		60: "takes 1m0s, and has 4 spares. Visits: 16.\n  GRIDLOCK at 1h27m23s.",
+	} {
+		var out strings.Builder
+		if err := compare(&out, festival(1111, 600, cubbies)); err != nil {
+			t.Fatal(err)
+		}
+		others, supervised, _ := strings.Cut(out.String(), "Greedy, with a supervisor")
+		if strings.Contains(others, "Visits") || !strings.Contains(supervised, want) {
+			t.Errorf("only the last plan should show %q:\n%s", want, &out)
+		}
+	}
+}
+
 func TestFestivalWithNoOrders(t *testing.T) {
 	var out strings.Builder
 	if err := compare(&out, festival(1, 0, 1)); err != nil || !strings.Contains(out.String(), "0 of 0") {

@@ -7,7 +7,7 @@ import ./src/gridlock { BlockingBin, Gridlock, StuckOrder, carries }
 import ./src/lots { Load, Lot, Selection, Shortage, has_order }
 import ./src/picking { Bin, are_listed_in, is_listed_in, planned, sent_for, shortages_match_stock }
 import ./src/scenario { Equipment, Nanos, Problem, Scenario }
-import ./src/supervision { Visit }
+import ./src/supervision { Visit, are_in_turn }
 import ./src/wall { Progress, Stay, take_turns }
 import ./src/warehouse {
   Warehouse, accounts_for_order, jams_with_more_orders_than_cubbies,
@@ -82,11 +82,30 @@ export fn simulate(scenario: Scenario) -> Report fails Problem uses nothing {
   }
 
   // A bin only queues if the scenario's reach is used up, and is only unpicked if its containers
-  // are.
+  // are, along with any spares.
   claim if succeeds and result.gridlock is some(jam) {
     Equipment { reach, bins, .. } = scenario.equipment
+    spares = scenario.supervisor?.spares else 0
     (jam.queued_bins.is_empty() or jam.blocking_bins.size == reach)
-      and (jam.unpicked_bins.is_empty() or jam.blocking_bins.size + jam.queued_bins.size == bins)
+      and (jam.unpicked_bins.is_empty()
+        or jam.blocking_bins.size + jam.queued_bins.size == bins + spares)
+  }
+
+  // With a supervisor, a run only ends in gridlock if no awaited bin is queued, and every spare is
+  // in use.
+  claim if succeeds and result.gridlock is some(jam) and scenario.supervisor is some(supervisor) {
+    jam.blocking_bins.size + jam.queued_bins.size == scenario.equipment.bins + supervisor.spares
+      and every stuck in jam.stuck_orders {
+        every bin in stuck.awaited_bins { not jam.queued_bins.has(bin) }
+      }
+  }
+
+  // Only a supervisor visits, one call at a time, after the delay, and with at most one remedy.
+  claim if succeeds {
+    are_in_turn(result.visits) and every visit in result.visits {
+      visit.takes_the_delay_of(scenario.supervisor)
+        and visit.is_one_remedy(scenario.equipment.reach)
+    }
   }
 
   // No order is released before it's placed.
@@ -204,6 +223,7 @@ export fn simulate(scenario: Scenario) -> Report fails Problem uses nothing {
     reports_stuck_orders(warehouse, found, orders)
     reports_blocking_bins(warehouse, found, orders)
     reports_each_bin_left(warehouse, found)
+    leaves_no_remedy(warehouse, found, orders)
   }
 
   // Pickers may still be walking back from empty shelves when the last order finishes.

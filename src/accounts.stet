@@ -91,24 +91,26 @@ pub proof fn waits_for_bins_out_of_reach(warehouse: Warehouse, cubby: Int) {
     warehouse.is_open(order)
       and missing > 0
       and missing
-        == Selection { order }.in_loads(warehouse.sorting.queue.items())
+        == Selection { order }.in_loads(warehouse.sorting.queued_loads())
           + unsent(Selection { order }, warehouse.picking.bins)
   }
 
   if warehouse.wall.cubbies[cubby].order is some(order) {
     accounts_for_order(warehouse, order)
     prove every _, place in warehouse.sorting.bench.places {
-      Selection { order }.in_lots(place.tray.lots()) == 0
+      place.side is :queued or Selection { order }.in_lots(place.tray.lots()) == 0
     }
 
-    prove warehouse.sorting.bench.items(Selection { order }) == 0
+    prove warehouse.sorting.bench.items(Selection { order })
+      == warehouse.sorting.bench.items_on(:queued, Selection { order })
   }
 }
 
-// An order that has an item on the bench has been released, and has never had a cubby.
+// An order that has an item within reach has been released, and has never had a cubby.
 pub proof fn waits_for_a_cubby(warehouse: Warehouse, bin: Int, order: Int) {
   require warehouse.has_stopped()
   require warehouse.sorting.bench.places.get(bin) is some(place)
+    and place.side is :near
     and has_order(place.tray.lots(), order)
   claim warehouse.is_open(order) and warehouse.wall.orders[order].stay is none
 
@@ -124,11 +126,14 @@ pub proof fn waits_for_a_cubby(warehouse: Warehouse, bin: Int, order: Int) {
 
 // An order can only be left unfinished behind a bin that's stuck within reach.
 pub proof fn only_stops_behind_a_bin(warehouse: Warehouse) {
-  require warehouse.has_stopped(), warehouse.sorting.bench.places.is_empty()
+  require warehouse.has_stopped(), warehouse.sorting.bench.within_reach == 0
   claim every progress in warehouse.wall.orders { progress.is_finished() }
 
+  prove warehouse.sorting.bench.places.is_empty() and warehouse.sorting.queue.is_empty()
+  prove every bin in warehouse.picking.bins { bin.sent_at is not none }
   prove every order in 0..warehouse.wall.orders.size { not warehouse.is_open(order) } by {
     accounts_for_order(warehouse, order)
+    prove unsent(Selection { order }, warehouse.picking.bins) == 0
   }
 
   only_the_limit_holds_orders_back(warehouse)
@@ -170,14 +175,14 @@ pub proof fn only_the_limit_holds_orders_back(warehouse: Warehouse) {
   counts_open_orders(warehouse)
 }
 
-// Each cubby has an open order of its own, and a bin on the bench is waiting with one more.
+// Each cubby has an open order of its own, and a bin within reach is waiting with one more.
 pub proof fn jams_with_more_orders_than_cubbies(warehouse: Warehouse) {
-  require warehouse.has_stopped(), not warehouse.sorting.bench.places.is_empty()
+  require warehouse.has_stopped(), warehouse.sorting.bench.within_reach > 0
   claim warehouse.open_orders() > warehouse.scenario.equipment.cubbies
 
-  entry = warehouse.sorting.bench.places.entry_list()[0]
-  shut_out = entry.value.tray.lots()[0].order
-  waits_for_a_cubby(warehouse, entry.key, shut_out)
+  blocking = warehouse.sorting.bench.loads(:near)[0]
+  shut_out = blocking.lots[0].order
+  waits_for_a_cubby(warehouse, blocking.bin, shut_out)
   prove warehouse.wall.shuts_out(shut_out)
 
   on_wall = warehouse.wall.cubbies.map(cubby => cubby.order else shut_out)

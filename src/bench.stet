@@ -114,6 +114,12 @@ pub fn Bench.admit(edit self, load: Load, side: Side, wall: Wall) {
     @items(which) == (old self).items(which) + which.in_lots(load.lots)
   }
 
+  claim @places[load.bin].tray.lots() == load.lots, @places[load.bin].side == side
+  claim every bin, was in old @places {
+    @places[bin].tray.slots == was.tray.slots and @places[bin].side == was.side
+  }
+
+  claim if side is :queued and (old self).is_stuck(wall) { @is_stuck(wall) }
   claim every bins: List<Bin> {
     if (old self).is_listed_in(bins) and are_listed_in(load.bin, load.lots, bins) {
       @is_listed_in(bins)
@@ -142,14 +148,28 @@ pub fn Bench.admit(edit self, load: Load, side: Side, wall: Wall) {
 
   @places[load.bin] = Place { tray, side: :near }
   @within_reach += 1
-  @set_down(load.bin, side)
+  @move(load.bin, side)
+}
+
+// Puts a bin that a sorter was holding behind the others.
+pub fn Bench.set_down(edit self, bin: Int) {
+  require @places[bin].ticket is none
+  claim @holds_same_as(old self), @held() == (old self).held() - 1
+  claim @within_reach == old @within_reach
+
+  @move(bin, :near)
 }
 
 // Puts a bin behind the others on that side.
-pub fn Bench.set_down(edit self, bin: Int, side: Side) {
+pub fn Bench.move(edit self, bin: Int, side: Side) {
   require not @is_emptied(bin)
 
   spec was = old @places[bin]
+  claim @places[bin].side == side
+  claim every other: Int {
+    other == bin or identical(@places.get(other), (old @places).get(other))
+  }
+
   claim @holds_same_as(old self), @held() == (old self).held() - Int(was.ticket is none)
   claim @within_reach == old @within_reach + Int(side is :near) - Int(was.side is :near)
 
@@ -193,12 +213,14 @@ pub fn Bench.pick_up(edit self, wall: Wall) -> Int? {
 
 // Returns the bin that's at the front on this side.
 pub fn Bench.first(edit self, side: Side) -> Int? {
-  claim identical(@places, old @places)
+  claim identical(@places, old @places), @within_reach == old @within_reach
   claim if result is some(bin) {
     @places.get(bin) is some(place) and place.waits_on(side)
   } else {
     every _, place in @places { not place.waits_on(side) }
   }
+
+  claim if result is none and side is :queued { @within_reach == @places.size }
 
   edit row = if side is :near { @near } else { @queued }
   loop {
@@ -210,11 +232,19 @@ pub fn Bench.first(edit self, side: Side) -> Int? {
 
 // Returns the first bin on this side that has an item for an order with a cubby.
 pub fn Bench.first_awaited(edit self, side: Side) -> Int? {
-  claim identical(@places, old @places)
+  claim identical(@places, old @places), @within_reach == old @within_reach
   claim if result is some(bin) {
     @places.get(bin) is some(place) and place.waits_on(side)
   } else {
     every _, place in @places { not place.waits_on(side) or place.tray.reserved.is_empty() }
+  }
+
+  claim every wall: Wall {
+    if result is none and @is_up_to_date(wall) {
+      every _, place in @places {
+        not place.waits_on(side) or not wall.awaits(place.tray.lots())
+      }
+    }
   }
 
   edit row = if side is :near { @near } else { @queued }
@@ -288,19 +318,46 @@ fn Bench.mark_reserved(edit self, slot: Slot) {
 
 // Returns the bins on one side, in the order that they were set down.
 pub fn Bench.in_order(self, side: Side) -> List<Load> {
+  require @places.all((_, place) => place.ticket is not none)
+  claim result == @loads(side)
+
+  @lined_up(side).map(entry => Load { bin: entry.key, lots: entry.value.tray.contents() })
+}
+
+pub spec fn Bench.loads(self, side: Side) -> [Load] {
+  opaque
+
+  claim every load in result {
+    every lot in load.lots { lot.quantity >= 1 }
+  }
+
   claim result.size == if side is :near { @within_reach } else { @places.size - @within_reach }
   claim every bin: Int {
     result.count(load => load.bin == bin) == Int(@places.get(bin)?.side == side)
   }
 
   claim every load in result {
-    @places.get(load.bin) is some(place) and load.lots == place.tray.lots()
+    @places.get(load.bin) is some(place) and place.side == side and load.lots == place.tray.lots()
   }
+
+  claim every which: Selection { which.in_loads(result) == @items_on(side, which) }
+
+  @lined_up(side).map(entry => Load { bin: entry.key, lots: entry.value.tray.lots() })
+}
+
+pub spec fn Bench.items_on(self, side: Side, which: Selection) -> Int {
+  @places.entry_list()
+    .sum(entry => if entry.value.side == side { which.in_lots(entry.value.tray.lots()) } else { 0 })
+}
+
+fn Bench.lined_up(self, side: Side) -> List<MapEntry<Int, Place>> {
+  claim never panics
+  claim terminates
+  claim is_permutation(result, @places.entry_list().filter(entry => entry.value.side == side))
 
   @places.entry_list()
     .filter(entry => entry.value.side == side)
-    .sorted_by(entry => entry.value.ticket else panic("no sorter is holding a bin"))
-    .map(entry => Load { bin: entry.key, lots: entry.value.tray.contents() })
+    .sorted_by(entry => entry.value.ticket else 0)
 }
 
 fn is_earlier(a: Turn, b: Turn) -> Bool { a.ticket < b.ticket }

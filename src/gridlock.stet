@@ -23,30 +23,32 @@ pub data Gridlock {
   unpicked_bins: List<Int>,  // These wait for an empty container, in this order.
 }
 
-// Says that a gridlock names what's in each cubby, on the bench, in the queue and still to be
+// Says that a gridlock names what's in each cubby, within reach, in the queue and still to be
 // picked.
 pub spec fn Gridlock.describes(self, warehouse: Warehouse) -> Bool {
   Warehouse { wall, sorting, picking, .. } = warehouse
   are_on(@blocking_bins, sorting.bench)
     and not @blocking_bins.is_empty()
-    and @queued_bins == sorting.queue.items().map(load => load.bin)
+    and @queued_bins == sorting.queued_loads().map(load => load.bin)
     and @unpicked_bins == unsent_numbers(picking.bins)
     and @stuck_orders.size == wall.cubbies.size
     and every cubby, stuck in @stuck_orders {
       stuck.cubby == cubby
         and wall.cubbies[cubby].order == stuck.order
-        and stuck.waits_for(sorting.queue.items() + picking.unpicked_loads())
+        and stuck.waits_for(sorting.queued_loads() + picking.unpicked_loads())
     }
 }
 
-// Says that each bin on the bench is named once, and no other is.
+// Says that each bin within reach is named once, and no other is.
 pub spec fn are_on(named: [BlockingBin], bench: Bench) -> Bool {
-  named.size == bench.places.size
+  named.size == bench.within_reach
     and (every bin: Int {
-      named.count(blocking => blocking.bin == bin) == Int(bench.places.has(bin))
+      named.count(blocking => blocking.bin == bin) == Int(bench.places.get(bin)?.side == :near)
     })
     and every blocking in named {
-      bench.places.get(blocking.bin) is some(place) and blocking.describes(place.tray.lots())
+      bench.places.get(blocking.bin) is some(place)
+        and place.side is :near
+        and blocking.describes(place.tray.lots())
     }
 }
 
@@ -80,7 +82,7 @@ pub fn explain(warehouse: Warehouse) -> Gridlock {
     every order in blocking.orders { warehouse.wall.shuts_out(order) }
   }
 
-  proof if warehouse.sorting.bench.places.is_empty() { only_stops_behind_a_bin(warehouse) }
+  proof if warehouse.sorting.bench.within_reach == 0 { only_stops_behind_a_bin(warehouse) }
   queued = warehouse.sorting.queued()
   unpicked = warehouse.picking.unpicked()
   bins_of = bins_by_order(queued + unpicked)
@@ -98,6 +100,8 @@ pub fn explain(warehouse: Warehouse) -> Gridlock {
     order = contents.order else panic("a wall that has a free cubby can't be stuck")
     awaited_bins = bins_of.get(order) else panic("a missing item is in some bin")
     missing = warehouse.wall.orders[order].missing()
+    prove missing == Selection { order }.in_loads(queued) + Selection { order }.in_loads(unpicked)
+    prove missing == Selection { order }.in_loads(queued + unpicked)
     stuck_orders.push(StuckOrder { order, cubby, missing, awaited_bins })
   }
 
@@ -139,7 +143,13 @@ fn bins_by_order(loads: [Load]) -> Map<Int, List<Int>> {
 fn blocking_bins(bench: Bench) -> List<BlockingBin> {
   claim are_on(result, bench)
 
-  bench.in_order(:near).map(blocking_bin)
+  loads = bench.in_order(:near)
+  named = loads.map(blocking_bin)
+  prove every bin: Int {
+    named.count(blocking => blocking.bin == bin) == loads.count(load => load.bin == bin)
+  }
+
+  named
 }
 
 fn blocking_bin(load: Load) -> BlockingBin {

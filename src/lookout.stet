@@ -11,27 +11,95 @@ pub type Lookout {
   awaited: Heap<Int> = Heap(),  // This may also have bins that have since been sent out.
 }
 
+// Says that no unpicked bin was left out of the index, and no announcement was missed.
+pub spec fn Lookout.is_up_to_date(self, bins: [Bin], wall: Wall) -> Bool {
+  @covers(bins) and every order, _ in @waiting_on { not wall.announced.has(order) }
+}
+
+spec fn Lookout.covers(self, bins: [Bin]) -> Bool {
+  @indexed <= bins.size and every number, bin in bins {
+    if number < @indexed and bin.sent_at is none {
+      every lot in bin.pick_list { @will_find(number, lot.order) }
+    }
+  }
+}
+
+spec fn Lookout.will_find(self, bin: Int, order: Int) -> Bool {
+  @awaited.items().has(bin) or (@waiting_on.get(order) is some(listing) and listing.has(bin))
+}
+
 pub fn Lookout.new() -> Lookout { Lookout {} }
 
 // Returns the first unpicked bin that lists an item for an order with a cubby.
 pub fn Lookout.first_awaited(edit self, bins: [Bin], edit wall: Wall) -> Int? {
-  for order in wall.take_newcomers() { @wake(order) }
-  while @indexed < bins.size { @index_next(bins[@indexed], wall) }
+  proved require @is_up_to_date(bins, wall)
+  claim @is_up_to_date(bins, wall)
+  claim if result is some(number) {
+    bins.get(number) is some(bin) and bin.sent_at is none
+  } else {
+    every bin in bins { bin.sent_at is not none or not wall.awaits(bin.pick_list) }
+  }
+
+  newcomers = wall.take_newcomers()
+  for done, order in newcomers {
+    invariant @covers(bins)
+    invariant every other, _ in @waiting_on {
+      not (old wall.announced).has(other) and not newcomers[..done].has(other)
+    }
+
+    @wake(order)
+  }
+
+  while @indexed < bins.size {
+    invariant @is_up_to_date(bins, wall)
+
+    @index_next(bins[@indexed], wall)
+  }
+
   loop {
+    invariant @covers(bins)
+
     bin = try @awaited.peek()
     if bins[bin].sent_at is none { return bin }
     @awaited.pop(is_lower)
   }
 }
 
+spec fn Lookout.forgets_nothing(self, earlier: Lookout) -> Bool {
+  every bin: Int, order: Int { not earlier.will_find(bin, order) or @will_find(bin, order) }
+}
+
 fn Lookout.wake(edit self, order: Int) {
+  claim @forgets_nothing(old self)
+  claim every other, _ in @waiting_on { other != order and (old @waiting_on).has(other) }
+
   listing = @waiting_on.swap_remove(order) else return
-  for bin in listing { @awaited.push(bin, is_lower) }
+  for at, bin in listing {
+    invariant every done in listing[..at] { @awaited.items().has(done) }
+    invariant every known in (old @awaited).items() { @awaited.items().has(known) }
+
+    @awaited.push(bin, is_lower)
+  }
 }
 
 fn Lookout.index_next(edit self, bin: Bin, wall: Wall) {
+  claim @forgets_nothing(old self), @indexed == old @indexed + 1
+  claim if bin.sent_at is none {
+    every lot in bin.pick_list { @will_find(old @indexed, lot.order) }
+  }
+
+  claim every order, _ in @waiting_on {
+    (old @waiting_on).has(order) or wall.orders.get(order)?.stay is none
+  }
+
   if bin.sent_at is none {
-    for lot in bin.pick_list {
+    for at, lot in bin.pick_list {
+      invariant @forgets_nothing(old self)
+      invariant every done in bin.pick_list[..at] { @will_find(@indexed, done.order) }
+      invariant every order, _ in @waiting_on {
+        (old @waiting_on).has(order) or wall.orders.get(order)?.stay is none
+      }
+
       if wall.has_had_cubby(lot.order) {
         @awaited.push(@indexed, is_lower)
       } else {

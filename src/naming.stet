@@ -73,7 +73,7 @@ proof fn reports_stuck_orders(warehouse: Warehouse, jam: Gridlock, orders: [Orde
     is_half_complete(stuck, orders, warehouse.scenario)
   } by {
     waits_for_bins_out_of_reach(warehouse, cubby)
-    queued = warehouse.sorting.queue.items()
+    queued = warehouse.sorting.queued_loads()
     unpicked = warehouse.picking.unpicked_loads()
     which = Selection { order: stuck.order }
     prove stuck.missing == which.in_loads(queued + unpicked)
@@ -84,12 +84,12 @@ proof fn reports_stuck_orders(warehouse: Warehouse, jam: Gridlock, orders: [Orde
         - orders[stuck.order].short
   }
 
-  waiting = warehouse.sorting.queue.items() + warehouse.picking.unpicked_loads()
+  waiting = warehouse.sorting.queued_loads() + warehouse.picking.unpicked_loads()
   prove every load in warehouse.picking.unpicked_loads() {
     is_listed_in(load, warehouse.picking.bins) and jam.unpicked_bins.has(load.bin)
   }
 
-  prove every load in warehouse.sorting.queue.items() {
+  prove every load in warehouse.sorting.queued_loads() {
     is_listed_in(load, warehouse.picking.bins) and jam.queued_bins.has(load.bin)
   }
 
@@ -116,7 +116,9 @@ proof fn reports_blocking_bins(warehouse: Warehouse, jam: Gridlock, orders: [Ord
   claim names_blocking_bins(jam, orders, warehouse.picking.bins)
 
   prove every bin, place in warehouse.sorting.bench.places {
-    every lot in place.tray.lots() { orders.get(lot.order)?.status == :released }
+    every lot in place.tray.lots() {
+      if place.side is :near { orders.get(lot.order)?.status == :released }
+    }
   } by {
     waits_for_a_cubby(warehouse, bin, lot.order)
   }
@@ -148,11 +150,60 @@ proof fn reports_each_bin_left(warehouse: Warehouse, jam: Gridlock) {
 
   prove every number: Int {
     jam.queued_bins.count_of(number)
-      == warehouse.sorting.queue.items().count(load => load.bin == number)
+      == warehouse.sorting.queued_loads().count(load => load.bin == number)
   }
 
   prove every number: Int {
     jam.blocking_bins.count(blocking => blocking.bin == number) + jam.queued_bins.count_of(number)
       == warehouse.sorting.copies_of(number)
+  }
+}
+
+// Some order is stuck, and its bins aren't queued. So one is unpicked, and there's no spare for it.
+proof fn leaves_no_remedy(warehouse: Warehouse, jam: Gridlock, orders: [OrderReport]) {
+  require warehouse.has_stopped(), jam.describes(warehouse), are_reports_of(orders, warehouse)
+  claim if warehouse.scenario.supervisor is some(supervisor) {
+    jam.blocking_bins.size + jam.queued_bins.size
+        == warehouse.scenario.equipment.bins + supervisor.spares
+      and every stuck in jam.stuck_orders {
+        every bin in stuck.awaited_bins { not jam.queued_bins.has(bin) }
+      }
+  }
+
+  claim jam.unpicked_bins.is_empty() or warehouse.picking.empty_bins <= 0
+
+  if not jam.unpicked_bins.is_empty() {
+    prove warehouse.picking.bins[jam.unpicked_bins[0]].sent_at is none
+  }
+
+  if warehouse.scenario.supervisor is not none {
+    queued = warehouse.sorting.queued_loads()
+    unpicked = warehouse.picking.unpicked_loads()
+    prove warehouse.sorting.bench.within_reach > 0
+    prove every load in queued { not warehouse.wall.awaits(load.lots) }
+    reports_each_bin_left(warehouse, jam)
+    prove every cubby, stuck in jam.stuck_orders {
+      every bin in stuck.awaited_bins {
+        warehouse.picking.bins.get(bin) is some(found)
+          and found.sent_at is none
+          and warehouse.wall.awaits(found.pick_list)
+      }
+    } by {
+      prove warehouse.wall.orders.get(stuck.order)?.stay is not none
+      prove every load in queued { not has_order(load.lots, stuck.order) }
+      prove carries(queued + unpicked, bin, stuck.order)
+      prove carries(unpicked, bin, stuck.order)
+    }
+
+    prove every bin in jam.queued_bins { warehouse.picking.bins.get(bin)?.sent_at is not none } by {
+      prove jam.queued_bins.count_of(bin) >= 1
+    }
+
+    reports_stuck_orders(warehouse, jam, orders)
+    prove not jam.stuck_orders[0].awaited_bins.is_empty()
+    bin = jam.stuck_orders[0].awaited_bins[0]
+    prove warehouse.picking.bins[bin].sent_at is none
+      and warehouse.wall.awaits(warehouse.picking.bins[bin].pick_list)
+    prove warehouse.picking.empty_bins == -warehouse.picking.spares
   }
 }

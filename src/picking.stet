@@ -51,6 +51,8 @@ pub spec fn unsent(which: Selection, bins: [Bin]) -> Int {
 }
 
 pub spec fn unsent_numbers(bins: [Bin]) -> [Int] {
+  claim every number in result { 0 <= number < bins.size }
+
   range_list(0, bins.size).filter(number => bins[number].sent_at is none)
 }
 
@@ -111,10 +113,13 @@ pub type Picking {
   claim every shortage in @shortages {
     any bin in @bins { bin.went_for(shortage, @shortage_delay) }
   }
-  // A pick list never changes, and most methods leave the totals that are defined below alone.
+  // A pick list never changes, a bin is never called back, and most methods leave the totals that
+  // are defined below alone.
   claim every method {
     every number, bin in old @bins {
-      @bins.get(number) is some(same) and same.pick_list == bin.pick_list
+      @bins.get(number) is some(same)
+        and same.pick_list == bin.pick_list
+        and (bin.sent_at is none or same.sent_at is not none)
     }
   }
   claim every method except [pick, walk] {
@@ -278,6 +283,8 @@ pub fn Picking.can_lend(self) -> Bool { @next_arrival() is none and @empty_bins 
 pub fn Picking.send_picker(edit self, bin: Int, now: Nanos) {
   require @bins[bin].sent_at is none
   proved require (bin == @next and @empty_bins > 0) or @can_lend()
+  claim if (old self).is_on_time(now) { @is_on_time(now) }
+  claim if succeeds { @containers() == (old self).containers() }
 
   picker = @crew.call()
   @bins[bin].picker = picker
@@ -439,14 +446,28 @@ pub fn Picking.next_confirmation(self) -> Nanos? { @shortages.get(@confirmed)?.o
 pub fn Picking.unpicked(self) -> List<Load> {
   claim result == @unpicked_loads()
 
-  List
-    .filled_by(@bins.size, bin => bin)
-    .filter(bin => @bins[bin].sent_at is none)
-    .map(bin => Load { bin, lots: @bins[bin].pick_list })
+  numbers = List.filled_by(@bins.size, bin => bin)
+  prove numbers == range_list(0, @bins.size)
+  left = numbers.filter(bin => @bins[bin].sent_at is none)
+  prove left == unsent_numbers(@bins)
+  left.map(bin => Load { bin, lots: @bins[bin].pick_list })
 }
 
 pub spec fn Picking.unpicked_loads(self) -> [Load] {
+  opaque
+
+  claim result.map(load => load.bin) == unsent_numbers(@bins)
+  claim every load in result {
+    every lot in load.lots { lot.quantity >= 1 }
+  }
+
+  claim every load in result {
+    @bins.get(load.bin) is some(bin) and bin.sent_at is none and load.lots == bin.pick_list
+  }
+
   claim every which: Selection { which.in_loads(result) == unsent(which, @bins) }
 
-  unsent_numbers(@bins).map(bin => Load { bin, lots: @bins[bin].pick_list })
+  range_list(0, @bins.size)
+    .filter(bin => @bins[bin].sent_at is none)
+    .map(bin => Load { bin, lots: @bins[bin].pick_list })
 }

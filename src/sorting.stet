@@ -56,6 +56,17 @@ pub spec fn Sorting.holds_same_as(self, earlier: Sorting) -> Bool {
     and every bins: List<Bin> { not earlier.is_listed_in(bins) or @is_listed_in(bins) }
 }
 
+// Says that this bin is at the wall, with just these lots in it.
+pub spec fn Sorting.has(self, load: Load) -> Bool {
+  @queue.has(load)
+    or (@bench.places.get(load.bin) is some(place) and place.tray.lots() == load.lots)
+}
+
+// Says that no item has been taken out of its bin, or put in one.
+pub spec fn Sorting.has_same_bins_as(self, earlier: Sorting) -> Bool {
+  @holds_same_as(earlier) and every load: Load { not earlier.has(load) or @has(load) }
+}
+
 // The bench knows which orders have a cubby, and a cubby is only reserved for an item that's
 // coming.
 pub spec fn Sorting.agrees_with(self, wall: Wall) -> Bool {
@@ -103,15 +114,21 @@ pub fn Sorting.start_puts(edit self, edit wall: Wall, now: Nanos) {
   claim if (old self).is_on_time(now) { @is_on_time(now) }
 
   while @bench.within_reach < @reach and @bench.first(:queued) is some(bin) {
-    @bench.set_down(bin, :near)
+    invariant @holds_same_as(old self), @unattended() == 0, @agrees_with(wall)
+
+    @bench.move(bin, :near)
   }
 
   while @bench.within_reach < @reach and @queue.pop_front() is some(load) {
+    invariant @holds_same_as(old self), @unattended() == 0, @agrees_with(wall)
+    invariant @bench.within_reach >= @reach or @bench.within_reach == @bench.places.size
+
     @bench.admit(load, :near, wall)
   }
 
   while @crew.has_idle() and @bench.pick_up(wall) is some(bin) {
     invariant @holds_same_as(old self), @unattended() == 0
+    invariant @bench.within_reach >= @reach or @bench.within_reach == @containers()
 
     @start_put(@crew.call(), bin, edit wall, now)
   }
@@ -119,17 +136,46 @@ pub fn Sorting.start_puts(edit self, edit wall: Wall, now: Nanos) {
 
 // Returns the first queued bin that has an item for an order with a cubby.
 pub fn Sorting.first_awaited(edit self, wall: Wall) -> Int? {
-  while @queue.pop_front() is some(load) { @bench.admit(load, :queued, wall) }
+  proved require @agrees_with(wall), every bin: Int { @copies_of(bin) <= 1 }
+  claim @agrees_with(wall), @has_same_bins_as(old self), @unattended() == (old self).unattended()
+  claim @bench.within_reach == old @bench.within_reach
+  claim if (old self).is_at_standstill(wall) { @is_at_standstill(wall) }
+  claim if result is some(bin) {
+    @bench.places.get(bin) is some(place) and place.waits_on(:queued)
+  } else {
+    every load in @queued_loads() { not wall.awaits(load.lots) }
+  }
+
+  while @queue.pop_front() is some(load) {
+    invariant @agrees_with(wall),
+      @has_same_bins_as(old self),
+      @unattended() == (old self).unattended()
+    invariant @bench.within_reach == old @bench.within_reach
+    invariant if (old self).is_at_standstill(wall) { @is_at_standstill(wall) }
+
+    @bench.admit(load, :queued, wall)
+  }
+
   @bench.first_awaited(:queued)
 }
 
 // Brings as many awaited bins within reach as fit, and sends as many blocking bins to the back.
 pub fn Sorting.swap(edit self, wall: Wall) -> Swap {
+  proved require @agrees_with(wall), every bin: Int { @copies_of(bin) <= 1 }
+  claim @agrees_with(wall), @has_same_bins_as(old self), @unattended() == (old self).unattended()
+  claim result.brought_in.size == result.sent_back.size <= @reach
+
   var moved = Swap {}
   while moved.brought_in.size < @reach and @first_awaited(wall) is some(awaited) {
+    invariant @agrees_with(wall),
+      @has_same_bins_as(old self),
+      @unattended() == (old self).unattended()
+    invariant @bench.within_reach == old @bench.within_reach
+    invariant moved.brought_in.size == moved.sent_back.size <= @reach
+
     blocking = @bench.first(:near) else panic("a bin only queues behind others")
-    @bench.set_down(blocking, :queued)
-    @bench.set_down(awaited, :near)
+    @bench.move(blocking, :queued)
+    @bench.move(awaited, :near)
     moved.sent_back.push(blocking)
     moved.brought_in.push(awaited)
   }
@@ -138,7 +184,29 @@ pub fn Sorting.swap(edit self, wall: Wall) -> Swap {
 }
 
 // Returns all of the bins that are out of reach, from the front of the queue to the back.
-pub fn Sorting.queued(self) -> List<Load> { @bench.in_order(:queued) + @queue.into_list() }
+pub fn Sorting.queued(self) -> List<Load> {
+  claim result == @queued_loads()
+
+  @bench.in_order(:queued) + @queue.into_list()
+}
+
+pub spec fn Sorting.queued_loads(self) -> [Load] {
+  claim every load in result {
+    every lot in load.lots { lot.quantity >= 1 }
+  }
+
+  claim result.size == @containers() - @bench.within_reach
+  claim every bin: Int {
+    result.count(load => load.bin == bin)
+      == @copies_of(bin) - Int(@bench.places.get(bin)?.side == :near)
+  }
+
+  claim every which: Selection {
+    which.in_loads(result) == @bench.items_on(:queued, which) + which.in_loads(@queue.items())
+  }
+
+  @bench.loads(:queued) + @queue.items()
+}
 
 // Ends the puts that are due, and returns the bins that were emptied.
 pub fn Sorting.finish_puts(edit self, edit wall: Wall, now: Nanos) -> List<Int> {
@@ -215,7 +283,7 @@ fn Sorting.carry_on(edit self, sorter: Int, bin: Int, edit wall: Wall, now: Nano
 
   @crew.dismiss(sorter)
   is_emptied = @bench.is_emptied(bin)
-  if is_emptied { @bench.remove(bin) } else { @bench.set_down(bin, :near) }
+  if is_emptied { @bench.remove(bin) } else { @bench.set_down(bin) }
   is_emptied
 }
 

@@ -33,6 +33,7 @@ pub type Wall {
 
   // The orders that have got a cubby since `take_newcomers` was last called.
   newcomers: List<Int> = [],
+  pub readonly announced: ProofOnly<List<Int>> = proof_only([]),  // All that it has returned.
 
   // The complete orders that no packer has started on, oldest first.
   pub readonly ready: Deque<Int> = Deque(),
@@ -131,6 +132,10 @@ pub type Wall {
     0 <= shortage.lot.order < @orders.size
       and shortage.official_at <= (@orders[shortage.lot.order].complete_at else @time)
   }
+  // The orders that have had a cubby are just those that are announced, or are about to be.
+  claim every order: Int {
+    (@orders.get(order)?.stay is not none) == (@announced.has(order) or @newcomers.has(order))
+  }
   // A finished order never reopens.
   claim every method { @finished >= old @finished }
   // A cubby or a time, once it's recorded, is never rewritten.
@@ -166,6 +171,11 @@ pub spec fn Wall.shuts_out(self, order: Int) -> Bool {
     and every cubby in @cubbies { cubby.order is some(other) and other != order }
 }
 
+// Says that one of these lots is for an order that has had a cubby.
+pub spec fn Wall.awaits(self, lots: [Lot]) -> Bool {
+  any lot in lots { @orders.get(lot.order)?.stay is not none }
+}
+
 pub spec fn wanted_items(wall: Wall) -> [Int] { wall.orders.map(progress => progress.wanted) }
 
 // `wanted` has the number of items in each order.
@@ -199,7 +209,15 @@ pub fn Wall.reserve(edit self, order: Int, now: Nanos) {
   @time = proof_only(now)
 }
 
-pub fn Wall.take_newcomers(edit self) -> List<Int> { replace(edit @newcomers, []) }
+pub fn Wall.take_newcomers(edit self) -> List<Int> {
+  claim @announced == old @announced + result
+  claim every order: Int {
+    (@orders.get(order)?.stay is not none) == @announced.has(order)
+  }
+
+  @announced = proof_only(@announced + @newcomers)
+  replace(edit @newcomers, [])
+}
 
 // Puts the items in the cubby that was reserved for their order.
 pub fn Wall.put(edit self, lot: Lot, now: Nanos) {

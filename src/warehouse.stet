@@ -40,6 +40,8 @@ pub type Warehouse {
   claim @picking.spares == (@scenario.supervisor?.spares else 0)
   claim @picking.bin_capacity == @scenario.equipment.bin_capacity
   claim @backlog.policy == @scenario.policy, @backlog.released_at.size == @scenario.orders.size
+  claim @supervision.supervisor == @scenario.supervisor
+  claim every visit in @supervision.visits { visit.is_one_remedy(@scenario.equipment.reach) }
   claim @backlog.is_for(@scenario.orders)
   claim @picking.stocked == @scenario.shelves, @picking.shortage_delay == @scenario.shortage_delay
   claim wanted_items(@wall) == @scenario.orders.map(order => order.lines.sum(line => line.quantity))
@@ -52,7 +54,21 @@ pub spec fn Warehouse.is_at_standstill(self) -> Bool {
     and @packing.is_at_standstill(@wall)
 }
 
-pub spec fn Warehouse.has_stopped(self) -> Bool { @is_at_standstill() and @is_consistent() }
+// Says that if a bin is within reach, there's no awaited bin to swap it with or to lend a spare to.
+pub spec fn Warehouse.has_no_remedy(self) -> Bool {
+  @sorting.bench.within_reach == 0
+    or ((every load in @sorting.queued_loads() { not @wall.awaits(load.lots) })
+      and (@picking.empty_bins == -@picking.spares or every bin in @picking.bins {
+        bin.sent_at is not none or not @wall.awaits(bin.pick_list)
+      }))
+}
+
+pub spec fn Warehouse.has_stopped(self) -> Bool {
+  @is_at_standstill()
+    and @supervision.expected is none
+    and (@scenario.supervisor is none or @has_no_remedy())
+    and @is_consistent()
+}
 
 // Says that the items from this shelf that reached the order's cubby, and those that were declared
 // short, are as many as it asked for.
@@ -73,6 +89,7 @@ pub spec fn Warehouse.is_consistent(self) -> Bool {
     and @has_every_item()
     and @has_planned_what_was_released()
     and @picking.overlooks_nothing()
+    and @lookout.is_up_to_date(@picking.bins, @wall)
     and @wall.written_off == @picking.shortages[..@picking.confirmed]
 }
 
@@ -87,6 +104,13 @@ pub spec fn Warehouse.has_every_item(self) -> Bool {
   every which: Selection {
     @picking.delivered(which) == @sorting.items(which) + which.in_lots(@wall.sorted)
   }
+}
+
+// Says that the bins at the wall, and the cubbies, each have just what they had.
+spec fn Warehouse.has_every_item_where_it_was(self, earlier: Warehouse) -> Bool {
+  @sorting.has_same_bins_as(earlier.sorting)
+    and @wall.cubbies == earlier.wall.cubbies
+    and @wall.orders == earlier.wall.orders
 }
 
 // The bins at the wall are those that have come back and aren't empty, each under its own number.
@@ -105,6 +129,7 @@ pub spec fn Warehouse.is_on_time(self) -> Bool {
   @picking.is_on_time(@now)
     and @sorting.is_on_time(@now)
     and @packing.is_on_time(@now)
+    and @supervision.is_on_time(@now)
     and (@picking.next_confirmation() else @now) >= @now
 }
 
@@ -177,7 +202,7 @@ fn Warehouse.start_work(edit self, orders: [Order]) {
 
 // Packing comes first, so that a sorter can use a cubby that's freed at the same instant.
 fn Warehouse.finish_work(edit self) {
-  proved require @is_consistent()
+  proved require @is_consistent(), @supervision.is_on_time(@now)
   claim if succeeds { @is_consistent() and @is_on_time() }
 
   @packing.finish_orders(edit @wall, @now)
@@ -212,11 +237,26 @@ fn Warehouse.finish_puts(edit self) {
 
 // A bin is within reach, yet no sorter or packer has a task.
 fn Warehouse.is_stalled(self) -> Bool {
+  claim if @is_consistent() {
+    result
+      == (@sorting.bench.within_reach > 0
+        and @sorting.bench.held() == 0
+        and @wall.being_packed.is_empty())
+  }
+
   @sorting.bench.within_reach > 0 and @sorting.next_end() is none and @packing.next_end() is none
 }
 
 // This only edits the indexes that it looks in.
 fn Warehouse.remedy(edit self) -> Remedy? {
+  proved require @is_consistent(), @is_on_time()
+  claim @is_consistent(), @is_on_time(), @has_every_item_where_it_was(old self)
+  claim if not (old self).is_stalled() { result is none and identical(self, old self) }
+  claim if result is some(:loan(_)) { @picking.can_lend() }
+  claim if (old self).is_at_standstill() {
+    @is_at_standstill() and (result is not none or @has_no_remedy())
+  }
+
   if not @is_stalled() { return none }
   if @sorting.first_awaited(@wall) is not none { return :swap }
   if not @picking.can_lend() { return none }
@@ -225,6 +265,18 @@ fn Warehouse.remedy(edit self) -> Remedy? {
 
 // The remedy is chosen on arrival, since the wall may have changed since the call.
 fn Warehouse.visit(edit self) {
+  proved require @is_consistent(), @is_on_time(), @supervision.next_arrival() == @now
+  claim if succeeds { @is_consistent() and @is_on_time() }
+
+  // The supervisor only acts on a stalled wall, and never takes an item out of a bin or a cubby.
+  claim if not (old self).is_stalled() {
+    identical(self, Warehouse { ..old self, supervision: @supervision })
+      and @supervision.visits.last() is some(visit)
+      and visit.does_nothing()
+  }
+
+  claim @has_every_item_where_it_was(old self)
+
   match @remedy() {
     some(:swap) => {
       Swap { brought_in, sent_back } = @sorting.swap(@wall)

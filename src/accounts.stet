@@ -41,12 +41,6 @@ proof fn accounts_for_items(warehouse: Warehouse, which: Selection) {
     == which.in_lots(warehouse.wall.sorted)
       + which.in_shortages(warehouse.wall.written_off)
       + warehouse.left_in_bins(which)
-
-  splits_at_sent(which, warehouse.picking.bins)
-}
-
-proof fn splits_at_sent(which: Selection, bins: [Bin]) {
-  claim planned(which, bins) == sent_for(which, bins) + unsent(which, bins)
 }
 
 // What a released order is missing is left in bins, and any other order hasn't been touched.
@@ -70,6 +64,14 @@ proof fn shelf_is_part_of_order(warehouse: Warehouse, order: Int, shelf: Int) {
   claim 0
     <= warehouse.left_in_bins(Selection { order, shelf })
     <= warehouse.left_in_bins(Selection { order })
+
+  // These steps only make the proof quicker.
+  prove every bin in warehouse.picking.bins {
+    Selection { order, shelf }.in_lots(bin.pick_list) <= Selection { order }.in_lots(bin.pick_list)
+  }
+
+  prove unsent(Selection { order, shelf }, warehouse.picking.bins)
+    <= unsent(Selection { order }, warehouse.picking.bins)
 }
 
 proof fn fills_finished_order(warehouse: Warehouse, order: Int, shelf: Int) {
@@ -137,7 +139,6 @@ pub proof fn only_stops_behind_a_bin(warehouse: Warehouse) {
   }
 
   only_the_limit_holds_orders_back(warehouse)
-  prove warehouse.open_orders() == 0
 }
 
 // Says that an order has been released, and isn't finished.

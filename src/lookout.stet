@@ -42,7 +42,6 @@ pub fn Lookout.first_awaited(edit self, bins: [Bin], edit wall: Wall) -> Int? {
 
   newcomers = wall.take_newcomers()
   for done, order in newcomers {
-    invariant @covers(bins)
     invariant every other, _ in @waiting_on {
       not (old wall.announced).has(other) and not newcomers[..done].has(other)
     }
@@ -50,11 +49,7 @@ pub fn Lookout.first_awaited(edit self, bins: [Bin], edit wall: Wall) -> Int? {
     @wake(order)
   }
 
-  while @indexed < bins.size {
-    invariant @is_up_to_date(bins, wall)
-
-    @index_next(bins[@indexed], wall)
-  }
+  while @indexed < bins.size { @index_next(bins[@indexed], wall) }
 
   loop {
     invariant @covers(bins)

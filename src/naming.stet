@@ -85,16 +85,20 @@ proof fn reports_stuck_orders(warehouse: Warehouse, jam: Gridlock, orders: [Orde
   }
 
   waiting = warehouse.sorting.queued_loads() + warehouse.picking.unpicked_loads()
-  prove every load in warehouse.picking.unpicked_loads() {
+  reports_waiting_bins(warehouse, jam)
+  prove every stuck in jam.stuck_orders { awaits_its_bins(stuck, jam, warehouse.picking.bins) } by {
+    reports_awaited_bins(stuck, waiting, jam, warehouse.picking.bins)
+  }
+}
+
+proof fn reports_waiting_bins(warehouse: Warehouse, jam: Gridlock) {
+  require warehouse.has_every_bin(), jam.describes(warehouse)
+  claim every load in warehouse.picking.unpicked_loads() {
     is_listed_in(load, warehouse.picking.bins) and jam.unpicked_bins.has(load.bin)
   }
 
-  prove every load in warehouse.sorting.queued_loads() {
+  claim every load in warehouse.sorting.queued_loads() {
     is_listed_in(load, warehouse.picking.bins) and jam.queued_bins.has(load.bin)
-  }
-
-  prove every stuck in jam.stuck_orders { awaits_its_bins(stuck, jam, warehouse.picking.bins) } by {
-    reports_awaited_bins(stuck, waiting, jam, warehouse.picking.bins)
   }
 }
 
@@ -179,9 +183,10 @@ proof fn leaves_no_remedy(warehouse: Warehouse, jam: Gridlock, orders: [OrderRep
   if warehouse.scenario.supervisor is not none {
     queued = warehouse.sorting.queued_loads()
     unpicked = warehouse.picking.unpicked_loads()
-    prove warehouse.sorting.bench.within_reach > 0
-    prove every load in queued { not warehouse.wall.awaits(load.lots) }
     reports_each_bin_left(warehouse, jam)
+
+    // There's no swap to make, so every bin that a stuck order waits for is unpicked.
+    prove every load in queued { not warehouse.wall.awaits(load.lots) }
     prove every cubby, stuck in jam.stuck_orders {
       every bin in stuck.awaited_bins {
         warehouse.picking.bins.get(bin) is some(found)
@@ -189,18 +194,15 @@ proof fn leaves_no_remedy(warehouse: Warehouse, jam: Gridlock, orders: [OrderRep
           and warehouse.wall.awaits(found.pick_list)
       }
     } by {
-      prove warehouse.wall.orders.get(stuck.order)?.stay is not none
-      prove every load in queued { not has_order(load.lots, stuck.order) }
       prove carries(queued + unpicked, bin, stuck.order)
-      prove carries(unpicked, bin, stuck.order)
     }
 
     prove every bin in jam.queued_bins { warehouse.picking.bins.get(bin)?.sent_at is not none } by {
       prove jam.queued_bins.count_of(bin) >= 1
     }
 
+    // There's at least one of those, and only a lack of spares stops its loan.
     reports_stuck_orders(warehouse, jam, orders)
-    prove not jam.stuck_orders[0].awaited_bins.is_empty()
     bin = jam.stuck_orders[0].awaited_bins[0]
     prove warehouse.picking.bins[bin].sent_at is none
       and warehouse.wall.awaits(warehouse.picking.bins[bin].pick_list)

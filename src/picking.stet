@@ -239,8 +239,6 @@ fn cut_into_bins(route: [Lot], capacity: Int) -> List<Bin> {
 
   var bins = List<Bin>(), room = 0
   for at, lot in route {
-    invariant every bin in bins { bin.fits(capacity) }
-
     var left = lot.quantity
     while left > 0 {
       invariant room >= 0, room == 0 or (bins.last() is some(last) and last.fits(capacity - room))
@@ -449,7 +447,6 @@ pub fn Picking.unpicked(self) -> List<Load> {
   numbers = List.filled_by(@bins.size, bin => bin)
   prove numbers == range_list(0, @bins.size)
   left = numbers.filter(bin => @bins[bin].sent_at is none)
-  prove left == unsent_numbers(@bins)
   left.map(bin => Load { bin, lots: @bins[bin].pick_list })
 }
 

@@ -114,8 +114,6 @@ pub fn Sorting.start_puts(edit self, edit wall: Wall, now: Nanos) {
   claim if (old self).is_on_time(now) { @is_on_time(now) }
 
   while @bench.within_reach < @reach and @bench.first(:queued) is some(bin) {
-    invariant @holds_same_as(old self), @unattended() == 0, @agrees_with(wall)
-
     @bench.move(bin, :near)
   }
 
@@ -128,7 +126,6 @@ pub fn Sorting.start_puts(edit self, edit wall: Wall, now: Nanos) {
 
   while @crew.has_idle() and @bench.pick_up(wall) is some(bin) {
     invariant @holds_same_as(old self), @unattended() == 0
-    invariant @bench.within_reach >= @reach or @bench.within_reach == @containers()
 
     @start_put(@crew.call(), bin, edit wall, now)
   }
@@ -170,8 +167,6 @@ pub fn Sorting.swap(edit self, wall: Wall) -> Swap {
     invariant @agrees_with(wall),
       @has_same_bins_as(old self),
       @unattended() == (old self).unattended()
-    invariant @bench.within_reach == old @bench.within_reach
-    invariant moved.brought_in.size == moved.sent_back.size <= @reach
 
     blocking = @bench.first(:near) else panic("a bin only queues behind others")
     @bench.move(blocking, :queued)

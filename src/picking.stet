@@ -275,7 +275,11 @@ pub fn Picking.send_pickers(edit self, now: Nanos) {
 }
 
 // Says that no picker is out, and that a container is left if the spares are counted.
-pub fn Picking.can_lend(self) -> Bool { @next_arrival() is none and @empty_bins > -@spares }
+pub fn Picking.can_lend(self) -> Bool {
+  claim result == (@crew.busy_count() == 0 and @empty_bins + @spares >= 1)
+
+  @next_arrival() is none and @empty_bins > -@spares
+}
 
 // Sends the first idle picker out with a bin. Only a loan is out of turn, or takes a spare.
 pub fn Picking.send_picker(edit self, bin: Int, now: Nanos) {

@@ -19,7 +19,7 @@ pub data Packer { per_order: Nanos, per_item: Nanos }
 
 pub data Equipment {
   cubbies: Int,
-  bins: Int,          // How many bins can be in use at once.
+  bins: Int,          // How many bins can be in use at once, apart from a supervisor's spares.
   bin_capacity: Int,  // How many items fit in a bin.
   reach: Int,         // How many bins the sorters can get at. The others queue behind those.
 }

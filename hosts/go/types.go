@@ -43,7 +43,7 @@ type Packer struct{ PerOrder, PerItem time.Duration }
 // Equipment is the wall and its bins.
 type Equipment struct {
 	Cubbies     int
-	Bins        int // How many bins can be in use at once.
+	Bins        int // How many bins can be in use at once, apart from a supervisor's spares.
 	BinCapacity int // How many items fit in a bin.
 	Reach       int // How many bins the sorters can get at. The others queue behind those.
 }

@@ -5,8 +5,9 @@ A library for Go that simulates batch picking into a wall of order cubbies. You 
 2. **Pickers** fill the bins and queue them at the wall. What a shelf lacks is *officially short* after a delay.
 3. **Sorters** move items into one cubby per order. They can only get at the first `Reach` bins, and a bin keeps its place until it's empty.
 4. **Packers** pack complete orders, which frees their cubbies.
+5. An optional **supervisor** is called when the wall stalls. They swap the bins that it's waiting for with those that block it, or else lend a spare container to one that's still unpicked.
 
-It's a *gridlock* when every cubby waits for a bin that's out of reach, every bin within reach waits for a cubby, and nobody has anything else to do. [NOTES.md](NOTES.md) has the finer rules.
+It's a *gridlock* when every cubby waits for a bin that's out of reach, every bin within reach waits for a cubby, and nobody, not even the supervisor, has anything else to do. [NOTES.md](NOTES.md) has the finer rules.
 
 ## Build it, and run the demo
 You need Stet, Go 1.22 or later, and a C compiler.
@@ -17,7 +18,7 @@ cd hosts/go
 go run ./cmd/planner
 ```
 
-The planner invents a festival's midnight rush, and charts the wall under three policies: one is safe and slow, one is quick, and one jams. Try `-cubbies`, `-orders` and `-seed`.
+The planner invents a festival's midnight rush, and charts the wall under three policies: one is safe and slow, one is quick, and one jams. It then runs the last one again, with a supervisor who takes a minute and has four spares. Try `-cubbies`, `-orders` and `-seed`.
 
 ## Call it from Go
 The package `putwall` is in hosts/go, where [types.go](hosts/go/types.go) describes every field. In another module, add it with `go mod edit -require putwall@v0.0.0 -replace putwall=PATH/hosts/go`.
@@ -56,7 +57,32 @@ order 1 waits for bins [1]
 bin 0 waits for a cubby for orders [2]
 ```
 
-With `Reach: 2` or `Cubbies: 3`, all three orders are packed.
+With `Reach: 2` or `Cubbies: 3`, all three orders are packed. So they are if that scenario has a supervisor:
+
+```go
+scenario.Supervisor = &putwall.Supervisor{Delay: time.Minute, Spares: 1}
+report, err := putwall.Simulate(scenario)
+if err != nil {
+	log.Fatal(err)
+}
+for _, visit := range report.Visits {
+	fmt.Println("called at", visit.CalledAt, "and arrived at", visit.ArrivedAt)
+	if len(visit.BroughtIn) > 0 {
+		fmt.Println("brought in bins", visit.BroughtIn, "and sent back", visit.SentBack)
+	}
+	if visit.Loaned.Valid {
+		fmt.Println("lent a spare to bin", visit.Loaned.Value)
+	}
+}
+if report.Gridlock == nil {
+	fmt.Println("every order was done by", report.EndedAt)
+}
+```
+```text
+called at 1m30s and arrived at 2m30s
+brought in bins [1] and sent back [0]
+every order was done by 3m33s
+```
 
 A scenario that makes no sense, such as one with no packers, gives an `*InvalidError` that names the field. A million orders of about three items take 3 to 5 seconds and under 1 GB, in bins of 30 or all in one. The report lists every bin, so a line of a billion items in small bins can use up the machine's memory. `SimulateWithin` caps a run's memory.
 
@@ -77,15 +103,21 @@ Picking, packing and shortages:
 Gridlock:
 - The report has every order, and has a gridlock exactly when some order is neither packed nor entirely short. If there's none, `EndedAt` is just when the last order finished.
 - A gridlock is only declared when no worker has a task, no shortage is still to become official, no order can be packed, the queue can't move up, no item within reach can get a cubby, no bin can be sent out, and any unreleased orders are held back by the limit on open orders.
-- Those limits are the scenario's cubbies, bins, reach and policy. Every emptied container is given back, and the count of open orders is right.
+- Those limits are the scenario's cubbies, bins, spares, reach and policy. Every emptied container is given back, and the count of open orders is right.
 - A gridlock names the order in each cubby, how many items it's missing, and just the bins that have those. They're all queued or unpicked.
 - It names at least one blocking bin. Each lists just the orders that it has items for, which have no cubby and can't get one.
 - Every bin that wasn't emptied is named once, as blocking, queued or unpicked, and no other is.
 - The wall never jams if `MaxOpenOrders` is set, and is at most `Cubbies`.
 
+The supervisor:
+- With a supervisor, a gridlock is only declared when they aren't on the way, no bin that a stuck order waits for is queued, and every spare is in use.
+- A visit does nothing unless the wall is stalled: a bin is within reach, yet no sorter or packer has a task. After any visit, each cubby and each bin at the wall has just the items that it had.
+- A visit is never both a swap and a loan. A swap sends back as many bins as it brings in, and no more than the reach. A loan is only made while no picker is out, and never takes more containers than the spares allow.
+- Each visit arrives just `Delay` after its call, and the next isn't called before then. With no supervisor, there are no visits.
+
 It's also proved that a scenario is refused as invalid exactly when it breaks a rule in [`Scenario.is_valid`](src/scenario.stet). The compiler checks that a run uses no clock, random numbers or other outside input, so a scenario always gives the same report.
 
-**Where the proofs stop.** They don't say that a run returns: it could panic, never end, run out of memory or overflow the clock. They put the times above in order, but don't say how long anything takes, apart from the delay on a shortage. They end where the report is handed to Go.
+**Where the proofs stop.** They don't say that a run returns: it could panic, never end, run out of memory or overflow the clock. They put the times above in order, but don't say how long anything takes, apart from the delays of a shortage and of the supervisor. They end where the report is handed to Go.
 
 **Checked on every run:** no order gets more items than it's missing, or is packed twice, a sorter only works on a bin that was picked up, and indexes and sums stay in range. A failed check is an error from that call.
 
@@ -94,6 +126,8 @@ It's also proved that a scenario is refused as invalid exactly when it breaks a 
 - How long walks, puts and packing take, just when a batch is released, the times of bins, and the two times of a gridlock.
 - Which orders share a batch, how a route is sorted, and that a bin is filled before the next is begun.
 - The status of an unfinished order that the gridlock doesn't name.
-- Which worker, bin, lot or cubby goes first, and the order of the blocking and awaited bins.
+- Just when the supervisor is called, which remedy and which bins a visit picks, and that the report lists those bins.
+- That a run in which no visit does anything has the same report as one without a supervisor, apart from its visits.
+- Which worker, bin, lot or cubby goes first, and the order of the blocking, queued and awaited bins.
 
-The Go package and the planner have only their Go tests, which test/hosts.sh runs. Those compare every field of reports that were worked out by hand, and include runs of 100,000 orders, limits on time and memory for very different equipment, and goroutines that get the same report from one scenario.
+The Go package and the planner have only their Go tests, which test/hosts.sh runs. Those compare every field of reports that were worked out by hand, and include runs of 100,000 orders with and without a supervisor, limits on time and memory for very different equipment, and goroutines that get the same report from one scenario.

@@ -1,7 +1,7 @@
 # Notes
 
 ## Open questions
-None.
+1. May rush orders jam a wall whose limit on open orders is at most its cubbies? They're meant to ignore that limit, but rule 8 says that such a wall never jams, and the ticket didn't lift it. Take one cubby, a limit of 1, a reach of 1 and two pickers. If a rush order's bin comes back between another order's two bins, it blocks the wall for good. For now rule 8 wins, on just the days that would jam: see "Rush orders" below. That takes hindsight, which a real warehouse doesn't have, and the report only shows it by a rush order's late release. The alternatives are to report those gridlocks and limit rule 8 to days with no rush order, or to have rush orders wait for a cubby on every day with such a limit.
 
 ## Rules that must always hold
 1. A cubby holds items for only one order.
@@ -15,11 +15,14 @@ None.
 9. With a supervisor, a run ends in gridlock only if no awaited bin is queued and every spare is in use.
 10. The supervisor only ever acts on a stalled wall, and never takes an item out of a bin or a cubby.
 11. A run in which no visit does anything has the same report as one without a supervisor, apart from its list of visits.
+12. A rush order never shares a bin with another order.
+13. A rush order is never released later than an ordinary order that was placed at the same time or after it.
+14. A scenario with no rush order gives the same report as it did before there were rush orders.
 
 ## Other rules
 - A release policy is a batch size, a longest wait for a full batch, a least time between batches, and an optional limit on open orders.
-- Orders are released oldest first, and in list order if they were placed together.
-- A batch has every waiting order, up to the batch size, and is held back until all of it fits under the limit on open orders. The day's last batch waits out the longest wait like any other, so an endless wait overflows the clock unless that batch is full or is held back for good.
+- Ordinary orders are released oldest first, and in list order if they were placed together.
+- An ordinary batch has every waiting ordinary order, up to the batch size, and is held back until all of it fits under the limit on open orders. The day's last batch waits out the longest wait like any other, so an endless wait overflows the clock unless that batch is full or is held back for good.
 - A batch's lines are sorted by x, then y, then shelf number, and cut into bins. A line is split where a bin fills, and two batches never share a bin.
 - Work goes to the idle worker who's listed first. Tasks that end together are handled in that order too.
 - A picker takes a line's stock on starting that line. Two lines from one shelf are picked one after the other, so a picker who arrives later can get the last of the stock in between.
@@ -34,6 +37,14 @@ None.
 - At one instant, packers finish first, then pickers arrive, shortages become official and sorters finish. New work starts after that.
 - A jammed wall isn't a gridlock while pickers are still walking. The report gives both times: when the wall stopped, and when everything had.
 - A run's memory has no cap unless the caller sets one.
+
+### Rush orders
+- A rush order is released as it's placed, as a batch of its own. It doesn't wait for a full batch, the least time between batches, or room under the limit on open orders.
+- The one exception keeps rule 8. If that limit is at most the number of cubbies, and the day would end in gridlock, the whole day is run again. This time a rush order waits until fewer orders are open than there are cubbies, and the report is of that run. A clock overflow in either run is an error.
+- Rush orders go oldest first, and in list order if they were placed together. At one instant, they go before any ordinary batch.
+- A rush order doesn't help to fill a batch, start the longest wait, or restart the least time between batches.
+- It counts as open from its release until it finishes, so it may hold an ordinary batch back, and there may be more open orders than the limit.
+- Once released, it's like any other order, and its bins wait behind those that are already unpicked.
 
 ### The supervisor
 - A scenario may have one supervisor, with a delay from call to arrival and a number of spare containers. Either may be zero or as large as its type allows, and a negative one is refused.

@@ -253,7 +253,8 @@ fn order_reports(warehouse: Warehouse) -> List<OrderReport> {
   proved require warehouse.has_stopped()
   claim are_reports_of(result, warehouse)
   claim result.count(order => order.status is :released | :on_wall) == warehouse.open_orders()
-  claim result.count(order => order.released_at is none) == result.size - warehouse.backlog.released
+  claim result.count(order => order.released_at is none)
+    == result.size - warehouse.backlog.released()
   claim every order in result {
     order.status is not :all_short or order.complete_at is not none
   }

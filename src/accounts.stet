@@ -154,7 +154,7 @@ pub spec fn Warehouse.open_orders(self) -> Int {
 
 proof fn counts_open_orders(warehouse: Warehouse) {
   require warehouse.has_stopped()
-  claim warehouse.backlog.released - warehouse.wall.finished == warehouse.open_orders()
+  claim warehouse.backlog.released() - warehouse.wall.finished == warehouse.open_orders()
 
   prove every order, progress in warehouse.wall.orders {
     if progress.is_finished() { warehouse.backlog.released_at[order] is not none }
@@ -168,7 +168,7 @@ pub proof fn only_the_limit_holds_orders_back(warehouse: Warehouse) {
 
   spec policy = warehouse.scenario.policy
   spec open = warehouse.open_orders()
-  spec unreleased = warehouse.wall.orders.size - warehouse.backlog.released
+  spec unreleased = warehouse.wall.orders.size - warehouse.backlog.released()
   claim open <= (policy.max_open_orders else open)
   claim unreleased == 0
     or (policy.max_open_orders is some(limit) and limit < open + min(unreleased, policy.batch_size))

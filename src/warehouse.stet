@@ -39,7 +39,7 @@ pub type Warehouse {
   claim @sorting.reach == @scenario.equipment.reach
   claim @picking.spares == (@scenario.supervisor?.spares else 0)
   claim @picking.bin_capacity == @scenario.equipment.bin_capacity
-  claim @backlog.policy == @scenario.policy, @backlog.released_at.size == @scenario.orders.size
+  claim @backlog.lane.policy == @scenario.policy, @backlog.released_at.size == @scenario.orders.size
   claim @supervision.supervisor == @scenario.supervisor
   claim every visit in @supervision.visits { visit.is_one_remedy(@scenario.equipment.reach) }
   claim @backlog.is_for(@scenario.orders)

@@ -1,0 +1,68 @@
+// A line of orders that go out in batches, oldest first, under one policy.
+
+import ./scenario { Nanos, Policy }
+
+pub data Arrival { order: Int, placed_at: Nanos }
+
+pub type Lane {
+  pub readonly policy: Policy,
+  pub readonly arrivals: List<Arrival>,  // Oldest first.
+  pub readonly released: Size = 0,       // How many of those have been released.
+  last_batch_at: Nanos? = none,
+}
+  claim @arrivals.sorted((a, b) => a.placed_at < b.placed_at)
+  claim @released <= @arrivals.size
+
+// No order is left, or the limit on open orders has no room for a batch of those that are waiting,
+// now or when the policy's waits are over.
+pub spec fn Lane.is_at_standstill(self, now: Nanos, open: Int) -> Bool {
+  if @released >= @arrivals.size { return true }
+  limit = @policy.max_open_orders else return false
+  waited_out = max(now, @arrivals[@released].placed_at + @policy.max_wait)
+  rested = if @last_batch_at is some(previous) { previous + @policy.interval } else { now }
+  waiting = @arrivals[@released..].count(arrival => arrival.placed_at <= max(waited_out, rested))
+  open + min(waiting, @policy.batch_size) > limit
+}
+
+pub fn Lane.new(policy: Policy, take arrivals: List<Arrival>) -> Lane {
+  arrivals.sort_by_int(arrival => arrival.placed_at)
+  Lane { policy, arrivals }
+}
+
+// Returns when the next batch goes out, given how many orders are open. It's none if no order is
+// left, or if the batch has to wait for more to finish.
+pub fn Lane.next_release(self, now: Nanos, open: Int) -> i128? {
+  claim if result is some(time) { time >= now } else { @is_at_standstill(now, open) }
+
+  due = max(try @due_at(), i128(now))
+  if @policy.max_open_orders is some(limit) and open + @next_batch(due).size > limit { return none }
+  due
+}
+
+// This may be past the end of the clock, which only matters if the batch goes out.
+fn Lane.due_at(self) -> i128? {
+  left = @arrivals[@released..]
+  oldest = try left.first()
+
+  var due = i128(oldest.placed_at) + @policy.max_wait
+  if left.get(@policy.batch_size - 1) is some(last) { due = min(due, i128(last.placed_at)) }
+  if @last_batch_at is some(previous) { due = max(due, i128(previous) + @policy.interval) }
+  due
+}
+
+// Releases the next batch, and returns its orders.
+pub fn Lane.release(edit self, now: Nanos) -> List<Int> {
+  batch = @next_batch(now).map(arrival => arrival.order)
+  @released += batch.size
+  @last_batch_at = now
+  batch
+}
+
+fn Lane.next_batch(self, now: i128) -> [Arrival] {
+  claim result.size <= @policy.batch_size
+  claim every arrival in result { arrival.placed_at <= now }
+  claim result.size <= @arrivals[@released..].count(arrival => arrival.placed_at <= now)
+
+  oldest = @arrivals[@released..].first_items(@policy.batch_size)
+  oldest[..oldest.partition_point(arrival => arrival.placed_at <= now)]
+}

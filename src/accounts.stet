@@ -18,7 +18,7 @@ proof fn plans_order(warehouse: Warehouse, order: Int, shelf: Int?) {
     == if warehouse.backlog.released_at[order] is none { 0 } else { ordered }
 
   releases_once(warehouse.backlog, order)
-  counts_one_order(which, order, warehouse.backlog.released_orders(), warehouse.scenario.orders)
+  counts_one_order(which, order, warehouse.backlog.released_orders, warehouse.scenario.orders)
 }
 
 pub proof fn plans_each_order(warehouse: Warehouse) {
@@ -120,7 +120,7 @@ pub proof fn waits_for_a_cubby(warehouse: Warehouse, bin: Int, order: Int) {
   prove warehouse.sorting.bench.items(Selection { order }) > 0
 
   accounts_for_items(warehouse, Selection { order })
-  counts_no_stranger(order, warehouse.backlog.released_orders(), warehouse.scenario.orders)
+  counts_no_stranger(order, warehouse.backlog.released_orders, warehouse.scenario.orders)
   prove planned(Selection { order }, warehouse.picking.bins) > 0
   prove 0 <= order < warehouse.wall.orders.size
   accounts_for_order(warehouse, order)

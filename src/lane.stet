@@ -1,6 +1,6 @@
 // A line of orders that go out in batches, oldest first, under one policy.
 
-import ./scenario { Nanos, Policy }
+import ./scenario { Nanos, Order, Policy }
 
 pub data Arrival { order: Int, placed_at: Nanos }
 
@@ -12,6 +12,24 @@ pub type Lane {
 }
   claim @arrivals.sorted((a, b) => a.placed_at < b.placed_at)
   claim @released <= @arrivals.size
+
+pub spec fn Lane.is_for(self, orders: [Order], is_rush: Bool) -> Bool {
+  every arrival in @arrivals {
+    orders.get(arrival.order) is some(order)
+      and order.placed_at == arrival.placed_at
+      and order.is_rush == is_rush
+  }
+}
+
+// Says that an order has a time of release exactly if its turn has come, and that it's not before
+// the order was placed.
+pub spec fn Lane.is_recorded_in(self, released_at: [Nanos?]) -> Bool {
+  every at, arrival in @arrivals {
+    released_at.get(arrival.order) is some(time)
+      and (time is not none) == (at < @released)
+      and arrival.placed_at <= (time else arrival.placed_at)
+  }
+}
 
 // No order is left, or the limit on open orders has no room for a batch of those that are waiting,
 // now or when the policy's waits are over.
@@ -27,6 +45,11 @@ pub spec fn Lane.is_at_standstill(self, now: Nanos, open: Int) -> Bool {
 pub fn Lane.new(policy: Policy, take arrivals: List<Arrival>) -> Lane {
   arrivals.sort_by_int(arrival => arrival.placed_at)
   Lane { policy, arrivals }
+}
+
+// Says that an order has been placed, and not yet released.
+pub fn Lane.has_waiting(self, now: Nanos) -> Bool {
+  @arrivals.get(@released) is some(oldest) and oldest.placed_at <= now
 }
 
 // Returns when the next batch goes out, given how many orders are open. It's none if no order is

@@ -1,63 +1,63 @@
-// Follows the planner's policy for releasing orders to the pickers.
+// Releases orders to the pickers: rush orders one by one, and the rest by the planner's policy.
 
 import ./clock
 import ./lane { Arrival, Lane }
 import ./scenario { Nanos, Order, Policy }
 
 pub type Backlog {
-  pub readonly lane: Lane,
+  pub readonly rush: Lane,
+  pub readonly ordinary: Lane,
   pub readonly released_at: List<Nanos?>,  // By order.
+  pub readonly released_orders: ProofOnly<List<Int>> = proof_only([]),
 }
-  claim @lane.arrivals.size == @released_at.size
   // Every order is in line once, and has a time of release exactly if its turn has come.
-  claim every arrival in @lane.arrivals { 0 <= arrival.order < @released_at.size }
-  claim @lane.arrivals.all_distinct(arrival => arrival.order)
+  claim @rush.arrivals.size + @ordinary.arrivals.size == @released_at.size
   claim every order in 0..@released_at.size {
-    any arrival in @lane.arrivals { arrival.order == order }
+    any arrival in @rush.arrivals + @ordinary.arrivals { arrival.order == order }
   }
-  claim every at, arrival in @lane.arrivals {
-    (@released_at[arrival.order] is not none) == (at < @released())
-  }
-  claim @released() == @released_at.count(time => time is not none)
-  // No order is released before it's placed.
-  claim every arrival in @lane.arrivals {
-    arrival.placed_at <= (@released_at[arrival.order] else arrival.placed_at)
-  }
+  claim @rush.is_recorded_in(@released_at), @ordinary.is_recorded_in(@released_at)
+  claim @rush.released + @ordinary.released == @released_at.count(time => time is not none)
 
-// Says that each order is in line with its own time of placing.
+// Says that each order is in its own lane, with its own time of placing.
 pub spec fn Backlog.is_for(self, orders: [Order]) -> Bool {
-  every arrival in @lane.arrivals { orders.get(arrival.order)?.placed_at == arrival.placed_at }
+  @rush.is_for(orders, is_rush: true) and @ordinary.is_for(orders, is_rush: false)
 }
 
-// The limit on open orders has room for all that have been released.
+// Only rush orders can take the count of open orders past its limit.
 pub spec fn Backlog.is_within_limit(self, finished: Int) -> Bool {
-  limit = @lane.policy.max_open_orders else return true
-  @released() - finished <= limit
-}
-
-pub spec fn Backlog.released_orders(self) -> [Int] {
-  @lane.arrivals[..@released()].map(arrival => arrival.order)
+  limit = @ordinary.policy.max_open_orders else return true
+  @released() - finished <= limit + @rush.released
 }
 
 pub proof fn releases_once(backlog: Backlog, order: Int) {
   require 0 <= order < backlog.released_at.size
-  claim backlog.released_orders().count_of(order) == Int(backlog.released_at[order] is not none)
+  claim backlog.released_orders.count_of(order) == Int(backlog.released_at[order] is not none)
 }
 
 pub spec fn Backlog.is_at_standstill(self, now: Nanos, finished: Int) -> Bool {
-  @lane.is_at_standstill(now, @released() - finished)
+  open = @released() - finished
+  @rush.is_at_standstill(now, open) and @ordinary.is_at_standstill(now, open)
 }
 
 pub fn Backlog.new(policy: Policy, orders: [Order]) -> Backlog {
-  claim result.released_at.size == orders.size and result.released_orders() == []
+  claim result.released_at.size == orders.size and result.released_orders == []
   claim result.is_for(orders)
 
-  arrivals = List.filled_by(orders.size, i => Arrival { order: i, placed_at: orders[i].placed_at })
-  Backlog { lane: Lane(policy, arrivals), released_at: List.filled(orders.size, none) }
+  var rush = List<Arrival>(), ordinary = List<Arrival>()
+  for number, order in orders {
+    arrival = Arrival { order: number, placed_at: order.placed_at }
+    if order.is_rush { rush.push(arrival) } else { ordinary.push(arrival) }
+  }
+
+  Backlog {
+    rush: Lane(Policy { batch_size: 1 }, rush),
+    ordinary: Lane(policy, ordinary),
+    released_at: List.filled(orders.size, none),
+  }
 }
 
 // Returns how many orders have been released.
-pub fn Backlog.released(self) -> Int { @lane.released }
+pub fn Backlog.released(self) -> Int { @rush.released + @ordinary.released }
 
 // Returns when the next batch goes out, given how many orders are finished. It's none if no order
 // is left, or if the batch has to wait for more to finish.
@@ -65,32 +65,29 @@ pub fn Backlog.next_release(self, now: Nanos, finished: Int) -> Nanos? {
   claim if succeeds and result is none { @is_at_standstill(now, finished) }
   claim if succeeds and result is some(time) { time >= now }
 
-  clock.to_nanos(try @lane.next_release(now, @released() - finished))
+  open = @released() - finished
+  ordinary = @ordinary.next_release(now, open)
+  rush = @rush.next_release(now, open) else return clock.to_nanos(try ordinary)
+
+  // A batch that's due past the end of the clock isn't an overflow yet, since a rush order may
+  // still hold it back for good.
+  clock.to_nanos(min(rush, ordinary else rush))
 }
 
-// Releases the next batch, and returns its orders.
+// Releases the next batch, and returns its orders. A rush order that has been placed goes first.
 pub fn Backlog.release(edit self, now: Nanos) -> List<Int> {
-  claim @released_orders() == (old self).released_orders() + result
+  claim @released_orders == old @released_orders + result
   claim @released_at.size == old @released_at.size
   claim every finished: Int {
-    if (old self).next_release(now, finished) returns some(time) and time == now {
+    if (old self).is_within_limit(finished)
+        and (old self).next_release(now, finished) returns some(time)
+        and time == now {
       @is_within_limit(finished)
     }
   }
 
-  batch = @lane.release(now)
-  for done, order in batch {
-    invariant @released_at.count(time => time is not none) == (old self).released() + done
-    invariant every arrival in @lane.arrivals {
-      arrival.placed_at <= (@released_at[arrival.order] else arrival.placed_at)
-    }
-
-    invariant every at, arrival in @lane.arrivals {
-      (@released_at[arrival.order] is not none) == (at < (old self).released() + done)
-    }
-
-    @released_at[order] = now
-  }
-
+  batch = if @rush.has_waiting(now) { @rush.release(now) } else { @ordinary.release(now) }
+  for order in batch { @released_at[order] = now }
+  @released_orders = proof_only(@released_orders + batch)
   batch
 }

@@ -10,6 +10,10 @@ pub fn order_of(shelves: [Int], placed_at: Int = 0) -> Order {
   Order { placed_at, lines: shelves.map(shelf => Line { shelf, quantity: 1 }) }
 }
 
+pub fn rush_of(shelves: [Int], placed_at: Int = 0) -> Order {
+  Order { ..order_of(shelves, placed_at), is_rush: true }
+}
+
 // Three shelves that are 10, 20 and 30 meters from a wall of two cubbies, and one of each worker.
 pub fn small_warehouse(orders: [Order]) -> Scenario {
   Scenario {

@@ -11,7 +11,9 @@ pub data Point { x: i32, y: i32 }
 pub data Shelf { location: Point, stock: Int }
 
 pub data Line { shelf: Int, quantity: Int }
-pub data Order { placed_at: Nanos, lines: List<Line> }
+
+// A rush order goes out as it's placed, as a batch of its own.
+pub data Order { placed_at: Nanos, lines: List<Line>, is_rush: Bool = false }
 
 pub data Picker { per_meter: Nanos, per_item: Nanos }
 pub data Sorter { per_item: Nanos }
@@ -24,12 +26,12 @@ pub data Equipment {
   reach: Int,         // How many bins the sorters can get at. The others queue behind those.
 }
 
-// Says when orders are released to the pickers.
+// Says when ordinary orders are released to the pickers.
 pub data Policy {
   batch_size: Int,  // How many orders are picked together.
   max_wait: Nanos = 0,  // A smaller batch is due once its oldest order has waited this long.
   interval: Nanos = 0,  // The least time between two batches.
-  max_open_orders: Int? = none,  // The most orders that may be released and not yet finished.
+  max_open_orders: Int? = none,  // A batch can't take the count of open orders past this.
 }
 
 // Comes to a stalled wall, and swaps its bins or lends it a container.

@@ -39,7 +39,8 @@ pub type Warehouse {
   claim @sorting.reach == @scenario.equipment.reach
   claim @picking.spares == (@scenario.supervisor?.spares else 0)
   claim @picking.bin_capacity == @scenario.equipment.bin_capacity
-  claim @backlog.lane.policy == @scenario.policy, @backlog.released_at.size == @scenario.orders.size
+  claim @backlog.ordinary.policy == @scenario.policy,
+    @backlog.released_at.size == @scenario.orders.size
   claim @supervision.supervisor == @scenario.supervisor
   claim every visit in @supervision.visits { visit.is_one_remedy(@scenario.equipment.reach) }
   claim @backlog.is_for(@scenario.orders)
@@ -95,7 +96,7 @@ pub spec fn Warehouse.is_consistent(self) -> Bool {
 
 pub spec fn Warehouse.has_planned_what_was_released(self) -> Bool {
   every which: Selection {
-    planned(which, @picking.bins) == which.in_orders(@backlog.released_orders(), @scenario.orders)
+    planned(which, @picking.bins) == which.in_orders(@backlog.released_orders, @scenario.orders)
   }
 }
 

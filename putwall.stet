@@ -209,14 +209,13 @@ export fn simulate(scenario: Scenario) -> Report fails Problem uses nothing {
     }
   }
 
-  var warehouse = Warehouse(scenario)
-  warehouse.run(scenario.orders) catch clock.Overflow(_) { fail Problem.clock_overflow }
+  warehouse = run_day(scenario) catch clock.Overflow(_) { fail Problem.clock_overflow }
   proof shortages_match_stock(warehouse.picking)
   proof plans_each_order(warehouse)
   proof only_the_limit_holds_orders_back(warehouse)
 
   orders = order_reports(warehouse)
-  is_stuck = warehouse.wall.orders.any(progress => not progress.is_finished())
+  is_stuck = warehouse.has_unfinished_order()
   jam = if is_stuck { gridlock.explain(warehouse) } else { none }
   proof if jam is some(found) {
     jams_with_more_orders_than_cubbies(warehouse)
@@ -236,6 +235,23 @@ export fn simulate(scenario: Scenario) -> Report fails Problem uses nothing {
     gridlock: jam,
     visits: warehouse.supervision.visits,
   }
+}
+
+// A wall with a cubby for every open order must never jam, yet rush orders pass the limit. So if
+// they do jam it, the day is run again, and each of them waits until there's a cubby for it.
+fn run_day(scenario: Scenario) -> Warehouse {
+  var warehouse = Warehouse(scenario)
+  warehouse.run(scenario.orders)
+
+  cubbies = scenario.equipment.cubbies
+  if scenario.policy.max_open_orders is some(limit)
+      and limit <= cubbies
+      and warehouse.has_unfinished_order() {
+    warehouse = Warehouse(scenario, rush_limit: cubbies)
+    warehouse.run(scenario.orders)
+  }
+
+  warehouse
 }
 
 fn last_finish(orders: [OrderReport]) -> Nanos {

@@ -39,7 +39,8 @@ pub spec fn Backlog.is_at_standstill(self, now: Nanos, finished: Int) -> Bool {
   @rush.is_at_standstill(now, open) and @ordinary.is_at_standstill(now, open)
 }
 
-pub fn Backlog.new(policy: Policy, orders: [Order]) -> Backlog {
+// A rush order waits while there are `rush_limit` open orders.
+pub fn Backlog.new(policy: Policy, orders: [Order], rush_limit: Int? = none) -> Backlog {
   claim result.released_at.size == orders.size and result.released_orders == []
   claim result.is_for(orders)
 
@@ -50,7 +51,7 @@ pub fn Backlog.new(policy: Policy, orders: [Order]) -> Backlog {
   }
 
   Backlog {
-    rush: Lane(Policy { batch_size: 1 }, rush),
+    rush: Lane(Policy { batch_size: 1, max_open_orders: rush_limit }, rush),
     ordinary: Lane(policy, ordinary),
     released_at: List.filled(orders.size, none),
   }

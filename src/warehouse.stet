@@ -134,7 +134,7 @@ pub spec fn Warehouse.is_on_time(self) -> Bool {
     and (@picking.next_confirmation() else @now) >= @now
 }
 
-pub fn Warehouse.new(scenario: Scenario) -> Warehouse {
+pub fn Warehouse.new(scenario: Scenario, rush_limit: Int? = none) -> Warehouse {
   claim if scenario.is_valid() { succeeds } else { fails :invalid(_) }
   claim if succeeds {
     result.scenario == scenario and result.is_consistent() and result.is_on_time()
@@ -143,7 +143,7 @@ pub fn Warehouse.new(scenario: Scenario) -> Warehouse {
   scenario.validate()
   wanted = scenario.orders.map(order => order.lines.sum(line => line.quantity))
   Warehouse {
-    backlog: Backlog(scenario.policy, scenario.orders),
+    backlog: Backlog(scenario.policy, scenario.orders, rush_limit),
     picking: Picking(scenario),
     sorting: Sorting(scenario.sorters, scenario.equipment.reach),
     wall: Wall(scenario.equipment.cubbies, wanted),
@@ -185,6 +185,10 @@ pub fn Warehouse.run(edit self, orders: [Order]) {
     if work_at == @now { @last_progress_at = @now }
     @finish_work()
   }
+}
+
+pub fn Warehouse.has_unfinished_order(self) -> Bool {
+  @wall.orders.any(progress => not progress.is_finished())
 }
 
 // Starts all that can start now. No stage here enables an earlier one, so one pass is enough.

@@ -1,7 +1,7 @@
 import /putwall { Report, simulate }
 import /src/lots { Lot }
 import /src/samples { order_of, rush_of, small_warehouse }
-import /src/scenario { Line, Order, Policy, Scenario }
+import /src/scenario { Line, Order, Policy, Scenario, Supervisor }
 
 const a = 0
 const b = 1
@@ -96,4 +96,36 @@ test "an endless wait doesn't overflow the clock if rush orders hold its batch b
 
   scenario.equipment.reach = 2
   expect simulate(scenario) fails :clock_overflow
+}
+
+test "a rush order waits for a cubby if it would jam a wall that has one for every open order" {
+  var scenario = overtaking_day(limit: 1)
+  scenario.orders.push(order_of([b]))
+  report = simulate(scenario)
+
+  // Order 0's second bin is back at 65. The rush order then goes ahead of the older order 2.
+  expect report.gridlock is none
+  expect released_at(report) == [0, 88, 136] and packed_at(report) == [88, 136, 204]
+}
+
+test "a rush order that waits for a cubby doesn't wait for a lower limit" {
+  var scenario = overtaking_day(limit: 1)
+  scenario.orders = [rush_of([a, c]), rush_of([a, c]), rush_of([a], 5)]
+  scenario.pickers = List.filled(5, scenario.pickers[0])
+  scenario.equipment.cubbies = 2
+  scenario.equipment.bins = 5
+  report = simulate(scenario)
+  expect report.gridlock is none and released_at(report) == [0, 0, 88]
+}
+
+test "a rush order doesn't wait for a cubby on a day that wouldn't jam" {
+  var scenario = overtaking_day(limit: 1)
+  match each(0..3) {
+    0 => scenario.equipment.reach = 2
+    1 => scenario.pickers.truncate(1)
+    else => scenario.supervisor = Supervisor { delay: 60, spares: 0 }
+  }
+
+  report = simulate(scenario)
+  expect report.gridlock is none and released_at(report) == [0, 5]
 }

@@ -36,10 +36,7 @@ pub fn random_warehouse(seed: Int) -> Scenario {
   Scenario {
     orders: List.filled_by(rng.below(24), _ => random_order(edit rng, shelves.size)),
     shelves,
-    pickers: List.filled_by(1 + rng.below(3), _ => Picker {
-      per_meter: rng.below(3),
-      per_item: rng.below(4),
-    }),
+    pickers: List.filled_by(1 + rng.below(3), _ => random_picker(edit rng)),
     sorters: List.filled_by(1 + rng.below(3), _ => Sorter { per_item: rng.below(5) }),
     packers: List.filled_by(1 + rng.below(3), _ => Packer {
       per_order: rng.below(9),
@@ -81,9 +78,39 @@ pub fn supervised_warehouse(seed: Int) -> Scenario {
   scenario
 }
 
+// A random warehouse, with or without a supervisor, where a few, some or all of the orders are rush
+// orders. Half have a cubby for every open order, which rush orders would often jam.
+pub fn rushed_warehouse(seed: Int) -> Scenario {
+  var rng = random.new(seed ^ 1111)
+  var scenario = if rng.chance(0.3) { supervised_warehouse(seed) } else { random_warehouse(seed) }
+  share = [0.1, 0.3, 0.6, 1.0][rng.below(4)]
+  for edit order in scenario.orders { order.is_rush = rng.chance(share) }
+
+  // A rush order only jams the wall if its bin overtakes another, or is overtaken.
+  if rng.chance(0.7) {
+    for _ in 0..2 { scenario.pickers.push(random_picker(edit rng)) }
+    scenario.equipment.bins += 2
+    scenario.equipment.cubbies = 1 + rng.below(2)
+    scenario.equipment.bin_capacity = 1 + rng.below(3)
+    scenario.equipment.reach = 1 + rng.below(2)
+  }
+
+  if rng.chance(0.5) {
+    limit = 1 + rng.below(scenario.equipment.cubbies)
+    scenario.policy.batch_size = 1 + rng.below(limit)
+    scenario.policy.max_open_orders = limit
+  }
+
+  scenario
+}
+
 fn random_shelf(edit rng: Rng) -> Shelf {
   location = Point { x: i32(rng.below(5) - 2), y: i32(rng.below(5) - 2) }
   Shelf { location, stock: if rng.chance(0.3) { rng.below(5) } else { 200 } }
+}
+
+fn random_picker(edit rng: Rng) -> Picker {
+  Picker { per_meter: rng.below(3), per_item: rng.below(4) }
 }
 
 fn random_order(edit rng: Rng, shelf_count: Int) -> Order {

@@ -4,7 +4,7 @@
 import /putwall { OrderReport, simulate }
 import /src/lots { Load, Lot, Shortage }
 import /src/picking { Bin }
-import /src/samples { random_warehouse, supervised_warehouse }
+import /src/samples { random_warehouse, rushed_warehouse, supervised_warehouse }
 import /src/scenario { Point, Policy, Scenario }
 import /src/supervision { Visit }
 import /src/wall { Stay }
@@ -26,6 +26,7 @@ type Model {
   queue: List<Load> = [],
   bench: List<Load> = [],
   ready: List<Int> = [],
+  rush_waits_for_a_cubby: Bool = false,
   called_at: Int? = none,
   visits: List<Visit> = [],
   now: Int = 0,
@@ -62,7 +63,8 @@ fn Model.tick(edit self) {
   loop {
     if @has_ended_task() { @last_progress_at = @now }
     @finish_tasks()
-    @release()
+    @release_rush_orders()
+    @release_batches()
     @start_tasks()
     if not @has_ended_task() and not @supervise() { break }
   }
@@ -77,32 +79,50 @@ fn Model.has_ended_task(self) -> Bool {
     or @unofficial.any(shortage => shortage.official_at == @now)
 }
 
-fn Model.release(edit self) {
+fn Model.waiting(self, is_rush: Bool) -> List<Int> {
+  orders = @scenario.orders
+  List
+    .filled_by(orders.size, order => order)
+    .filter(order => @orders[order].released_at is none and orders[order].placed_at <= @now)
+    .filter(order => orders[order].is_rush == is_rush)
+    .sorted_by(order => orders[order].placed_at)
+}
+
+fn Model.open(self) -> Int { @orders.count(order => order.status is :released | :on_wall) }
+
+fn Model.release_rush_orders(edit self) {
+  for order in @waiting(is_rush: true) {
+    if @rush_waits_for_a_cubby and @open() >= @scenario.equipment.cubbies { return }
+    @release([order])
+  }
+}
+
+fn Model.release_batches(edit self) {
   policy = @scenario.policy
   placed_at = @scenario.orders.map(order => order.placed_at)
   loop {
-    waiting = List
-      .filled_by(@orders.size, order => order)
-      .filter(order => @orders[order].released_at is none and placed_at[order] <= @now)
-      .sorted_by(order => placed_at[order])
+    waiting = @waiting(is_rush: false)
     batch = waiting.first_items(policy.batch_size)
-    open = @orders.count(order => order.status is :released | :on_wall)
 
     if batch.is_empty() { return }
     if batch.size < policy.batch_size and @now - placed_at[batch[0]] < policy.max_wait { return }
-    if @orders.any(order => order.released_at is some(at) and @now - at < policy.interval) {
-      return
+    for number, order in @orders {
+      if @scenario.orders[number].is_rush { continue }
+      if order.released_at is some(at) and @now - at < policy.interval { return }
     }
 
-    if policy.max_open_orders is some(limit) and open + batch.size > limit { return }
-
-    for order in batch {
-      @orders[order].status = :released
-      @orders[order].released_at = @now
-    }
-
-    @plan_bins(batch)
+    if policy.max_open_orders is some(limit) and @open() + batch.size > limit { return }
+    @release(batch)
   }
+}
+
+fn Model.release(edit self, batch: [Int]) {
+  for order in batch {
+    @orders[order].status = :released
+    @orders[order].released_at = @now
+  }
+
+  @plan_bins(batch)
 }
 
 fn Model.plan_bins(edit self, batch: [Int]) {
@@ -332,11 +352,26 @@ test "the library agrees with the model when there's a supervisor" (seed: Int) {
   expect_agreement(supervised_warehouse(seed))
 }
 
+test "the library agrees with the model when there are rush orders" (seed: Int) {
+  expect_agreement(rushed_warehouse(seed))
+}
+
 test "the library agrees with the model when a bin has many lots" (seed: Int) {
-  var scenario = each(random_warehouse(seed), supervised_warehouse(seed))
+  var scenario = each(random_warehouse(seed), supervised_warehouse(seed), rushed_warehouse(seed))
   scenario.equipment.bin_capacity *= 10
   scenario.policy = Policy { batch_size: 24, max_wait: 80 }
   expect_agreement(scenario)
+}
+
+// Says that the day would break rule 8 if every rush order went out as it was placed.
+fn jams_a_safe_wall(scenario: Scenario) -> Bool {
+  limit = scenario.policy.max_open_orders else return false
+  if limit > scenario.equipment.cubbies { return false }
+
+  // The first batch may need two waits: for its orders to be placed, and then to be due.
+  var model = Model(scenario)
+  while model.now < model.last_progress_at + 2 * overtime { model.tick() }
+  model.open() > 0
 }
 
 fn expect_agreement(scenario: Scenario) {
@@ -344,6 +379,7 @@ fn expect_agreement(scenario: Scenario) {
 
   last_release = report.orders.filter_map(order => order.released_at).max() else 0
   var model = Model(scenario)
+  model.rush_waits_for_a_cubby = jams_a_safe_wall(scenario)
   while model.now < max(report.ended_at, last_release) + overtime { model.tick() }
 
   expect report.orders == model.orders

@@ -1,17 +1,18 @@
 // Checks the rules in NOTES.md as a planner could, from just a scenario and its report.
 
 import /putwall { Report, simulate }
-import /src/samples { order_of, random_warehouse, supervised_warehouse }
+import /src/samples { order_of, random_warehouse, rushed_warehouse, supervised_warehouse }
 import /src/scenario { Line, Order, Point, Policy, Scenario }
 import /src/supervision { Visit }
+import /src/warehouse { Warehouse }
 
-// The rules hold both without a supervisor and with one.
-fn either_warehouse(seed: Int) -> Scenario {
-  each(random_warehouse(seed), supervised_warehouse(seed))
+// The rules hold with or without a supervisor, and with or without rush orders.
+fn any_warehouse(seed: Int) -> Scenario {
+  each(random_warehouse(seed), supervised_warehouse(seed), rushed_warehouse(seed))
 }
 
 test "two orders never have a cubby at the same time" (seed: Int) {
-  scenario = either_warehouse(seed)
+  scenario = any_warehouse(seed)
   orders = simulate(scenario).orders
   for i, order in orders {
     stay = order.stay else continue
@@ -25,7 +26,7 @@ test "two orders never have a cubby at the same time" (seed: Int) {
 }
 
 test "an order is packed after all of its items have arrived or are officially short" (seed: Int) {
-  scenario = either_warehouse(seed)
+  scenario = any_warehouse(seed)
   report = simulate(scenario)
   for number, order in report.orders {
     packed_at = order.packed_at else continue
@@ -42,7 +43,7 @@ test "an order is packed after all of its items have arrived or are officially s
 }
 
 test "a shelf is short by exactly what pickers wanted beyond its stock" (seed: Int) {
-  scenario = either_warehouse(seed)
+  scenario = any_warehouse(seed)
   report = simulate(scenario)
   wanted = report.bins.filter(bin => bin.sent_at is not none).flat_map(bin => bin.pick_list)
   short = report.shortages.map(shortage => shortage.lot)
@@ -54,14 +55,14 @@ test "a shelf is short by exactly what pickers wanted beyond its stock" (seed: I
 }
 
 test "every order finishes unless there's a gridlock" (seed: Int) {
-  report = simulate(either_warehouse(seed))
+  report = simulate(any_warehouse(seed))
   is_done = report.orders.all(order => order.status is :packed | :all_short)
   expect is_done == (report.gridlock is none)
   expect is_done == report.bins.all(bin => bin.emptied_at is not none)
 }
 
 test "in a gridlock, everything waits on something else that's stuck" (seed: Int) {
-  scenario = either_warehouse(seed)
+  scenario = any_warehouse(seed)
   report = simulate(scenario)
   jam = report.gridlock else return
 
@@ -89,7 +90,7 @@ test "in a gridlock, everything waits on something else that's stuck" (seed: Int
 }
 
 test "a wall with a cubby for every open order never jams" (seed: Int) {
-  var scenario = either_warehouse(seed)
+  var scenario = any_warehouse(seed)
   cubbies = scenario.equipment.cubbies
   batch_size = min(scenario.policy.batch_size, cubbies)
   scenario.policy = Policy { ..scenario.policy, batch_size, max_open_orders: cubbies }
@@ -124,15 +125,53 @@ test "the supervisor only acts on a wall that's full of incomplete orders" (seed
 test "a run in which no visit does anything is the same as one with no supervisor" (seed: Int) {
   // Few runs have only wasted visits, so this looks at several.
   for offset in 0..10 {
-    scenario = supervised_warehouse(seed ^ offset)
-    report = simulate(scenario)
-    if report.visits.any(does_something) { continue }
-    expect Report { ..report, visits: [] } == simulate(Scenario { ..scenario, supervisor: none })
+    for scenario in [supervised_warehouse(seed ^ offset), rushed_warehouse(seed ^ offset)] {
+      report = simulate(scenario)
+      if report.visits.any(does_something) { continue }
+      expect Report { ..report, visits: [] } == simulate(Scenario { ..scenario, supervisor: none })
+    }
   }
 }
 
 fn does_something(visit: Visit) -> Bool {
   not visit.brought_in.is_empty() or visit.loaned is not none
+}
+
+test "a rush order never shares a bin with another order" (seed: Int) {
+  scenario = rushed_warehouse(seed)
+  for bin in simulate(scenario).bins {
+    orders = Set.of(bin.pick_list.map(lot => lot.order))
+    expect orders.size == 1 or not orders.any(order => scenario.orders[order].is_rush)
+  }
+}
+
+test "a rush order is never released after an ordinary one that's no older" (seed: Int) {
+  scenario = rushed_warehouse(seed)
+  report = simulate(scenario)
+  for i, rush in scenario.orders {
+    for j, other in scenario.orders {
+      if not rush.is_rush or other.is_rush or other.placed_at < rush.placed_at { continue }
+      deadline = report.orders[j].released_at else continue
+      expect is_by(report.orders[i].released_at, deadline)
+    }
+  }
+}
+
+// With no more orders in a batch than there are cubbies, a supervisor can clear any stall. Rule 11
+// depends on that, since a day that's run again has no visits.
+test "a rush order never waits if there's a supervisor" (seed: Int) {
+  var scenario = rushed_warehouse(seed)
+  scenario.supervisor = supervised_warehouse(seed).supervisor
+  expect not has_late_rush_order(scenario)
+}
+
+fn has_late_rush_order(scenario: Scenario) -> Bool {
+  for number, order in simulate(scenario).orders {
+    placed = scenario.orders[number]
+    if placed.is_rush and order.released_at != placed.placed_at { return true }
+  }
+
+  false
 }
 
 type Extreme =
@@ -156,7 +195,7 @@ test "the largest numbers give a report, or overflow the clock" (
   extremes: List<Extreme>,
 ) {
   most = Int.max_value()
-  var scenario = either_warehouse(seed)
+  var scenario = any_warehouse(seed)
   for extreme in extremes {
     match extreme {
       :cubbies => scenario.equipment.cubbies = most
@@ -198,16 +237,24 @@ test "the largest numbers give a report, or overflow the clock" (
 
 // No claim says when an overflow is right, so this moves a day up against the end of the clock.
 test "a run overflows the clock exactly if a time in its report wouldn't fit" (seed: Int) {
-  scenario = either_warehouse(seed)
+  scenario = any_warehouse(seed)
   last_placed = scenario.orders.map(order => order.placed_at).max() else return
   times = times_in(simulate(scenario))
-  latest = times.max() else panic("every report has an end")
+  latest = (times + times_in_first_run(scenario)).max() else panic("every report has an end")
 
   delay = Int.max_value() - max(latest, last_placed)
   expect times_in(simulate(postponed(scenario, delay))) == times.map(time => time + delay)
   if latest > last_placed {
     expect simulate(postponed(scenario, delay + 1)) fails :clock_overflow
   }
+}
+
+// If rush orders make a day run twice, the run that jammed has to fit the clock too.
+fn times_in_first_run(scenario: Scenario) -> List<Int> {
+  if not scenario.orders.any(order => order.is_rush) { return [] }
+  var first = Warehouse(scenario)
+  first.run(scenario.orders)
+  first.backlog.released_at.filter_map(time => time) + [first.last_progress_at]
 }
 
 fn postponed(take scenario: Scenario, delay: Int) -> Scenario {
@@ -241,6 +288,12 @@ test "the supervised warehouses have every kind of visit, and some still jam" {
   expect reports.any(
     report => not report.visits.is_empty() and not report.visits.any(does_something)
   )
+}
+
+test "the rushed warehouses sometimes jam, and sometimes make a rush order wait" {
+  scenarios = List.filled_by(1000, rushed_warehouse)
+  expect scenarios.count(scenario => simulate(scenario).gridlock is not none) >= 30
+  expect scenarios.count(has_late_rush_order) >= 30
 }
 
 fn is_by(time: Int?, deadline: Int) -> Bool { time is some(at) and at <= deadline }

@@ -76,3 +76,29 @@ func ExampleSupervisor() {
 	// brought in bins [1] and sent back [0]
 	// every order was done by 3m33s
 }
+
+// This is the rush order in README.md.
+func ExampleOrder_rush() {
+	scenario := putwall.Scenario{
+		Shelves:   []putwall.Shelf{{X: 10, Stock: 50}, {X: 20, Stock: 50}},
+		Pickers:   []putwall.Picker{{PerMeter: time.Second, PerItem: 5 * time.Second}},
+		Sorters:   []putwall.Sorter{{PerItem: 3 * time.Second}},
+		Packers:   []putwall.Packer{{PerOrder: 20 * time.Second}},
+		Equipment: putwall.Equipment{Cubbies: 2, Bins: 4, BinCapacity: 3, Reach: 1},
+	}
+	scenario.Policy = putwall.Policy{BatchSize: 2, MaxWait: 100 * time.Second}
+	scenario.Orders = []putwall.Order{
+		{Lines: []putwall.Line{{Shelf: 0, Quantity: 1}}},
+		{Lines: []putwall.Line{{Shelf: 1, Quantity: 1}}, PlacedAt: 10 * time.Second, Rush: true},
+	}
+	report, err := putwall.Simulate(scenario)
+	if err != nil {
+		log.Fatal(err)
+	}
+	for number, order := range report.Orders {
+		fmt.Println("order", number, "was released at", order.ReleasedAt.Value, "and packed at", order.PackedAt.Value)
+	}
+	// Output:
+	// order 0 was released at 1m40s and packed at 2m28s
+	// order 1 was released at 10s and packed at 1m18s
+}

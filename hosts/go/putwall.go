@@ -131,6 +131,7 @@ func scenarioToC(s Scenario, pins *runtime.Pinner) (c C.putwall_Scenario) {
 
 func orderToC(order Order, pins *runtime.Pinner) (c C.putwall_Order) {
 	c.placed_at = toC(order.PlacedAt)
+	c.is_rush = C.bool(order.Rush)
 	c.lines.data, c.lines.size = lend(pins, order.Lines, func(line Line) C.putwall_Line {
 		return C.putwall_Line{shelf: toC(line.Shelf), quantity: toC(line.Quantity)}
 	})

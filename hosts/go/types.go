@@ -26,6 +26,14 @@ type Shelf struct {
 type Order struct {
 	PlacedAt time.Duration
 	Lines    []Line
+
+	// Rush has the order released as it's placed, as a batch of its own, whatever the Policy. It counts
+	// as open, and its bins wait their turn like any others.
+	//
+	// There's one exception, since a wall never jams if MaxOpenOrders is set and is at most Cubbies.
+	// On a day when rush orders would jam such a wall, each of them waits until fewer orders are open
+	// than there are cubbies. Its ReleasedAt may then be later than its PlacedAt.
+	Rush bool
 }
 
 // Line asks for some items from one shelf.
@@ -48,12 +56,12 @@ type Equipment struct {
 	Reach       int // How many bins the sorters can get at. The others queue behind those.
 }
 
-// Policy says when orders are released to the pickers.
+// Policy says when orders are released to the pickers, apart from rush orders.
 type Policy struct {
 	BatchSize     int           // How many orders are picked together.
 	MaxWait       time.Duration // A smaller batch is due once its oldest order has waited this long.
 	Interval      time.Duration // The least time between two batches.
-	MaxOpenOrders int           // The most that may be released and unfinished, or 0 for no limit.
+	MaxOpenOrders int           // A batch can't take the released, unfinished orders past this. 0 is no limit.
 }
 
 // Supervisor is called to a stalled wall, where a bin is within reach but no sorter or packer has a

@@ -11,7 +11,7 @@ import ./src/supervision { Visit, are_in_turn }
 import ./src/wall { Progress, Stay, take_turns }
 import ./src/warehouse {
   Warehouse, accounts_for_order, jams_with_more_orders_than_cubbies,
-  only_the_limit_holds_orders_back, plans_each_order, waits_for_a_cubby,
+  only_the_limit_holds_orders_back, plans_each_order, serves_rush_orders_first, waits_for_a_cubby,
   waits_for_bins_out_of_reach,
 }
 
@@ -115,13 +115,42 @@ export fn simulate(scenario: Scenario) -> Report fails Problem uses nothing {
     }
   }
 
+  // A rush order is released as it's placed, unless the wall has a cubby for every open order.
+  claim if succeeds {
+    (scenario.policy.max_open_orders is some(limit) and limit <= scenario.equipment.cubbies)
+      or every number, order in scenario.orders {
+        not order.is_rush or result.orders[number].released_at == order.placed_at
+      }
+  }
+
+  // On any wall, it's never released later than an ordinary order that's no older.
+  claim if succeeds {
+    every a, rush in scenario.orders {
+      every b, other in scenario.orders {
+        if rush.is_rush
+            and not other.is_rush
+            and other.placed_at >= rush.placed_at
+            and result.orders[b].released_at is some(deadline) {
+          is_by(result.orders[a].released_at, deadline)
+        }
+      }
+    }
+  }
+
+  // A rush order never shares a bin with another order.
+  claim if succeeds {
+    every bin in result.bins { bin.keeps_rush_apart(scenario.orders) }
+  }
+
   // An order is only left unreleased if the limit on open orders has no room for another batch.
+  // Only rush orders can take the count past that limit.
   claim if succeeds {
     open = result.orders.count(order => order.status is :released | :on_wall)
     unreleased = result.orders.count(order => order.released_at is none)
+    rush = scenario.orders.count(order => order.is_rush)
     unreleased == 0
       or (scenario.policy.max_open_orders is some(limit)
-        and open <= limit < open + min(unreleased, scenario.policy.batch_size))
+        and open - rush <= limit < open + min(unreleased, scenario.policy.batch_size))
   }
 
   // A finished order has all that the customer asked for, apart from what's officially short.
@@ -212,6 +241,7 @@ export fn simulate(scenario: Scenario) -> Report fails Problem uses nothing {
   warehouse = run_day(scenario) catch clock.Overflow(_) { fail Problem.clock_overflow }
   proof shortages_match_stock(warehouse.picking)
   proof plans_each_order(warehouse)
+  proof serves_rush_orders_first(warehouse)
   proof only_the_limit_holds_orders_back(warehouse)
 
   orders = order_reports(warehouse)
@@ -240,14 +270,21 @@ export fn simulate(scenario: Scenario) -> Report fails Problem uses nothing {
 // A wall with a cubby for every open order must never jam, yet rush orders pass the limit. So if
 // they do jam it, the day is run again, and each of them waits until there's a cubby for it.
 fn run_day(scenario: Scenario) -> Warehouse {
+  claim (fails Problem.invalid(_)) == not scenario.is_valid()
+  claim if succeeds { result.scenario == scenario and result.has_stopped() }
+  claim if succeeds {
+    if scenario.must_never_jam() {
+      not result.has_unfinished_order() or result.backlog.rush_limit() == scenario.equipment.cubbies
+    } else {
+      result.backlog.rush_limit() is none
+    }
+  }
+
   var warehouse = Warehouse(scenario)
   warehouse.run(scenario.orders)
 
-  cubbies = scenario.equipment.cubbies
-  if scenario.policy.max_open_orders is some(limit)
-      and limit <= cubbies
-      and warehouse.has_unfinished_order() {
-    warehouse = Warehouse(scenario, rush_limit: cubbies)
+  if scenario.must_never_jam() and warehouse.has_unfinished_order() {
+    warehouse = Warehouse(scenario, rush_limit: scenario.equipment.cubbies)
     warehouse.run(scenario.orders)
   }
 

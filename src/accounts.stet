@@ -17,7 +17,6 @@ proof fn plans_order(warehouse: Warehouse, order: Int, shelf: Int?) {
   claim planned(which, warehouse.picking.bins)
     == if warehouse.backlog.released_at[order] is none { 0 } else { ordered }
 
-  releases_once(warehouse.backlog, order)
   counts_one_order(which, order, warehouse.backlog.released_orders, warehouse.scenario.orders)
 }
 
@@ -169,7 +168,9 @@ pub proof fn only_the_limit_holds_orders_back(warehouse: Warehouse) {
   spec policy = warehouse.scenario.policy
   spec open = warehouse.open_orders()
   spec unreleased = warehouse.wall.orders.size - warehouse.backlog.released()
-  claim open <= (policy.max_open_orders else open)
+  claim open
+    <= (policy.max_open_orders else open) + warehouse.scenario.orders.count(order => order.is_rush)
+  claim open <= (warehouse.backlog.rush_limit() else open)
   claim unreleased == 0
     or (policy.max_open_orders is some(limit) and limit < open + min(unreleased, policy.batch_size))
 
@@ -207,4 +208,30 @@ proof fn lists_open_order(warehouse: Warehouse, order: Int) {
     .has(order)
 
   prove range_list(0, warehouse.wall.orders.size)[order] == order
+}
+
+// Carries the backlog's rules about times of release over from its lanes to the scenario's orders.
+pub proof fn serves_rush_orders_first(warehouse: Warehouse) {
+  require warehouse.has_stopped()
+
+  spec orders = warehouse.scenario.orders
+  spec released_at = warehouse.backlog.released_at
+  claim every a, rush in orders {
+    every b, other in orders {
+      if rush.is_rush
+          and not other.is_rush
+          and other.placed_at >= rush.placed_at
+          and released_at[b] is some(deadline) {
+        is_by(released_at[a], deadline)
+      }
+    }
+  }
+
+  claim if warehouse.backlog.rush_limit() is none {
+    every number, order in orders { not order.is_rush or released_at[number] == order.placed_at }
+  }
+
+  claim every number, order in orders {
+    (released_at[number] else order.placed_at) >= order.placed_at
+  }
 }

@@ -2,7 +2,7 @@
 
 import ./clock { is_by }
 import ./crew { Crew }
-import ./lots { Load, Lot, Selection, Shortage }
+import ./lots { Load, Lot, Selection, Shortage, has_order }
 import ./scenario { Nanos, Order, Picker, Point, Scenario, Shelf }
 
 // One load for a picker. Bins are numbered as they're planned, so a container that's used again
@@ -28,6 +28,15 @@ pub spec fn Bin.lists(self, lot: Lot) -> Bool {
 
 pub spec fn Bin.fits(self, capacity: Int) -> Bool {
   @pick_list.sum(lot => lot.quantity) <= capacity
+}
+
+// Says that if this lists a rush order, it lists no other.
+pub spec fn Bin.keeps_rush_apart(self, orders: [Order]) -> Bool {
+  every lot in @pick_list {
+    if orders.get(lot.order)?.is_rush == true {
+      every other in @pick_list { other.order == lot.order }
+    }
+  }
 }
 
 // Says that a picker set out for these items, at least `delay` before they were officially short.
@@ -137,6 +146,7 @@ pub type Picking {
       every bin: Int { @handed_over(bin) == (old self).handed_over(bin) }
     }
   }
+  claim every method except [plan] { @bins.size == old @bins.size }
   claim every method except [plan] {
     every which: Selection { planned(which, @bins) == planned(which, old @bins) }
   }
@@ -214,9 +224,15 @@ pub fn Picking.plan(edit self, batch: [Int], orders: [Order]) {
     planned(which, @bins) == planned(which, old @bins) + which.in_orders(batch, orders)
   }
 
+  // Two batches never share a bin.
+  claim every number, bin in @bins {
+    number < old @bins.size or every lot in bin.pick_list { batch.has(lot.order) }
+  }
+
   var route = List<Lot>()
   for done, order in batch {
     for at, line in orders[order].lines {
+      invariant every lot in route { batch.has(lot.order) }
       invariant every which: Selection {
         which.in_lots(route)
           == which.in_orders(batch[..done], orders)
@@ -235,6 +251,10 @@ fn cut_into_bins(route: [Lot], capacity: Int) -> List<Bin> {
   proved require capacity >= 1
   claim every bin in result { bin.sent_at is none and bin.emptied_at is none }
   claim every bin in result { bin.fits(capacity) }
+  claim every bin in result {
+    every lot in bin.pick_list { has_order(route, lot.order) }
+  }
+
   claim every which: Selection { planned(which, result) == which.in_lots(route) }
 
   var bins = List<Bin>(), room = 0

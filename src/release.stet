@@ -1,7 +1,7 @@
 // Releases orders to the pickers: rush orders one by one, and the rest by the planner's policy.
 
-import ./clock
-import ./lane { Arrival, Lane }
+import ./clock { is_by }
+import ./lane { Arrival, Lane, are_of, lists }
 import ./scenario { Nanos, Order, Policy }
 
 pub type Backlog {
@@ -9,29 +9,60 @@ pub type Backlog {
   pub readonly ordinary: Lane,
   pub readonly released_at: List<Nanos?>,  // By order.
   pub readonly released_orders: ProofOnly<List<Int>> = proof_only([]),
+  time: ProofOnly<Nanos> = proof_only(0),  // When the last batch of either kind went out.
 }
   // Every order is in line once, and has a time of release exactly if its turn has come.
   claim @rush.arrivals.size + @ordinary.arrivals.size == @released_at.size
   claim every order in 0..@released_at.size {
-    any arrival in @rush.arrivals + @ordinary.arrivals { arrival.order == order }
+    lists(@rush.arrivals, order) != lists(@ordinary.arrivals, order)
   }
   claim @rush.is_recorded_in(@released_at), @ordinary.is_recorded_in(@released_at)
   claim @rush.released + @ordinary.released == @released_at.count(time => time is not none)
+  claim every order, time in @released_at {
+    @released_orders.count_of(order) == Int(time is not none)
+  }
+  // Time never goes back.
+  claim every time in @released_at { (time else @time) <= @time }
+  claim (@rush.last_batch_at else @time) <= @time
+  // A rush order goes out alone, and only waits for a limit that holds the other orders back too.
+  claim @rush.policy == Policy { batch_size: 1, max_open_orders: @rush_limit() }
+  claim if @rush_limit() is some(most) {
+    @ordinary.policy.max_open_orders is some(limit) and limit <= most
+  }
+  claim if @rush_limit() is none {
+    every rush in @rush.arrivals {
+      (@released_at[rush.order] else rush.placed_at) == rush.placed_at
+    }
+  }
+  // No ordinary order goes out while a rush order is waiting.
+  claim every other in @ordinary.arrivals {
+    if @released_at[other.order] is some(time) {
+      every rush in @rush.arrivals {
+        rush.placed_at > time or is_by(@released_at[rush.order], time)
+      }
+    }
+  }
+
+pub spec fn Backlog.rush_limit(self) -> Int? { @rush.policy.max_open_orders }
+
+// Time hasn't gone back, and no rush order is overdue.
+pub spec fn Backlog.is_on_time(self, now: Nanos) -> Bool {
+  @time <= now
+    and (@rush_limit() is not none
+      or (@rush.arrivals.get(@rush.released)?.placed_at else now) >= now)
+}
 
 // Says that each order is in its own lane, with its own time of placing.
 pub spec fn Backlog.is_for(self, orders: [Order]) -> Bool {
-  @rush.is_for(orders, is_rush: true) and @ordinary.is_for(orders, is_rush: false)
+  are_of(@rush.arrivals, orders, is_rush: true)
+    and are_of(@ordinary.arrivals, orders, is_rush: false)
 }
 
-// Only rush orders can take the count of open orders past its limit.
+// Only rush orders can take the count of open orders past its limit, and not past their own.
 pub spec fn Backlog.is_within_limit(self, finished: Int) -> Bool {
   limit = @ordinary.policy.max_open_orders else return true
-  @released() - finished <= limit + @rush.released
-}
-
-pub proof fn releases_once(backlog: Backlog, order: Int) {
-  require 0 <= order < backlog.released_at.size
-  claim backlog.released_orders.count_of(order) == Int(backlog.released_at[order] is not none)
+  open = @released() - finished
+  open <= limit + @rush.released and open <= (@rush_limit() else open)
 }
 
 pub spec fn Backlog.is_at_standstill(self, now: Nanos, finished: Int) -> Bool {
@@ -41,11 +72,25 @@ pub spec fn Backlog.is_at_standstill(self, now: Nanos, finished: Int) -> Bool {
 
 // A rush order waits while there are `rush_limit` open orders.
 pub fn Backlog.new(policy: Policy, orders: [Order], rush_limit: Int? = none) -> Backlog {
+  proved require policy.is_valid()
+  proved require if rush_limit is some(most) {
+    policy.max_open_orders is some(limit) and limit <= most
+  }
+
   claim result.released_at.size == orders.size and result.released_orders == []
-  claim result.is_for(orders)
+  claim result.is_for(orders), result.released() == 0
+  claim result.ordinary.policy == policy, result.rush_limit() == rush_limit
+  claim result.rush.arrivals.size == orders.count(order => order.is_rush)
+  claim if orders.all(order => order.placed_at >= 0) { result.is_on_time(0) }
 
   var rush = List<Arrival>(), ordinary = List<Arrival>()
   for number, order in orders {
+    invariant rush.size + ordinary.size == number
+    invariant rush.size == orders[..number].count(done => done.is_rush)
+    invariant are_of(rush, orders[..number], true), are_of(ordinary, orders[..number], false)
+    invariant rush.all_distinct(done => done.order), ordinary.all_distinct(done => done.order)
+    invariant every done in 0..number { lists(rush, done) or lists(ordinary, done) }
+
     arrival = Arrival { order: number, placed_at: order.placed_at }
     if order.is_rush { rush.push(arrival) } else { ordinary.push(arrival) }
   }
@@ -65,6 +110,11 @@ pub fn Backlog.released(self) -> Int { @rush.released + @ordinary.released }
 pub fn Backlog.next_release(self, now: Nanos, finished: Int) -> Nanos? {
   claim if succeeds and result is none { @is_at_standstill(now, finished) }
   claim if succeeds and result is some(time) { time >= now }
+  claim if succeeds and @is_on_time(now) {
+    every later: Nanos {
+      if now <= later <= (result else later) { @is_on_time(later) }
+    }
+  }
 
   open = @released() - finished
   ordinary = @ordinary.next_release(now, open)
@@ -77,6 +127,11 @@ pub fn Backlog.next_release(self, now: Nanos, finished: Int) -> Nanos? {
 
 // Releases the next batch, and returns its orders. A rush order that has been placed goes first.
 pub fn Backlog.release(edit self, now: Nanos) -> List<Int> {
+  proved require @is_on_time(now)
+  claim @is_on_time(now)
+  claim @rush.arrivals == old @rush.arrivals, @ordinary.arrivals == old @ordinary.arrivals
+  claim @rush.policy == old @rush.policy, @ordinary.policy == old @ordinary.policy
+  claim result.size <= 1 or every order in result { lists(@ordinary.arrivals, order) }
   claim @released_orders == old @released_orders + result
   claim @released_at.size == old @released_at.size
   claim every finished: Int {
@@ -87,8 +142,13 @@ pub fn Backlog.release(edit self, now: Nanos) -> List<Int> {
     }
   }
 
-  batch = if @rush.has_waiting(now) { @rush.release(now) } else { @ordinary.release(now) }
-  for order in batch { @released_at[order] = now }
+  batch = if @rush.has_waiting(now) {
+    @rush.release(now, edit @released_at)
+  } else {
+    @ordinary.release(now, edit @released_at)
+  }
+
+  @time = proof_only(now)
   @released_orders = proof_only(@released_orders + batch)
   batch
 }

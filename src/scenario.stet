@@ -52,6 +52,11 @@ pub data Scenario {
   supervisor: Supervisor? = none,
 }
 
+// Says that the limit on open orders leaves a cubby for each of them.
+pub fn Scenario.must_never_jam(self) -> Bool {
+  @policy.max_open_orders is some(limit) and limit <= @equipment.cubbies
+}
+
 // `field` is a path into the scenario, such as "orders[3].lines[0].quantity".
 pub data BadField { field: Text, reason: Text }
 

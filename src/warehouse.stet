@@ -3,11 +3,12 @@
 
 part accounts
 
+import ./clock { is_by }
 import ./lookout { Lookout }
 import ./lots { Selection, counts_no_stranger, counts_one_order, has_order }
 import ./packing { Packing }
 import ./picking { Bin, Picking, planned, sent_for, unsent }
-import ./release { Backlog, releases_once }
+import ./release { Backlog }
 import ./scenario { Nanos, Order, Scenario }
 import ./sorting { Sorting, Swap }
 import ./supervision { Supervision }
@@ -32,7 +33,9 @@ pub type Warehouse {
   // go on being released long after everything has stopped.
   pub readonly last_progress_at: Nanos = 0,
 }
-  claim every method { @scenario == old @scenario }
+  claim every method {
+    @scenario == old @scenario and @backlog.rush_limit() == (old @backlog).rush_limit()
+  }
   // The run has the equipment and the policy that the planner asked for.
   claim @scenario.is_valid()
   claim @wall.capacity == @scenario.equipment.cubbies
@@ -44,6 +47,8 @@ pub type Warehouse {
   claim @supervision.supervisor == @scenario.supervisor
   claim every visit in @supervision.visits { visit.is_one_remedy(@scenario.equipment.reach) }
   claim @backlog.is_for(@scenario.orders)
+  claim @backlog.rush.arrivals.size == @scenario.orders.count(order => order.is_rush)
+  claim every bin in @picking.bins { bin.keeps_rush_apart(@scenario.orders) }
   claim @picking.stocked == @scenario.shelves, @picking.shortage_delay == @scenario.shortage_delay
   claim wanted_items(@wall) == @scenario.orders.map(order => order.lines.sum(line => line.quantity))
 
@@ -127,7 +132,8 @@ pub spec fn Warehouse.has_every_container(self) -> Bool {
 
 // Nothing is overdue, so the clock never has to go back.
 pub spec fn Warehouse.is_on_time(self) -> Bool {
-  @picking.is_on_time(@now)
+  @backlog.is_on_time(@now)
+    and @picking.is_on_time(@now)
     and @sorting.is_on_time(@now)
     and @packing.is_on_time(@now)
     and @supervision.is_on_time(@now)
@@ -135,6 +141,11 @@ pub spec fn Warehouse.is_on_time(self) -> Bool {
 }
 
 pub fn Warehouse.new(scenario: Scenario, rush_limit: Int? = none) -> Warehouse {
+  proved require if rush_limit is some(most) {
+    scenario.policy.max_open_orders is some(limit) and limit <= most
+  }
+
+  claim if succeeds { result.backlog.rush_limit() == rush_limit }
   claim if scenario.is_valid() { succeeds } else { fails :invalid(_) }
   claim if succeeds {
     result.scenario == scenario and result.is_consistent() and result.is_on_time()
@@ -199,15 +210,23 @@ fn Warehouse.start_work(edit self, orders: [Order]) {
     @is_at_standstill()
   }
 
-  while @next_release() == @now { @picking.plan(@backlog.release(@now), orders) }
+  while @next_release() == @now { @release_batch(orders) }
   @picking.send_pickers(@now)
   @sorting.start_puts(edit @wall, @now)
   @packing.start_orders(edit @wall, @now)
 }
 
+fn Warehouse.release_batch(edit self, orders: [Order]) {
+  proved require orders == @scenario.orders, @is_consistent(), @is_on_time()
+  proved require @next_release() returns some(time) and time == @now
+  claim @is_consistent(), @is_on_time()
+
+  @picking.plan(@backlog.release(@now), orders)
+}
+
 // Packing comes first, so that a sorter can use a cubby that's freed at the same instant.
 fn Warehouse.finish_work(edit self) {
-  proved require @is_consistent(), @supervision.is_on_time(@now)
+  proved require @is_consistent(), @backlog.is_on_time(@now), @supervision.is_on_time(@now)
   claim if succeeds { @is_consistent() and @is_on_time() }
 
   @packing.finish_orders(edit @wall, @now)

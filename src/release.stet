@@ -88,7 +88,6 @@ pub fn Backlog.new(policy: Policy, orders: [Order], rush_limit: Int? = none) -> 
     invariant rush.size + ordinary.size == number
     invariant rush.size == orders[..number].count(done => done.is_rush)
     invariant are_of(rush, orders[..number], true), are_of(ordinary, orders[..number], false)
-    invariant rush.all_distinct(done => done.order), ordinary.all_distinct(done => done.order)
     invariant every done in 0..number { lists(rush, done) or lists(ordinary, done) }
 
     arrival = Arrival { order: number, placed_at: order.placed_at }

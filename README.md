@@ -1,7 +1,7 @@
 # The Wall of Unfinished Orders
 A library for Go that simulates batch picking into a wall of order cubbies. You supply orders, shelves, workers and a release policy. It returns when each order was released, given a cubby, complete and packed. If the warehouse locks up, it names the orders and bins that are waiting on one another.
 
-1. The **policy** releases orders in batches. A batch is sorted by shelf location and cut into bins, which scatters each order over several.
+1. The **policy** releases orders in batches. A batch is sorted by shelf location and cut into bins, which scatters each order over several. A *rush* order goes out at once, as a batch of its own.
 2. **Pickers** fill the bins and queue them at the wall. What a shelf lacks is *officially short* after a delay.
 3. **Sorters** move items into one cubby per order. They can only get at the first `Reach` bins, and a bin keeps its place until it's empty.
 4. **Packers** pack complete orders, which frees their cubbies.
@@ -84,6 +84,29 @@ brought in bins [1] and sent back [0]
 every order was done by 3m33s
 ```
 
+To mark a rush order, set its `Rush` field. It's released the moment that it's placed, and doesn't wait for a full batch, for `Interval`, or for room under `MaxOpenOrders`. It doesn't fill a batch or restart a wait either, but it does count as open. Its bins then wait their turn like any others.
+
+```go
+scenario.Policy = putwall.Policy{BatchSize: 2, MaxWait: 100 * time.Second}
+scenario.Orders = []putwall.Order{
+	{Lines: []putwall.Line{{Shelf: 0, Quantity: 1}}},
+	{Lines: []putwall.Line{{Shelf: 1, Quantity: 1}}, PlacedAt: 10 * time.Second, Rush: true},
+}
+report, err := putwall.Simulate(scenario)
+if err != nil {
+	log.Fatal(err)
+}
+for number, order := range report.Orders {
+	fmt.Println("order", number, "was released at", order.ReleasedAt.Value, "and packed at", order.PackedAt.Value)
+}
+```
+```text
+order 0 was released at 1m40s and packed at 2m28s
+order 1 was released at 10s and packed at 1m18s
+```
+
+There's one exception, since a wall never jams if `MaxOpenOrders` is set and is at most `Cubbies`. If rush orders would jam such a wall, the day is run again, and each of them waits until fewer orders are open than there are cubbies. You get the report of that second run. So a rush order whose `ReleasedAt` is after its `PlacedAt` tells you that sending them all out at once would have ended in gridlock.
+
 A scenario that makes no sense, such as one with no packers, gives an `*InvalidError` that names the field. A million orders of about three items take 3 to 5 seconds and under 1 GB, in bins of 30 or all in one. The report lists every bin, so a line of a billion items in small bins can use up the machine's memory. `SimulateWithin` caps a run's memory.
 
 ## What's proved, and what's tested
@@ -107,7 +130,12 @@ Gridlock:
 - A gridlock names the order in each cubby, how many items it's missing, and just the bins that have those. They're all queued or unpicked.
 - It names at least one blocking bin. Each lists just the orders that it has items for, which have no cubby and can't get one.
 - Every bin that wasn't emptied is named once, as blocking, queued or unpicked, and no other is.
-- The wall never jams if `MaxOpenOrders` is set, and is at most `Cubbies`.
+- The wall never jams if `MaxOpenOrders` is set, and is at most `Cubbies`. With rush orders, that may take the second run that's described above.
+
+Rush orders:
+- A rush order never shares a bin with another order.
+- It's never released later than an ordinary order that was placed at the same time or after it.
+- It's released just when it's placed, unless `MaxOpenOrders` is set and is at most `Cubbies`.
 
 The supervisor:
 - With a supervisor, a gridlock is only declared when they aren't on the way, no bin that a stuck order waits for is queued, and every spare is in use.
@@ -117,17 +145,19 @@ The supervisor:
 
 It's also proved that a scenario is refused as invalid exactly when it breaks a rule in [`Scenario.is_valid`](src/scenario.stet). The compiler checks that a run uses no clock, random numbers or other outside input, so a scenario always gives the same report.
 
-**Where the proofs stop.** They don't say that a run returns: it could panic, never end, run out of memory or overflow the clock. They put the times above in order, but don't say how long anything takes, apart from the delays of a shortage and of the supervisor. They end where the report is handed to Go.
+**Where the proofs stop.** They don't say that a run returns: it could panic, never end, run out of memory or overflow the clock. They put the times above in order, but don't say how long anything takes, apart from the delays of a shortage and of the supervisor, and the release of a rush order. They end where the report is handed to Go.
 
 **Checked on every run:** no order gets more items than it's missing, or is packed twice, a sorter only works on a bin that was picked up, and indexes and sums stay in range. A failed check is an error from that call.
 
 **Only tested,** by examples, by rules over random warehouses, and against a separate model whose clock ticks:
-- That a valid scenario gets a report, and only overflows the clock if a time in the report wouldn't fit.
-- How long walks, puts and packing take, just when a batch is released, the times of bins, and the two times of a gridlock.
+- That a valid scenario gets a report, and only overflows the clock if a time in the report wouldn't fit, or one in the first run of a day that's run again.
+- How long walks, puts and packing take, just when an ordinary batch is released, the times of bins, and the two times of a gridlock.
 - Which orders share a batch, how a route is sorted, and that a bin is filled before the next is begun.
+- That with a cubby for every open order, a rush order only waits on a day that would have jammed, and then just until there's a cubby for it.
+- That rush orders go first at an instant, and in list order, and that a day without any runs as it did before there were rush orders.
 - The status of an unfinished order that the gridlock doesn't name.
 - Just when the supervisor is called, which remedy and which bins a visit picks, and that the report lists those bins.
 - That a run in which no visit does anything has the same report as one without a supervisor, apart from its visits.
 - Which worker, bin, lot or cubby goes first, and the order of the blocking, queued and awaited bins.
 
-The Go package and the planner have only their Go tests, which test/hosts.sh runs. Those compare every field of reports that were worked out by hand, and include runs of 100,000 orders with and without a supervisor, limits on time and memory for very different equipment, and goroutines that get the same report from one scenario.
+The Go package and the planner have only their Go tests, which test/hosts.sh runs. Those compare every field of reports that were worked out by hand, and include runs of 100,000 orders with and without a supervisor, runs of 200,000 with rush orders, limits on time and memory for very different equipment, and goroutines that get the same report from one scenario.

@@ -125,12 +125,15 @@ Picking, packing and shortages:
 
 Gridlock:
 - The report has every order, and has a gridlock exactly when some order is neither packed nor entirely short. If there's none, `EndedAt` is just when the last order finished.
-- A gridlock is only declared when no worker has a task, no shortage is still to become official, no order can be packed, the queue can't move up, no item within reach can get a cubby, no bin can be sent out, and any unreleased orders are held back by the limit on open orders.
-- Those limits are the scenario's cubbies, bins, spares, reach and policy. Every emptied container is given back, and the count of open orders is right.
-- A gridlock names the order in each cubby, how many items it's missing, and just the bins that have those. They're all queued or unpicked.
-- It names at least one blocking bin. Each lists just the orders that it has items for, which have no cubby and can't get one.
+- A gridlock is only declared when nothing can move, with the equipment and the policy that you gave:
+  - No worker has a task, no shortage is still to become official, and no order can be packed.
+  - No bin can be sent out, the queue can't move up, and no item within reach can get a cubby.
+  - Any unreleased orders are held back by `MaxOpenOrders`.
+- It never comes from losing track of an empty container, or from miscounting the open orders.
+- A gridlock names the order in each cubby, how many items it's missing, and just the bins that it needs for those. These bins are all queued or unpicked.
+- It names at least one *blocking* bin, which is within reach and can't be emptied. For each, it lists just the orders that have items in it. They have no cubby, and can't get one.
 - Every bin that wasn't emptied is named once, as blocking, queued or unpicked, and no other is.
-- The wall never jams if `MaxOpenOrders` is set, and is at most `Cubbies`. With rush orders, that may take the second run that's described above.
+- The wall never jams if `MaxOpenOrders` is set, and is at most `Cubbies`. With rush orders, that only holds because a day that jams is run again, and they're made to wait. Sending them out at once can jam such a wall.
 
 Rush orders:
 - A rush order never shares a bin with another order.
@@ -145,15 +148,16 @@ The supervisor:
 
 It's also proved that a scenario is refused as invalid exactly when it breaks a rule in [`Scenario.is_valid`](src/scenario.stet). The compiler checks that a run uses no clock, random numbers or other outside input, so a scenario always gives the same report.
 
-**Where the proofs stop.** They don't say that a run returns: it could panic, never end, run out of memory or overflow the clock. They put the times above in order, but don't say how long anything takes, apart from the delays of a shortage and of the supervisor, and the release of a rush order. They end where the report is handed to Go.
+**Where the proofs stop.** They don't say that a run returns: it could panic, never end, run out of memory or overflow the clock. They don't say how long anything takes, apart from the delays of a shortage and of the supervisor. Nor do they tie an order's release to the times of its bins or its cubby. They end where the report is handed to Go.
 
 **Checked on every run:** no order gets more items than it's missing, or is packed twice, a sorter only works on a bin that was picked up, and indexes and sums stay in range. A failed check is an error from that call.
 
 **Only tested,** by examples, by rules over random warehouses, and against a separate model whose clock ticks:
-- That a valid scenario gets a report, and only overflows the clock if a time in the report wouldn't fit, or one in the first run of a day that's run again.
-- How long walks, puts and packing take, just when an ordinary batch is released, the times of bins, and the two times of a gridlock.
+- That a valid scenario gets a report, unless one of its times wouldn't fit the clock. On a day that's run twice, both runs have to fit.
+- That an order is only picked, and only gets its cubby, once it's released.
+- How long walks, puts and packing take, just when an ordinary batch is released, the times of bins, and a gridlock's `WallStoppedAt` and `EndedAt`.
 - Which orders share a batch, how a route is sorted, and that a bin is filled before the next is begun.
-- That with a cubby for every open order, a rush order only waits on a day that would have jammed, and then just until there's a cubby for it.
+- When a rush order is released if `MaxOpenOrders` is set and is at most `Cubbies`. It only waits on a day that would have jammed, and then just until there's a cubby for it.
 - That rush orders go first at an instant, and in list order, and that a day without any runs as it did before there were rush orders.
 - The status of an unfinished order that the gridlock doesn't name.
 - Just when the supervisor is called, which remedy and which bins a visit picks, and that the report lists those bins.

@@ -18,6 +18,7 @@
 12. A rush order never shares a bin with another order.
 13. A rush order is never released later than an ordinary order that was placed at the same time or after it.
 14. A scenario with no rush order gives the same report as it did before there were rush orders.
+15. However many calls are made at once, each returns the report or the error that it would return alone.
 
 ## Other rules
 - A release policy is a batch size, a longest wait for a full batch, a least time between batches, and an optional limit on open orders.

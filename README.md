@@ -109,6 +109,8 @@ There's one exception, since a wall never jams if `MaxOpenOrders` is set and is 
 
 A scenario that makes no sense, such as one with no packers, gives an `*InvalidError` that names the field. A million orders of about three items take 3 to 5 seconds and under 1 GB, in bins of 30 or all in one. The report lists every bin, so a line of a billion items in small bins can use up the machine's memory. `SimulateWithin` caps a run's memory.
 
+Any number of goroutines may call at once, as in a sweep of policies and seeds, and each gets what it would have got alone. One call runs for each core, and the rest wait their turn.
+
 ## What's proved, and what's tested
 **Proved,** for every run that returns a report. Most of these are claims on `simulate` in [putwall.stet](putwall.stet), about just the scenario and the report.
 
@@ -164,4 +166,4 @@ It's also proved that a scenario is refused as invalid exactly when it breaks a 
 - That a run in which no visit does anything has the same report as one without a supervisor, apart from its visits.
 - Which worker, bin, lot or cubby goes first, and the order of the blocking, queued and awaited bins.
 
-The Go package and the planner have only their Go tests, which test/hosts.sh runs. Those compare every field of reports that were worked out by hand, and include runs of 100,000 orders with and without a supervisor, runs of 200,000 with rush orders, limits on time and memory for very different equipment, and goroutines that get the same report from one scenario.
+The Go package and the planner have only their Go tests, which test/hosts.sh runs. Those compare every field of reports that were worked out by hand, and include runs of 100,000 orders with and without a supervisor, runs of 200,000 with rush orders, limits on time and memory for very different equipment, and sweeps of up to 50,000 calls at once, each of which has to end as it would alone.

@@ -38,13 +38,22 @@ var (
 	ErrOutOfMemory = errors.New("putwall: out of memory")
 )
 
+// turns has a place for each core. A call takes up a thread while it's in C, and Go kills a process
+// that has too many threads, so the other calls wait here, where they take up none.
+var turns = make(chan struct{}, runtime.NumCPU())
+
 // Simulate runs a scenario until nothing more can happen. A gridlock is part of the report, and isn't
-// an error. Any number of goroutines may call it at once.
+// an error. Any number of goroutines may call it at once. One call runs for each core, and the rest
+// wait their turn.
 func Simulate(scenario Scenario) (*Report, error) { return SimulateWithin(scenario, 0) }
 
 // SimulateWithin is like Simulate, but returns ErrOutOfMemory if the simulation needs more than
 // maxBytes. Go's own copies of the scenario and the report don't count, and 0 means no limit.
 func SimulateWithin(scenario Scenario, maxBytes uint) (*Report, error) {
+	// This comes first, since a goroutine that's locked to a thread keeps it even while it waits.
+	turns <- struct{}{}
+	defer func() { <-turns }()
+
 	// The reason why a call stopped can only be read on the thread that made it.
 	runtime.LockOSThread()
 	defer runtime.UnlockOSThread()

@@ -166,4 +166,4 @@ It's also proved that a scenario is refused as invalid exactly when it breaks a 
 - That a run in which no visit does anything has the same report as one without a supervisor, apart from its visits.
 - Which worker, bin, lot or cubby goes first, and the order of the blocking, queued and awaited bins.
 
-The Go package and the planner have only their Go tests, which test/hosts.sh runs. Those compare every field of reports that were worked out by hand, and include runs of 100,000 orders with and without a supervisor, runs of 200,000 with rush orders, limits on time and memory for very different equipment, and sweeps of up to 50,000 calls at once, each of which has to end as it would alone.
+The Go package and the planner have only their Go tests, which test/hosts.sh runs. Those compare every field of reports that were worked out by hand, and include runs of 100,000 orders with and without a supervisor, runs of 200,000 with rush orders, limits on time and memory for very different equipment, and sweeps of up to 50,000 calls at once, each of which has to end as it would alone. Two of those sweeps take half a minute, so test/hosts.sh cuts them to 5,000 calls, and slow/sweep.sh runs them in full.

@@ -5,4 +5,4 @@ set -e
 stet build putwall.stet --lib c -o hosts/go/native
 cd hosts/go
 go vet ./...
-go test -count=1 ./...
+go test -count=1 -short ./...

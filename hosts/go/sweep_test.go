@@ -70,11 +70,15 @@ func TestBigSweep(t *testing.T) {
 	expect(t, len(alone.Bins), 400)
 	expect(t, alone.Gridlock, nil)
 
-	sweep(t, 50_000, func(int) bool {
+	calls := 50_000
+	if testing.Short() {
+		calls = 5000
+	}
+	sweep(t, calls, func(int) bool {
 		report, err := Simulate(scenario)
 		return err == nil && sameReport(*report, *alone)
 	})
-	sweep(t, 50_000, func(int) bool {
+	sweep(t, calls, func(int) bool {
 		report, err := SimulateWithin(scenario, 16<<20)
 		return err == nil && sameReport(*report, *alone)
 	})

@@ -21,7 +21,7 @@ go run ./cmd/planner
 The planner invents a festival's midnight rush, and charts the wall under three policies: one is safe and slow, one is quick, and one jams. It then runs the last one again, with a supervisor who takes a minute and has four spares. Try `-cubbies`, `-orders` and `-seed`.
 
 ## Call it from Go
-The package `putwall` is in hosts/go, where [types.go](hosts/go/types.go) describes every field. In another module, add it with `go mod edit -require putwall@v0.0.0 -replace putwall=PATH/hosts/go`.
+The package `putwall` is in hosts/go, where [types.go](hosts/go/types.go) describes every field. In another module, add it with `go mod edit -require putwall@v0.0.0 -replace putwall=PATH/hosts/go`. Once the library is built, `go mod vendor` copies all that the package needs.
 
 ```go
 teaAndPot := putwall.Order{Lines: []putwall.Line{{Shelf: 0, Quantity: 1}, {Shelf: 1, Quantity: 1}}}
@@ -166,4 +166,4 @@ It's also proved that a scenario is refused as invalid exactly when it breaks a 
 - That a run in which no visit does anything has the same report as one without a supervisor, apart from its visits.
 - Which worker, bin, lot or cubby goes first, and the order of the blocking, queued and awaited bins.
 
-The Go package and the planner have only their Go tests, which test/hosts.sh runs. Those compare every field of reports that were worked out by hand, and include runs of 100,000 orders with and without a supervisor, runs of 200,000 with rush orders, limits on time and memory for very different equipment, and sweeps of up to 50,000 calls at once, each of which has to end as it would alone. Two of those sweeps take half a minute, so test/hosts.sh cuts them to 5,000 calls, and slow/sweep.sh runs them in full.
+The Go package and the planner have only their Go tests, which test/hosts.sh runs. Those compare every field of reports that were worked out by hand, and include runs of 100,000 orders with and without a supervisor, runs of 200,000 with rush orders, limits on time and memory for very different equipment, a caller that vendors the package, and sweeps of up to 50,000 calls at once, each of which has to end as it would alone. Two of those sweeps take half a minute, so test/hosts.sh cuts them to 5,000 calls, and slow/sweep.sh runs them in full.

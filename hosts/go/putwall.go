@@ -9,7 +9,7 @@ package putwall
 import "C"
 
 import (
-	_ "embed"
+	"embed"
 	"errors"
 	"fmt"
 	"runtime"
@@ -17,10 +17,11 @@ import (
 	"unsafe"
 )
 
-// Embedding the archive is what makes Go's build cache notice when it changes.
+// Embedding the library's folder is what makes `go mod vendor` copy it, and Go's build cache notice
+// when it changes. The linker leaves this unused copy out of the program.
 //
-//go:embed native/libputwall.a
-var _ string
+//go:embed native
+var _ embed.FS
 
 // InvalidError names a field of a scenario that makes no sense.
 type InvalidError struct {

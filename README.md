@@ -18,7 +18,7 @@ cd hosts/go
 go run ./cmd/planner
 ```
 
-The planner invents a festival's midnight rush, and charts the wall under three policies: one is safe and slow, one is quick, and one jams. It then runs the last one again, with a supervisor who takes a minute and has four spares. Try `-cubbies`, `-orders` and `-seed`.
+The planner invents a festival's midnight rush, and charts the wall under three policies: one is safe and slow, one is quick, and one jams. It then runs the last one again, with a supervisor who takes a minute and has four spares. Try `-cubbies`, `-orders` and `-seed`. It refuses more than 1537228672809129301 cubbies, since its policies allow up to six open orders for each, and that has to fit an `int`.
 
 ## Call it from Go
 The package `putwall` is in hosts/go, where [types.go](hosts/go/types.go) describes every field. In another module, add it with `go mod edit -require putwall@v0.0.0 -replace putwall=PATH/hosts/go`. Once the library is built, `go mod vendor` copies all that the package needs.

@@ -7,6 +7,7 @@ import (
 	"fmt"
 	"io"
 	"log"
+	"math"
 	"math/rand/v2"
 	"os"
 	"time"
@@ -14,13 +15,21 @@ import (
 	"putwall"
 )
 
+const (
+	greedyOrdersPerCubby = 6 // No policy lets more be open.
+	maxCubbies           = math.MaxInt / greedyOrdersPerCubby
+)
+
 func main() {
 	orders := flag.Uint("orders", 600, "how many orders to invent")
-	cubbies := flag.Int("cubbies", 24, "how many cubbies the wall has")
+	cubbies := flag.Int("cubbies", 24, fmt.Sprintf("how many cubbies the wall has, up to %d", maxCubbies))
 	seed := flag.Uint64("seed", 1111, "which festival to invent")
 	flag.Parse()
 
 	log.SetFlags(0)
+	if *cubbies > maxCubbies {
+		log.Fatalf("-cubbies is %d, but must be at most %d", *cubbies, maxCubbies)
+	}
 	if err := compare(os.Stdout, festival(*seed, *orders, *cubbies)); err != nil {
 		log.Fatal(err)
 	}
@@ -55,7 +64,7 @@ func festival(seed uint64, orders uint, cubbies int) putwall.Scenario {
 
 func compare(out io.Writer, scenario putwall.Scenario) error {
 	cubbies := scenario.Equipment.Cubbies
-	greedy := putwall.Policy{BatchSize: 3 * cubbies, MaxOpenOrders: 6 * cubbies}
+	greedy := putwall.Policy{BatchSize: 3 * cubbies, MaxOpenOrders: greedyOrdersPerCubby * cubbies}
 	plans := []struct {
 		name       string
 		policy     putwall.Policy

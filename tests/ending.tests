@@ -1,0 +1,117 @@
+// Checks what a run's end counts, and what in its report can be later.
+
+import random
+import /putwall { Report, simulate }
+import /src/picking { Bin }
+import /src/samples {
+  order_of, random_warehouse, rushed_warehouse, small_warehouse, supervised_warehouse,
+}
+import /src/scenario { Equipment, Order, Scenario }
+
+// The first three orders jam the wall, and the last is placed long after that.
+fn late_order_day(bins: Int) -> Scenario {
+  late = Order { ..order_of([0], 5000), is_rush: each(false, true) }
+  var scenario = small_warehouse(List.filled(3, order_of([0, 1])) + [late])
+  scenario.equipment.bins = bins
+  scenario
+}
+
+test "a release after a gridlock doesn't move the end, and the gridlock names its bin" {
+  report = simulate(late_order_day(bins: 2))
+  jam = report.gridlock else panic("it should jam")
+  expect jam.wall_stopped_at == 41 and report.ended_at == 90
+  expect report.orders[3].released_at == 5000 and jam.unpicked_bins == [2]
+}
+
+test "a late order does move the end if a picker fetches its bin" {
+  report = simulate(late_order_day(bins: 3))
+  jam = report.gridlock else panic("it should jam")
+  expect jam.wall_stopped_at == 41 and report.ended_at == 5025
+  expect report.orders[3].released_at == 5000 and jam.queued_bins == [1, 2]
+}
+
+// These are the only kinds of time that can be after the end.
+type Late = release_in_gridlock | wasted_arrival | empty_return
+
+// Returns every time in a report, with its excuse for being after the end if it has one.
+fn times_in(report: Report) -> List<(Int?, Late?)> {
+  is_jammed = report.gridlock is not none
+  var times: List<(Int?, Late?)> = [(report.gridlock?.wall_stopped_at, none)]
+  for order in report.orders {
+    times.push((order.released_at, if is_jammed { :release_in_gridlock } else { none }))
+    times.extend([(order.stay?.since, none), (order.complete_at, none), (order.packed_at, none)])
+  }
+
+  for bin in report.bins {
+    excuse: Late? = if not is_jammed and came_back_empty(bin, report) {
+      :empty_return
+    } else {
+      none
+    }
+
+    times.extend([(bin.sent_at, none), (bin.returned_at, excuse), (bin.emptied_at, excuse)])
+  }
+
+  for shortage in report.shortages { times.push((shortage.official_at, none)) }
+  for visit in report.visits {
+    is_wasted = visit.brought_in.is_empty() and visit.loaned is none
+    times.push((visit.called_at, none))
+    times.push((visit.arrived_at, if is_wasted { :wasted_arrival } else { none }))
+  }
+
+  times
+}
+
+// A report doesn't say what a bin held. But an empty one never queues, and all that it lists is
+// short.
+fn came_back_empty(bin: Bin, report: Report) -> Bool {
+  bin.emptied_at == bin.returned_at
+    and bin.pick_list.all(lot => report.shortages.any(shortage => shortage.lot == lot))
+}
+
+fn excuses_after_the_end(scenario: Scenario) -> List<Late?> {
+  report = simulate(scenario)
+  times_in(report)
+    .filter(((time, _)) => time is some(at) and at > report.ended_at)
+    .map(((_, excuse)) => excuse)
+}
+
+// Walks, the supervisor's delay and times of placing are often stretched, to outlast the other
+// work.
+fn lingering_warehouse(seed: Int) -> Scenario {
+  var rng = random.new(seed ^ 5000)
+  var scenario = match rng.below(3) {
+    0 => random_warehouse(seed)
+    1 => supervised_warehouse(seed)
+    else => rushed_warehouse(seed)
+  }
+
+  if rng.chance(0.5) { scenario.pickers[0].per_meter *= 100 }
+  if rng.chance(0.5) and edit scenario.supervisor is some(supervisor) {
+    // The visit is wasted if a shortage frees a cubby, and the few orders then need no more help.
+    supervisor.delay = 100_000
+    scenario.shortage_delay = 1000 + rng.below(1000)
+    scenario.shelves[rng.below(scenario.shelves.size)].stock = 0
+    scenario.equipment = Equipment { ..scenario.equipment, cubbies: 2 + rng.below(2), reach: 1 }
+    scenario.orders.truncate(4 + rng.below(4))
+  }
+
+  for edit order in scenario.orders {
+    if rng.chance(0.05) { order.placed_at *= 100 }
+  }
+
+  scenario
+}
+
+test "only a release in a gridlock, a wasted visit or an empty bin is ever after the end" (
+  seed: Int,
+) {
+  for offset in 0..10 {
+    expect not excuses_after_the_end(lingering_warehouse(seed ^ offset)).has(none)
+  }
+}
+
+test "the lingering warehouses have each kind of time after the end" {
+  excuses = List.filled_by(3000, seed => excuses_after_the_end(lingering_warehouse(seed)))
+  for kind in Late.all { expect excuses.count(found => found.has(kind)) >= 30 }
+}

@@ -19,6 +19,7 @@
 13. A rush order is never released later than an ordinary order that was placed at the same time or after it.
 14. A scenario with no rush order gives the same report as it did before there were rush orders.
 15. However many calls are made at once, each returns the report or the error that it would return alone.
+16. A run ends when its last order finishes or, in a gridlock, when the last walk, put or packing ended or the last shortage became official. Only three kinds of time in a report can be later: an order's release in a gridlock, the return and emptying of a bin that comes back with nothing when there's no gridlock, and the arrival of a visit that does nothing.
 
 ## Other rules
 - A release policy is a batch size, a longest wait for a full batch, a least time between batches, and an optional limit on open orders.
@@ -36,7 +37,8 @@
 - Orders are packed in the order that they became complete, and only items that are present take time to pack.
 - An order that's entirely short finishes without a cubby or a packer.
 - At one instant, packers finish first, then pickers arrive, shortages become official and sorters finish. New work starts after that.
-- A jammed wall isn't a gridlock while pickers are still walking. The report gives both times: when the wall stopped, and when everything had.
+- A jammed wall isn't a gridlock while pickers are still walking. The report gives both times: when the wall stopped, and when the run ended.
+- The policy goes on releasing orders after a gridlock's end, as far as its limit on open orders allows, and rush orders go on too. The gridlock names their bins as unpicked.
 - A run's memory has no cap unless the caller sets one.
 
 ### Rush orders

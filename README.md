@@ -107,6 +107,11 @@ order 1 was released at 10s and packed at 1m18s
 
 There's one exception, since a wall never jams if `MaxOpenOrders` is set and is at most `Cubbies`. If rush orders would jam such a wall, the day is run again, and each of them waits until fewer orders are open than there are cubbies. You get the report of that second run. So a rush order whose `ReleasedAt` is after its `PlacedAt` tells you that sending them all out at once would have ended in gridlock.
 
+`EndedAt` is when the last order finished. In a gridlock, it's when the workers stopped: when the last walk, put or packing ended, or the last shortage became official. **It isn't always the latest time in the report,** so a chart that stops there can miss these, though nothing else:
+- In a gridlock, an order's `ReleasedAt`. Orders go on being released with no container to pick them into, and their bins are among the `UnpickedBins`. With no `MaxOpenOrders`, that can be much of the day.
+- With no gridlock, the `ReturnedAt` and `EmptiedAt` of a bin that comes back with nothing in it.
+- The `ArrivedAt` of a visit that does nothing.
+
 A scenario that makes no sense, such as one with no packers, gives an `*InvalidError` that names the field. A million orders of about three items take 3 to 5 seconds and under 1 GB, in bins of 30 or all in one. The report lists every bin, so a line of a billion items in small bins can use up the machine's memory. `SimulateWithin` caps a run's memory.
 
 Any number of goroutines may call at once, as in a sweep of policies and seeds, and each gets what it would have got alone. One call runs for each core, and the rest wait their turn.
@@ -126,7 +131,7 @@ Picking, packing and shortages:
 - A shortage is only official once `ShortageDelay` has passed since the picker found the shelf empty, and its order isn't complete or packed before then.
 
 Gridlock:
-- The report has every order, and has a gridlock exactly when some order is neither packed nor entirely short. If there's none, `EndedAt` is just when the last order finished.
+- The report has every order, and has a gridlock exactly when some order is neither packed nor entirely short. If there's none, `EndedAt` is just when the last order finished, even if an empty bin or a wasted visit comes later.
 - A gridlock is only declared when nothing can move, with the equipment and the policy that you gave:
   - No worker has a task, no shortage is still to become official, and no order can be packed.
   - No bin can be sent out, the queue can't move up, and no item within reach can get a cubby.
@@ -158,6 +163,7 @@ It's also proved that a scenario is refused as invalid exactly when it breaks a 
 - That a valid scenario gets a report, unless one of its times wouldn't fit the clock. On a day that's run twice, both runs have to fit.
 - That an order is only picked, and only gets its cubby, once it's released.
 - How long walks, puts and packing take, just when an ordinary batch is released, the times of bins, and a gridlock's `WallStoppedAt` and `EndedAt`.
+- That no time is later than `EndedAt`, apart from a release in a gridlock, an empty bin's return when there's none, and a wasted visit's arrival.
 - Which orders share a batch, how a route is sorted, and that a bin is filled before the next is begun.
 - When a rush order is released if `MaxOpenOrders` is set and is at most `Cubbies`. It only waits on a day that would have jammed, and then just until there's a cubby for it.
 - That rush orders go first at an instant, and in list order, and that a day without any runs as it did before there were rush orders.

@@ -40,7 +40,13 @@ pub data Report {
   orders: List<OrderReport>,  // In the scenario's order.
   bins: List<Bin>,
   shortages: List<Shortage>,
-  ended_at: Nanos,      // When the last order finished, or the gridlock was complete.
+
+  // When the last order finished or, in a gridlock, when the last walk, put or packing ended or the
+  // last shortage became official. Only these can be later: a release in a gridlock, the return and
+  // emptying of a bin that has nothing in it when there's no gridlock, and a wasted visit's
+  // arrival.
+  ended_at: Nanos,
+
   gridlock: Gridlock?,  // This is none if every order finished.
   visits: List<Visit>,  // The supervisor's, in order.
 }

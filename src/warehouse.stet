@@ -30,7 +30,7 @@ pub type Warehouse {
   now: Nanos = 0,
 
   // When a task last ended or a shortage became official. A release doesn't count, since orders may
-  // go on being released long after everything has stopped.
+  // go on being released long after the workers have stopped.
   pub readonly last_progress_at: Nanos = 0,
 }
   claim every method {

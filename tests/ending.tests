@@ -111,6 +111,17 @@ test "only a release in a gridlock, a wasted visit or an empty bin is ever after
   }
 }
 
+test "the bins of an order that's released after the end are all named as unpicked" (seed: Int) {
+  report = simulate(lingering_warehouse(seed))
+  jam = report.gridlock else return
+  for number, bin in report.bins {
+    for lot in bin.pick_list {
+      released_at = report.orders[lot.order].released_at else panic("it has a bin")
+      expect released_at <= report.ended_at or jam.unpicked_bins.has(number)
+    }
+  }
+}
+
 test "the lingering warehouses have each kind of time after the end" {
   excuses = List.filled_by(3000, seed => excuses_after_the_end(lingering_warehouse(seed)))
   for kind in Late.all { expect excuses.count(found => found.has(kind)) >= 30 }

@@ -77,9 +77,16 @@ type Report struct {
 	Orders    []OrderReport // In the scenario's order.
 	Bins      []Bin         // A bin is known by its index here.
 	Shortages []Shortage
-	EndedAt   time.Duration // When the last order finished, or the gridlock was complete.
-	Gridlock  *Gridlock     // This is nil if every order finished.
-	Visits    []Visit       // The supervisor's, in order.
+
+	// EndedAt is when the last order finished. In a gridlock, it's when the workers stopped: when the
+	// last walk, put or packing ended, or the last shortage became official. Only these can be later:
+	//   - In a gridlock, an order's ReleasedAt. Its bins are then among the UnpickedBins.
+	//   - With no gridlock, the ReturnedAt and EmptiedAt of a bin that comes back with nothing in it.
+	//   - The ArrivedAt of a visit that does nothing.
+	EndedAt time.Duration
+
+	Gridlock *Gridlock // This is nil if every order finished.
+	Visits   []Visit   // The supervisor's, in order.
 }
 
 // Optional is a value that's only there if Valid is true, such as the time of a step that an order
@@ -103,9 +110,9 @@ const (
 // OrderReport is what happened to one order.
 type OrderReport struct {
 	Status     Status
-	Present    int // How many items reached its cubby.
-	Short      int // How many are officially short.
-	ReleasedAt Optional[time.Duration]
+	Present    int                     // How many items reached its cubby.
+	Short      int                     // How many are officially short.
+	ReleasedAt Optional[time.Duration] // In a gridlock, this may be later than the report's EndedAt.
 	Stay       Optional[Stay]
 	CompleteAt Optional[time.Duration] // When every item was present or officially short.
 	PackedAt   Optional[time.Duration]
@@ -120,7 +127,8 @@ type Stay struct {
 // Lot is some items from one shelf, for one order.
 type Lot struct{ Order, Shelf, Quantity int }
 
-// Bin is one load for a picker. A container that's used again counts as a new Bin.
+// Bin is one load for a picker. A container that's used again counts as a new Bin. With no gridlock,
+// one that has nothing in it may come back later than the report's EndedAt.
 type Bin struct {
 	PickList   []Lot
 	Picker     Optional[int]
@@ -136,7 +144,7 @@ type Shortage struct {
 }
 
 // Visit is a swap, a loan, or neither if the wall had no remedy by the time that the supervisor
-// arrived. One that did nothing may be later than the report's EndedAt.
+// arrived. One that did nothing may arrive later than the report's EndedAt.
 type Visit struct {
 	CalledAt, ArrivedAt time.Duration
 	BroughtIn           []int         // These bins came within reach, in this order.
@@ -151,7 +159,7 @@ type Gridlock struct {
 	StuckOrders   []StuckOrder  // There's one for each cubby.
 	BlockingBins  []BlockingBin
 	QueuedBins    []int // These wait behind the blocking bins, in this order.
-	UnpickedBins  []int // These wait for an empty container, in this order.
+	UnpickedBins  []int // These wait for an empty container, in this order. Some may be released after EndedAt.
 }
 
 // StuckOrder has a cubby. The items that it's missing are in AwaitedBins.

@@ -49,6 +49,10 @@ pub data Report {
 
   gridlock: Gridlock?,  // This is none if every order finished.
   visits: List<Visit>,  // The supervisor's, in order.
+
+  // Says that the day was run again with rush orders waiting for cubbies, since sending them out at
+  // once would have ended in gridlock. Those from long before that jam may have been delayed too.
+  rush_held_back: Bool,
 }
 
 // Runs a scenario until nothing more can happen. It can't reach a clock, random numbers or anything
@@ -270,6 +274,7 @@ export fn simulate(scenario: Scenario) -> Report fails Problem uses nothing {
     ended_at,
     gridlock: jam,
     visits: warehouse.supervision.visits,
+    rush_held_back: false,
   }
 }
 

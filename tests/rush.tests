@@ -2,6 +2,7 @@ import /putwall { Report, simulate }
 import /src/lots { Lot }
 import /src/samples { order_of, rush_of, small_warehouse }
 import /src/scenario { Line, Order, Policy, Scenario, Supervisor }
+import /src/supervision { Visit }
 
 const a = 0
 const b = 1
@@ -128,4 +129,42 @@ test "a rush order doesn't wait for a cubby on a day that wouldn't jam" {
 
   report = simulate(scenario)
   expect report.gridlock is none and released_at(report) == [0, 5]
+}
+
+// The first rush order does no harm. The second comes back between order 2's two bins.
+fn day_with_a_late_jam() -> Scenario {
+  orders = [order_of([a]), rush_of([a], 1), order_of([a, c], 1000), rush_of([a], 1001)]
+  Scenario { ..overtaking_day(limit: 1), orders }
+}
+
+test "the report says that rush orders were held back, even from long before the jam" {
+  report = simulate(day_with_a_late_jam())
+  expect released_at(report) == [0, 48, 1000, 1088] and packed_at(report) == [48, 96, 1088, 1136]
+  expect report.gridlock is none and report.rush_held_back
+}
+
+test "rush orders aren't held back on a day that doesn't jam" {
+  var scenario = day_with_a_late_jam()
+  scenario.orders.truncate(2)
+  report = simulate(scenario)
+  expect released_at(report) == [0, 1] and packed_at(report) == [48, 71]
+  expect not report.rush_held_back
+}
+
+test "rush orders aren't held back from a wall that's allowed to jam" {
+  var scenario = day_with_a_late_jam()
+  scenario.policy.max_open_orders = 2
+  report = simulate(scenario)
+  expect released_at(report) == [0, 1, 1000, 1001]
+  expect report.gridlock is not none and report.ended_at == 1065 and not report.rush_held_back
+}
+
+test "rush orders aren't held back if the supervisor clears their jam" {
+  var scenario = day_with_a_late_jam()
+  scenario.supervisor = Supervisor { delay: 60, spares: 0 }
+  report = simulate(scenario)
+  expect released_at(report) == [0, 1, 1000, 1001] and packed_at(report) == [48, 71, 1148, 1171]
+  expect report.visits
+    == [Visit { called_at: 1065, arrived_at: 1125, brought_in: [3], sent_back: [4] }]
+  expect not report.rush_held_back
 }

@@ -125,12 +125,21 @@ export fn simulate(scenario: Scenario) -> Report fails Problem uses nothing {
     }
   }
 
-  // A rush order is released as it's placed, unless the wall has a cubby for every open order.
+  // A report says that rush orders were held back exactly when its day was run again.
   claim if succeeds {
-    (scenario.policy.max_open_orders is some(limit) and limit <= scenario.equipment.cubbies)
-      or every number, order in scenario.orders {
-        not order.is_rush or result.orders[number].released_at == order.placed_at
-      }
+    Warehouse.run.calls.size == if result.rush_held_back { 2 } else { 1 }
+  }
+
+  // That only happens on a wall that has a cubby for every open order.
+  claim if succeeds and result.rush_held_back {
+    scenario.policy.max_open_orders is some(limit) and limit <= scenario.equipment.cubbies
+  }
+
+  // If it doesn't say so, every rush order was released as it was placed.
+  claim if succeeds {
+    result.rush_held_back or every number, order in scenario.orders {
+      not order.is_rush or result.orders[number].released_at == order.placed_at
+    }
   }
 
   // On any wall, it's never released later than an ordinary order that's no older.

@@ -382,6 +382,7 @@ fn expect_agreement(scenario: Scenario) {
   model.rush_waits_for_a_cubby = jams_a_safe_wall(scenario)
   while model.now < max(report.ended_at, last_release) + overtime { model.tick() }
 
+  expect report.rush_held_back == model.rush_waits_for_a_cubby
   expect report.orders == model.orders
   expect report.bins == model.bins
   expect report.shortages == model.shortages

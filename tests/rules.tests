@@ -162,7 +162,12 @@ test "a rush order is never released after an ordinary one that's no older" (see
 test "a rush order never waits if there's a supervisor" (seed: Int) {
   var scenario = rushed_warehouse(seed)
   scenario.supervisor = supervised_warehouse(seed).supervisor
-  expect not has_late_rush_order(scenario)
+  expect not has_late_rush_order(scenario) and not simulate(scenario).rush_held_back
+}
+
+test "a rush order is only ever late in a report that says they were held back" (seed: Int) {
+  scenario = rushed_warehouse(seed)
+  expect simulate(scenario).rush_held_back or not has_late_rush_order(scenario)
 }
 
 fn has_late_rush_order(scenario: Scenario) -> Bool {

@@ -283,7 +283,7 @@ export fn simulate(scenario: Scenario) -> Report fails Problem uses nothing {
     ended_at,
     gridlock: jam,
     visits: warehouse.supervision.visits,
-    rush_held_back: false,
+    rush_held_back: warehouse.backlog.rush_limit() is not none,
   }
 }
 

@@ -43,7 +43,8 @@ pub type Backlog {
     }
   }
 
-pub spec fn Backlog.rush_limit(self) -> Int? { @rush.policy.max_open_orders }
+// This is none unless rush orders have to wait for cubbies.
+pub fn Backlog.rush_limit(self) -> Int? { @rush.policy.max_open_orders }
 
 // Time hasn't gone back, and no rush order is overdue.
 pub spec fn Backlog.is_on_time(self, now: Nanos) -> Bool {

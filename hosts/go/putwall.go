@@ -163,11 +163,12 @@ func lend[From, To any](pins *runtime.Pinner, items []From, convert func(From) T
 
 func reportFromC(c *C.putwall_Report) *Report {
 	report := &Report{
-		Orders:    listFromC(&c.orders.data, c.orders.size, orderFromC),
-		Bins:      listFromC(&c.bins.data, c.bins.size, binFromC),
-		Shortages: listFromC(&c.shortages.data, c.shortages.size, shortageFromC),
-		EndedAt:   time.Duration(c.ended_at),
-		Visits:    listFromC(&c.visits.data, c.visits.size, visitFromC),
+		Orders:       listFromC(&c.orders.data, c.orders.size, orderFromC),
+		Bins:         listFromC(&c.bins.data, c.bins.size, binFromC),
+		Shortages:    listFromC(&c.shortages.data, c.shortages.size, shortageFromC),
+		EndedAt:      time.Duration(c.ended_at),
+		Visits:       listFromC(&c.visits.data, c.visits.size, visitFromC),
+		RushHeldBack: bool(c.rush_held_back),
 	}
 	if c.gridlock.is_some {
 		report.Gridlock = gridlockFromC(&c.gridlock.value)

@@ -61,7 +61,30 @@ func TestBigDayThatRushOrdersWouldJam(t *testing.T) {
 	scenario.Equipment.Cubbies, scenario.Equipment.BinCapacity = 1, 1
 	scenario.Policy = Policy{BatchSize: 1, MaxOpenOrders: 1}
 
-	orders := runBigDay(t, scenario).Orders
+	report := runBigDay(t, scenario)
+	orders := report.Orders
+	expect(t, report.RushHeldBack, true)
 	expect(t, orders[1].ReleasedAt, at(88*time.Second))
 	expect(t, orders[2].ReleasedAt, orders[len(orders)-1].PackedAt)
+}
+
+// Rush order 3 would come back between order 2's two bins. Rush order 1 does no harm, yet waits too.
+func TestReportSaysWhetherRushOrdersWereHeldBack(t *testing.T) {
+	scenario := halfRushedDay(4)
+	scenario.Shelves = append(scenario.Shelves, Shelf{X: 30, Stock: 1})
+	scenario.Orders[2] = Order{PlacedAt: 1000 * time.Second, Lines: []Line{{0, 1}, {1, 1}}}
+	scenario.Orders[3].PlacedAt = 1001 * time.Second
+	scenario.Pickers = append(scenario.Pickers, scenario.Pickers[0])
+	scenario.Equipment.Cubbies, scenario.Equipment.BinCapacity = 1, 1
+	scenario.Policy = Policy{BatchSize: 1, MaxOpenOrders: 1}
+
+	report := run(t, scenario)
+	expect(t, report.RushHeldBack, true)
+	expect(t, report.Gridlock, nil)
+	expect(t, report.Orders[1].ReleasedAt, at(48*time.Second))
+
+	scenario.Orders = scenario.Orders[:2]
+	report = run(t, scenario)
+	expect(t, report.RushHeldBack, false)
+	expect(t, report.Orders[1].ReleasedAt, at(time.Second))
 }

@@ -32,7 +32,8 @@ type Order struct {
 	//
 	// There's one exception, since a wall never jams if MaxOpenOrders is set and is at most Cubbies.
 	// On a day when rush orders would jam such a wall, each of them waits until fewer orders are open
-	// than there are cubbies. Its ReleasedAt may then be later than its PlacedAt.
+	// than there are cubbies. Its ReleasedAt may then be later than its PlacedAt, and the report's
+	// RushHeldBack is true.
 	Rush bool
 }
 
@@ -85,8 +86,14 @@ type Report struct {
 	//   - The ArrivedAt of a visit that does nothing.
 	EndedAt time.Duration
 
-	Gridlock *Gridlock // This is nil if every order finished.
+	Gridlock *Gridlock // This is nil if every order finished, which may be only thanks to RushHeldBack.
 	Visits   []Visit   // The supervisor's, in order.
+
+	// RushHeldBack says that sending rush orders out at once would have ended in gridlock, so the day
+	// was run again with each of them waiting for a cubby, and this is the report of that second run.
+	// Rush orders from long before that jam may have been delayed too. If it's false, every rush order
+	// was released as it was placed.
+	RushHeldBack bool
 }
 
 // Optional is a value that's only there if Valid is true, such as the time of a step that an order

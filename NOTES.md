@@ -1,7 +1,7 @@
 # Notes
 
 ## Open questions
-1. May rush orders jam a wall whose limit on open orders is at most its cubbies? They're meant to ignore that limit, but rule 8 says that such a wall never jams, and the ticket didn't lift it. Take one cubby, a limit of 1, a reach of 1 and two pickers. If a rush order's bin comes back between another order's two bins, it blocks the wall for good. For now rule 8 wins, on just the days that would jam: see "Rush orders" below. That takes hindsight, which a real warehouse doesn't have, and the report only shows it by a rush order's late release. The alternatives are to report those gridlocks and limit rule 8 to days with no rush order, or to have rush orders wait for a cubby on every day with such a limit.
+None.
 
 ## Rules that must always hold
 1. A cubby holds items for only one order.
@@ -20,6 +20,7 @@
 14. A scenario with no rush order gives the same report as it did before there were rush orders.
 15. However many calls are made at once, each returns the report or the error that it would return alone.
 16. A run ends when its last order finishes or, in a gridlock, when the last walk, put or packing ended or the last shortage became official. Only three kinds of time in a report can be later: an order's release in a gridlock, the return and emptying of a bin that comes back with nothing when there's no gridlock, and the arrival of a visit that does nothing.
+17. A report says that rush orders were held back exactly when its day was run again. If it doesn't say so, every rush order was released as it was placed.
 
 ## Other rules
 - A release policy is a batch size, a longest wait for a full batch, a least time between batches, and an optional limit on open orders.
@@ -43,7 +44,7 @@
 
 ### Rush orders
 - A rush order is released as it's placed, as a batch of its own. It doesn't wait for a full batch, the least time between batches, or room under the limit on open orders.
-- The one exception keeps rule 8. If that limit is at most the number of cubbies, and the day would end in gridlock, the whole day is run again. This time a rush order waits until fewer orders are open than there are cubbies, and the report is of that run. A clock overflow in either run is an error.
+- The one exception keeps rule 8. If that limit is at most the number of cubbies, and the day would end in gridlock, the whole day is run again. This time a rush order waits until fewer orders are open than there are cubbies, and the report is of that run, and says so. Rush orders from long before the jam may wait too. A clock overflow in either run is an error.
 - Rush orders go oldest first, and in list order if they were placed together. At one instant, they go before any ordinary batch.
 - A rush order doesn't help to fill a batch, start the longest wait, or restart the least time between batches.
 - It counts as open from its release until it finishes, so it may hold an ordinary batch back, and there may be more open orders than the limit.

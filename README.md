@@ -105,7 +105,7 @@ order 0 was released at 1m40s and packed at 2m28s
 order 1 was released at 10s and packed at 1m18s
 ```
 
-There's one exception, since a wall never jams if `MaxOpenOrders` is set and is at most `Cubbies`. If rush orders would jam such a wall, the day is run again, and each of them waits until fewer orders are open than there are cubbies. You get the report of that second run. So a rush order whose `ReleasedAt` is after its `PlacedAt` tells you that sending them all out at once would have ended in gridlock.
+There's one exception, since a wall never jams if `MaxOpenOrders` is set and is at most `Cubbies`. If rush orders would jam such a wall, the day is run again, and each of them waits until fewer orders are open than there are cubbies. You get the report of that second run, with `RushHeldBack` set. **So look at `RushHeldBack` as well as `Gridlock` before you call a policy safe.** It means that sending rush orders out at once would have ended in gridlock, and that rush orders from long before that jam may have been delayed too. If it's false, every rush order was released as it was placed.
 
 `EndedAt` is when the last order finished. In a gridlock, it's when the workers stopped: when the last walk, put or packing ended, or the last shortage became official. **It isn't always the latest time in the report,** so a chart that stops there can miss these, though nothing else:
 - In a gridlock, an order's `ReleasedAt`. Orders go on being released with no container to pick them into, and their bins are among the `UnpickedBins`. With no `MaxOpenOrders`, that can be much of the day.
@@ -145,7 +145,8 @@ Gridlock:
 Rush orders:
 - A rush order never shares a bin with another order.
 - It's never released later than an ordinary order that was placed at the same time or after it.
-- It's released just when it's placed, unless `MaxOpenOrders` is set and is at most `Cubbies`.
+- It's released just when it's placed, unless the report says `RushHeldBack`.
+- A report says that exactly when its day was run twice, which only happens if `MaxOpenOrders` is set and is at most `Cubbies`.
 
 The supervisor:
 - With a supervisor, a gridlock is only declared when they aren't on the way, no bin that a stuck order waits for is queued, and every spare is in use.
@@ -165,7 +166,7 @@ It's also proved that a scenario is refused as invalid exactly when it breaks a 
 - How long walks, puts and packing take, just when an ordinary batch is released, the times of bins, and a gridlock's `WallStoppedAt` and `EndedAt`.
 - That no time is later than `EndedAt`, apart from a release in a gridlock, an empty bin's return when there's none, and a wasted visit's arrival.
 - Which orders share a batch, how a route is sorted, and that a bin is filled before the next is begun.
-- When a rush order is released if `MaxOpenOrders` is set and is at most `Cubbies`. It only waits on a day that would have jammed, and then just until there's a cubby for it.
+- That a day is only run twice if it would have jammed, and that a rush order then waits just until there's a cubby for it.
 - That rush orders go first at an instant, and in list order, and that a day without any runs as it did before there were rush orders.
 - The status of an unfinished order that the gridlock doesn't name.
 - Just when the supervisor is called, which remedy and which bins a visit picks, and that the report lists those bins.

@@ -146,7 +146,7 @@ Rush orders:
 - A rush order never shares a bin with another order.
 - It's never released later than an ordinary order that was placed at the same time or after it.
 - It's released just when it's placed, unless the report says `RushHeldBack`.
-- A report says that exactly when its day was run twice, which only happens if `MaxOpenOrders` is set and is at most `Cubbies`.
+- A report says `RushHeldBack` exactly when its day was run twice, which only happens if `MaxOpenOrders` is set and is at most `Cubbies`.
 
 The supervisor:
 - With a supervisor, a gridlock is only declared when they aren't on the way, no bin that a stuck order waits for is queued, and every spare is in use.

@@ -1,5 +1,6 @@
-// A slow, plain warehouse that's written from NOTES.md, and calls none of the library's code. Its
-// clock ticks one unit at a time, and it asks every worker what they can do at each tick.
+// A slow, plain warehouse that's written from README.md and NOTES.md, and calls none of the
+// library's code. Its clock ticks one unit at a time, and it asks every worker what they can do at
+// each tick.
 
 import /putwall { OrderReport, simulate }
 import /src/lots { Load, Lot, Shortage }

@@ -157,7 +157,7 @@ test "a rush order is never released after an ordinary one that's no older" (see
   }
 }
 
-// With no more orders in a batch than there are cubbies, a supervisor can clear any stall. Rule 11
+// With no more orders in a batch than there are cubbies, a supervisor can clear any stall. Rule 10
 // depends on that, since a day that's run again has no visits.
 test "a rush order never waits if there's a supervisor" (seed: Int) {
   var scenario = rushed_warehouse(seed)

@@ -27,6 +27,16 @@ pub fn small_warehouse(orders: [Order]) -> Scenario {
   }
 }
 
+// The small warehouse with four bins and 50 items on a shelf, where any order takes 20 to pack.
+pub fn plain_warehouse(orders: [Order], policy: Policy = Policy { batch_size: 3 }) -> Scenario {
+  var scenario = small_warehouse(orders)
+  for edit shelf in scenario.shelves { shelf.stock = 50 }
+  scenario.packers[0].per_item = 0
+  scenario.equipment.bins = 4
+  scenario.policy = policy
+  scenario
+}
+
 // A cramped warehouse with small numbers, so that ties, instant tasks, shortages and jams are
 // common.
 pub fn random_warehouse(seed: Int) -> Scenario {

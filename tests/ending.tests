@@ -7,59 +7,43 @@ import /src/samples {
   order_of, random_warehouse, rushed_warehouse, small_warehouse, supervised_warehouse,
 }
 import /src/scenario { Equipment, Order, Scenario }
+import ./reports { Event, does_something, events_in }
 
 // The first three orders jam the wall, and the last is placed long after that.
-fn late_order_day(bins: Int) -> Scenario {
-  late = Order { ..order_of([0], 5000), is_rush: each(false, true) }
+fn late_order_day(bins: Int, placed_at: Int) -> Scenario {
+  late = Order { ..order_of([0], placed_at), is_rush: each(false, true) }
   var scenario = small_warehouse(List.filled(3, order_of([0, 1])) + [late])
   scenario.equipment.bins = bins
   scenario
 }
 
 test "a release after a gridlock doesn't move the end, and the gridlock names its bin" {
-  report = simulate(late_order_day(bins: 2))
+  late = each(1000, 5000)
+  report = simulate(late_order_day(bins: 2, placed_at: late))
   jam = report.gridlock else panic("it should jam")
   expect jam.wall_stopped_at == 41 and report.ended_at == 90
-  expect report.orders[3].released_at == 5000 and jam.unpicked_bins == [2]
+  expect report.orders[3].released_at == late and jam.unpicked_bins == [2]
 }
 
 test "a late order does move the end if a picker fetches its bin" {
-  report = simulate(late_order_day(bins: 3))
+  late = each(1000, 5000)
+  report = simulate(late_order_day(bins: 3, placed_at: late))
   jam = report.gridlock else panic("it should jam")
-  expect jam.wall_stopped_at == 41 and report.ended_at == 5025
-  expect report.orders[3].released_at == 5000 and jam.queued_bins == [1, 2]
+  expect jam.wall_stopped_at == 41 and report.ended_at == late + 25
+  expect report.orders[3].released_at == late and jam.queued_bins == [1, 2]
 }
 
 // These are the only kinds of time that can be after the end.
 type Late = release_in_gridlock | wasted_arrival | empty_return
 
-// Returns every time in a report, with its excuse for being after the end if it has one.
-fn times_in(report: Report) -> List<(Int?, Late?)> {
+fn excuse_for(event: Event, report: Report) -> Late? {
   is_jammed = report.gridlock is not none
-  var times: List<(Int?, Late?)> = [(report.gridlock?.wall_stopped_at, none)]
-  for order in report.orders {
-    times.push((order.released_at, if is_jammed { :release_in_gridlock } else { none }))
-    times.extend([(order.stay?.since, none), (order.complete_at, none), (order.packed_at, none)])
+  match event {
+    :release if is_jammed => :release_in_gridlock
+    :return_of(bin) if not is_jammed and came_back_empty(bin, report) => :empty_return
+    :arrival_of(visit) if not does_something(visit) => :wasted_arrival
+    else => none
   }
-
-  for bin in report.bins {
-    excuse: Late? = if not is_jammed and came_back_empty(bin, report) {
-      :empty_return
-    } else {
-      none
-    }
-
-    times.extend([(bin.sent_at, none), (bin.returned_at, excuse), (bin.emptied_at, excuse)])
-  }
-
-  for shortage in report.shortages { times.push((shortage.official_at, none)) }
-  for visit in report.visits {
-    is_wasted = visit.brought_in.is_empty() and visit.loaned is none
-    times.push((visit.called_at, none))
-    times.push((visit.arrived_at, if is_wasted { :wasted_arrival } else { none }))
-  }
-
-  times
 }
 
 // A report doesn't say what a bin held. But an empty one never queues, and all that it lists is
@@ -71,9 +55,9 @@ fn came_back_empty(bin: Bin, report: Report) -> Bool {
 
 fn excuses_after_the_end(scenario: Scenario) -> List<Late?> {
   report = simulate(scenario)
-  times_in(report)
-    .filter(((time, _)) => time is some(at) and at > report.ended_at)
-    .map(((_, excuse)) => excuse)
+  events_in(report)
+    .filter(((time, _)) => time > report.ended_at)
+    .map(((_, event)) => excuse_for(event, report))
 }
 
 // Walks, the supervisor's delay and times of placing are often stretched, to outlast the other

@@ -69,16 +69,6 @@ test "an idle warehouse isn't a gridlock while an order is still to come" {
   expect finishes(small_warehouse([order_of([0]), order_of([0], 1_000_000)]))
 }
 
-test "a late order only postpones the gridlock if a picker can work on it" {
-  has_spare_bin = each(true, false)
-  var scenario = jam()
-  scenario.equipment.bins = if has_spare_bin { 3 } else { 2 }
-  scenario.orders.push(order_of([0], 1000))
-  report = simulate(scenario)
-  expect report.gridlock?.wall_stopped_at == 41
-  expect report.ended_at == if has_spare_bin { 1025 } else { 90 }
-}
-
 test "orders that the policy holds back are reported as unreleased" {
   var scenario = jam()
   scenario.policy.max_open_orders = 3

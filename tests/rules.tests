@@ -3,8 +3,8 @@
 import /putwall { Report, simulate }
 import /src/samples { order_of, random_warehouse, rushed_warehouse, supervised_warehouse }
 import /src/scenario { Line, Order, Point, Policy, Scenario }
-import /src/supervision { Visit }
 import /src/warehouse { Warehouse }
+import ./reports { does_something, events_in }
 
 // The rules hold with or without a supervisor, and with or without rush orders.
 fn any_warehouse(seed: Int) -> Scenario {
@@ -131,10 +131,6 @@ test "a run in which no visit does anything is the same as one with no superviso
       expect Report { ..report, visits: [] } == simulate(Scenario { ..scenario, supervisor: none })
     }
   }
-}
-
-fn does_something(visit: Visit) -> Bool {
-  not visit.brought_in.is_empty() or visit.loaned is not none
 }
 
 test "a rush order never shares a bin with another order" (seed: Int) {
@@ -267,17 +263,7 @@ fn postponed(take scenario: Scenario, delay: Int) -> Scenario {
   scenario
 }
 
-fn times_in(report: Report) -> List<Int> {
-  var times: List<Int?> = [report.ended_at, report.gridlock?.wall_stopped_at]
-  for order in report.orders {
-    times.extend([order.released_at, order.stay?.since, order.complete_at, order.packed_at])
-  }
-
-  for bin in report.bins { times.extend([bin.sent_at, bin.returned_at, bin.emptied_at]) }
-  for shortage in report.shortages { times.push(shortage.official_at) }
-  for visit in report.visits { times.extend([visit.called_at, visit.arrived_at]) }
-  times.filter_map(time => time)
-}
+fn times_in(report: Report) -> List<Int> { events_in(report).map(((time, _)) => time) }
 
 test "the random warehouses often jam, and often finish" {
   reports = List.filled_by(200, seed => simulate(random_warehouse(seed)))

@@ -1,32 +1,22 @@
 import /putwall { Report, simulate }
 import /src/lots { Lot }
-import /src/samples { order_of, rush_of, small_warehouse }
+import /src/samples { order_of, plain_warehouse, rush_of }
 import /src/scenario { Line, Order, Policy, Scenario, Supervisor }
 import /src/supervision { Visit }
+import ./reports { packed_at, released_at }
 
 const a = 0
 const b = 1
 const c = 2
-
-fn day(orders: [Order], policy: Policy = Policy { batch_size: 1 }) -> Scenario {
-  var scenario = small_warehouse(orders)
-  for edit shelf in scenario.shelves { shelf.stock = 50 }
-  scenario.packers[0].per_item = 0
-  scenario.equipment.bins = 4
-  scenario.policy = policy
-  scenario
-}
-
-fn released_at(report: Report) -> List<Int?> { report.orders.map(order => order.released_at) }
-
-fn packed_at(report: Report) -> List<Int?> { report.orders.map(order => order.packed_at) }
+const one_by_one = Policy { batch_size: 1 }
 
 fn orders_by_bin(report: Report) -> List<List<Int>> {
   report.bins.map(bin => bin.pick_list.map(lot => lot.order))
 }
 
 test "a rush order neither waits for a batch nor fills one" {
-  var scenario = day([order_of([a]), rush_of([b], 10)], Policy { batch_size: 2, max_wait: 100 })
+  orders = [order_of([a]), rush_of([b], 10)]
+  var scenario = plain_warehouse(orders, Policy { batch_size: 2, max_wait: 100 })
   report = simulate(scenario)
   expect released_at(report) == [100, 10] and packed_at(report) == [148, 78]
 
@@ -36,25 +26,26 @@ test "a rush order neither waits for a batch nor fills one" {
 }
 
 test "a rush order doesn't start the longest wait" {
-  report = simulate(day([rush_of([a]), order_of([b], 10)], Policy { batch_size: 2, max_wait: 100 }))
+  orders = [rush_of([a]), order_of([b], 10)]
+  report = simulate(plain_warehouse(orders, Policy { batch_size: 2, max_wait: 100 }))
   expect released_at(report) == [0, 110]
 }
 
 test "a rush order neither waits for the time between batches nor restarts it" {
   orders = [order_of([a]), order_of([a]), rush_of([b], 40)]
-  report = simulate(day(orders, Policy { batch_size: 1, interval: 100 }))
+  report = simulate(plain_warehouse(orders, Policy { batch_size: 1, interval: 100 }))
   expect released_at(report) == [0, 100, 40] and packed_at(report) == [48, 148, 108]
 }
 
 test "at one instant, rush orders go first, and in list order" {
-  report = simulate(day([order_of([a]), rush_of([b]), rush_of([a])]))
+  report = simulate(plain_warehouse([order_of([a]), rush_of([b]), rush_of([a])], one_by_one))
   expect released_at(report) == [0, 0, 0] and packed_at(report) == [118, 68, 93]
   expect orders_by_bin(report) == [[1], [2], [0]]
 }
 
 test "a rush order passes the limit on open orders, and then counts as open" {
   orders = List.filled(4, order_of([a])) + [rush_of([b], 5)]
-  var scenario = day(orders, Policy { batch_size: 2, max_open_orders: 2 })
+  var scenario = plain_warehouse(orders, Policy { batch_size: 2, max_open_orders: 2 })
   scenario.equipment.cubbies = 1
   report = simulate(scenario)
   expect released_at(report) == [0, 0, 99, 99, 5] and packed_at(report) == [53, 76, 152, 175, 99]
@@ -63,7 +54,7 @@ test "a rush order passes the limit on open orders, and then counts as open" {
 test "a rush order's bins are cut as usual, and take their turn" {
   var rush = rush_of([c, a, b], 5)
   rush.lines[1] = Line { shelf: a, quantity: 2 }
-  report = simulate(day([order_of([a]), order_of([b]), rush]))
+  report = simulate(plain_warehouse([order_of([a]), order_of([b]), rush], one_by_one))
   expect released_at(report) == [0, 0, 5] and packed_at(report) == [48, 93, 213]
   expect report.bins[2].pick_list
     == [Lot { order: 2, shelf: a, quantity: 2 }, Lot { order: 2, shelf: b, quantity: 1 }]
@@ -74,7 +65,7 @@ test "a rush order's bins are cut as usual, and take their turn" {
 // With one cubby, the rush order's bin comes back between order 0's two bins, and blocks the wall.
 fn overtaking_day(limit: Int) -> Scenario {
   policy = Policy { batch_size: 1, max_open_orders: limit }
-  var scenario = day([order_of([a, c]), rush_of([a], 5)], policy)
+  var scenario = plain_warehouse([order_of([a, c]), rush_of([a], 5)], policy)
   scenario.pickers.push(scenario.pickers[0])
   scenario.equipment.cubbies = 1
   scenario.equipment.bin_capacity = 1

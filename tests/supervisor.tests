@@ -1,17 +1,14 @@
 import /putwall { Report, simulate }
 import /src/gridlock { BlockingBin, Gridlock, StuckOrder }
-import /src/samples { order_of, small_warehouse }
+import /src/samples { order_of, plain_warehouse }
 import /src/scenario { Equipment, Scenario, Supervisor }
 import /src/supervision { Visit }
+import ./reports { packed_at }
 
 // Three orders each want an item from these shelves, and share two cubbies.
 fn jam(shelves: [Int], delay: Int = 60, spares: Int = 0) -> Scenario {
-  var scenario = small_warehouse(List.filled(3, order_of(shelves)))
-  for edit shelf in scenario.shelves { shelf.stock = 50 }
-  scenario.packers[0].per_item = 0
-  scenario.equipment.bins = 4
-  scenario.supervisor = Supervisor { delay, spares }
-  scenario
+  orders = List.filled(3, order_of(shelves))
+  Scenario { ..plain_warehouse(orders), supervisor: Supervisor { delay, spares } }
 }
 
 // The shortage of order 0's second item sets the wall going while the supervisor is on the way.
@@ -35,8 +32,6 @@ fn with_one_bin(take scenario: Scenario) -> Scenario {
   scenario.equipment.bins = 1
   scenario
 }
-
-fn packed_at(report: Report) -> List<Int> { report.orders.filter_map(order => order.packed_at) }
 
 test "a swap clears a jam" {
   report = simulate(jam([0, 1]))

@@ -3,45 +3,16 @@ package putwall
 import (
 	"errors"
 	"math"
-	"reflect"
-	"runtime"
-	"sync"
 	"testing"
 	"time"
 )
 
 // Three orders share two cubbies. Bin 0 has the first item of each, and bin 1 has the second.
 func jam() Scenario {
-	order := func() Order { return Order{Lines: []Line{{0, 1}, {1, 1}}} }
-	return Scenario{
-		Shelves:   []Shelf{{X: 10, Stock: 9}, {X: 20, Stock: 9}},
-		Orders:    []Order{order(), order(), order()},
-		Pickers:   []Picker{{PerMeter: 1, PerItem: 5}},
-		Sorters:   []Sorter{{PerItem: 3}},
-		Packers:   []Packer{{PerOrder: 20, PerItem: 2}},
-		Equipment: Equipment{Cubbies: 2, Bins: 10, BinCapacity: 3, Reach: 1},
-		Policy:    Policy{BatchSize: 3},
-	}
-}
-
-func some[T any](value T) Optional[T] { return Optional[T]{Value: value, Valid: true} }
-
-func at(moment time.Duration) Optional[time.Duration] { return some(moment) }
-
-func run(t *testing.T, scenario Scenario) *Report {
-	t.Helper()
-	report, err := Simulate(scenario)
-	if err != nil {
-		t.Fatal(err)
-	}
-	return report
-}
-
-func expect[T any](t *testing.T, got, want T) {
-	t.Helper()
-	if !reflect.DeepEqual(got, want) {
-		t.Errorf("\n got %+v\nwant %+v", got, want)
-	}
+	scenario := smallWarehouse(time.Nanosecond, 9, ordersOf(3, shelfA, shelfB))
+	scenario.Packers[0].PerItem = 2
+	scenario.Equipment.Bins = 10
+	return scenario
 }
 
 func TestWholeReportOfAnOrderThatIsPartlyShort(t *testing.T) {
@@ -207,27 +178,4 @@ func TestRunningOutOfMemoryEndsOnlyThatCall(t *testing.T) {
 
 	_, err = SimulateWithin(jam(), 8<<20)
 	expect(t, err, nil)
-}
-
-func TestGoroutinesShareAScenario(t *testing.T) {
-	scenario := jam()
-	want := run(t, scenario)
-
-	var group sync.WaitGroup
-	for range 8 {
-		group.Add(1)
-		go func() {
-			defer group.Done()
-			for i := range 200 {
-				got, err := Simulate(scenario)
-				expect(t, err, nil)
-				expect(t, got, want)
-				if i%20 == 0 {
-					runtime.GC()
-				}
-			}
-		}()
-	}
-	group.Wait()
-	expect(t, scenario, jam())
 }

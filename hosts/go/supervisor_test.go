@@ -7,20 +7,9 @@ import (
 	"time"
 )
 
-// supervisedDay has orders that each want one item from each of two shelves, in batches of three.
 func supervisedDay(orders int, supervisor Supervisor) Scenario {
-	scenario := Scenario{
-		Shelves:    []Shelf{{X: 10, Stock: orders}, {X: 20, Stock: orders}},
-		Pickers:    []Picker{{PerMeter: time.Second, PerItem: 5 * time.Second}},
-		Sorters:    []Sorter{{PerItem: 3 * time.Second}},
-		Packers:    []Packer{{PerOrder: 20 * time.Second}},
-		Equipment:  Equipment{Cubbies: 2, Bins: 4, BinCapacity: 3, Reach: 1},
-		Policy:     Policy{BatchSize: 3},
-		Supervisor: &supervisor,
-	}
-	for range orders {
-		scenario.Orders = append(scenario.Orders, Order{Lines: []Line{{0, 1}, {1, 1}}})
-	}
+	scenario := dayOfPairs(orders)
+	scenario.Supervisor = &supervisor
 	return scenario
 }
 
@@ -77,19 +66,8 @@ func TestBigSupervisedDay(t *testing.T) {
 		t.Run(c.name, func(t *testing.T) {
 			scenario := supervisedDay(orders, Supervisor{Delay: c.delay, Spares: orders})
 			scenario.Equipment, scenario.Policy.BatchSize = c.equipment, c.batchSize
-
-			start := time.Now()
-			report := run(t, scenario)
-			if took := time.Since(start); took > 5*time.Second {
-				t.Errorf("took %v", took)
-			}
-			if len(report.Visits) < orders/10 {
-				t.Errorf("there were only %d visits", len(report.Visits))
-			}
-			for number, order := range report.Orders {
-				if order.Status != Packed {
-					t.Fatalf("order %d is %s", number, order.Status)
-				}
+			if visits := len(runBigDay(t, scenario).Visits); visits < orders/10 {
+				t.Errorf("there were only %d visits", visits)
 			}
 		})
 	}

@@ -14,12 +14,10 @@ import (
 	"time"
 )
 
-// sweptDay has 600 orders that each want one item from each of two shelves.
+// sweptDay has 600 orders, and enough cubbies to pack them all.
 func sweptDay() Scenario {
-	scenario := supervisedDay(600, Supervisor{})
-	scenario.Shelves = append(scenario.Shelves, Shelf{X: 30, Stock: 600})
+	scenario := dayOfPairs(600)
 	scenario.Equipment.Cubbies = 3
-	scenario.Supervisor = nil
 	return scenario
 }
 
@@ -61,6 +59,24 @@ func sameReport(a, b Report) bool {
 	})
 	a.Orders, a.Bins, b.Orders, b.Bins = nil, nil, nil, nil
 	return sameLists && reflect.DeepEqual(a, b)
+}
+
+func TestGoroutinesShareAScenario(t *testing.T) {
+	scenario := jam()
+	alone := run(t, scenario)
+
+	sweep(t, 8, func(int) bool {
+		for i := range 200 {
+			if report, err := Simulate(scenario); err != nil || !reflect.DeepEqual(report, alone) {
+				return false
+			}
+			if i%20 == 0 {
+				runtime.GC()
+			}
+		}
+		return true
+	})
+	expect(t, scenario, jam())
 }
 
 func TestBigSweep(t *testing.T) {

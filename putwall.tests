@@ -1,4 +1,4 @@
-import ./src/samples { order_of, small_warehouse }
+import ./src/samples { order_of, plain_warehouse, small_warehouse }
 import ./src/scenario { Packer, Point, Policy, Shelf }
 
 test "one order is picked, sorted and packed" {
@@ -29,6 +29,28 @@ test "a third order waits for one of two cubbies to be packed" {
   report = simulate(small_warehouse([order_of([0]), order_of([0]), order_of([0])]))
   expect report.orders.map(order => order.packed_at) == [60, 82, 104]
   expect report.orders[2].stay == Stay { cubby: 0, since: 60 }
+}
+
+test "an order gets the cubby that was freed last" {
+  orders = [order_of([0]), order_of([0]), order_of([0], 1000)]
+  var scenario = plain_warehouse(orders, Policy { batch_size: 2 })
+  scenario.equipment.cubbies = 3
+  report = simulate(scenario)
+  expect report.orders.map(order => order.stay?.cubby) == [0, 1, 1]
+  expect report.orders.map(order => order.packed_at) == [53, 73, 1048]
+}
+
+test "ties on a route go by y, and then by shelf" {
+  var scenario = plain_warehouse([order_of([2]), order_of([1]), order_of([0])])
+  scenario.equipment.cubbies = 3
+  for shelf, y in [5, -5, 5] {
+    scenario.shelves[shelf].location = Point { x: 10, y: i32(y) }
+  }
+
+  report = simulate(scenario)
+  expect report.bins.map(bin => bin.pick_list.map(lot => lot.shelf)) == [[1, 0, 2]]
+  expect report.bins[0].returned_at == 55
+  expect report.orders.map(order => order.packed_at) == [118, 78, 98]
 }
 
 test "each packer works at their own speed" {

@@ -4,9 +4,10 @@ import random
 import /putwall { Report, simulate }
 import /src/picking { Bin }
 import /src/samples {
-  order_of, random_warehouse, rushed_warehouse, small_warehouse, supervised_warehouse,
+  order_of, plain_warehouse, random_warehouse, rushed_warehouse, small_warehouse,
+  supervised_warehouse,
 }
-import /src/scenario { Equipment, Order, Scenario }
+import /src/scenario { Equipment, Order, Policy, Scenario }
 import ./reports { Event, does_something, events_in }
 
 // The first three orders jam the wall, and the last is placed long after that.
@@ -31,6 +32,19 @@ test "a late order does move the end if a picker fetches its bin" {
   jam = report.gridlock else panic("it should jam")
   expect jam.wall_stopped_at == 41 and report.ended_at == late + 25
   expect report.orders[3].released_at == late and jam.queued_bins == [1, 2]
+}
+
+test "a gridlocked run can end with a shortage" {
+  orders = List.filled(3, order_of([0, 1])) + [order_of([2])]
+  var scenario = plain_warehouse(orders, Policy { batch_size: 4 })
+  scenario.shelves[2].stock = 0
+  scenario.shortage_delay = 1000
+  report = simulate(scenario)
+  jam = report.gridlock else panic("it should jam")
+  expect jam.wall_stopped_at == 41 and jam.queued_bins == [1]
+  expect report.bins[2].returned_at == 150 and report.bins[2].emptied_at == 150
+  expect report.orders[3].status == :all_short and report.orders[3].complete_at == 1120
+  expect report.ended_at == 1120
 }
 
 // These are the only kinds of time that can be after the end.

@@ -110,6 +110,17 @@ test "a rush order that waits for a cubby doesn't wait for a lower limit" {
   expect report.gridlock is none and released_at(report) == [0, 0, 88]
 }
 
+test "a rush order that's held back makes room for the next order once it's entirely short" {
+  var scenario = overtaking_day(limit: 1)
+  scenario.orders.extend([rush_of([b], 6), order_of([a], 7)])
+  scenario.shelves[b].stock = 0
+  scenario.shortage_delay = 100
+  report = simulate(scenario)
+  expect released_at(report) == [0, 88, 136, 256] and packed_at(report) == [88, 136, none, 304]
+  expect report.orders[2].status == :all_short and report.orders[2].complete_at == 256
+  expect report.gridlock is none and report.rush_held_back
+}
+
 test "a rush order doesn't wait for a cubby on a day that wouldn't jam" {
   var scenario = overtaking_day(limit: 1)
   match each(0..3) {

@@ -1,6 +1,6 @@
 import /putwall { Report, simulate }
 import /src/gridlock { BlockingBin, Gridlock, StuckOrder }
-import /src/samples { order_of, plain_warehouse }
+import /src/samples { order_of, plain_warehouse, rush_of }
 import /src/scenario { Equipment, Scenario, Supervisor }
 import /src/supervision { Visit }
 import ./reports { packed_at }
@@ -60,6 +60,15 @@ test "a loan fetches a bin that has no container, and a swap then brings it in" 
   expect report.visits == [lent(41, 101, 1), swapped(156, 216, [1], [0])]
   expect packed_at(report) == [239, 259, 279]
   expect simulate(with_one_bin(jam([0, 1], spares: Int.max_value()))) == report
+}
+
+test "a rush order gets no spare" {
+  var scenario = with_one_bin(jam([0, 1], spares: 1))
+  scenario.orders.push(rush_of([2], 50))
+  report = simulate(scenario)
+  expect report.orders[3].released_at == 50 and report.bins[2].sent_at == 245
+  expect report.visits == [lent(41, 101, 1), swapped(156, 216, [1], [0])]
+  expect packed_at(report) == [239, 259, 279, 333]
 }
 
 test "it's a gridlock once the spares run out" {

@@ -2,6 +2,7 @@ package putwall
 
 import (
 	"errors"
+	"fmt"
 	"math"
 	"testing"
 	"time"
@@ -161,6 +162,22 @@ func TestBadScenarioNamesTheField(t *testing.T) {
 	scenario.Orders[2].Lines[1].Shelf = 7
 	_, err = Simulate(scenario)
 	expect[error](t, err, &InvalidError{"orders[2].lines[1].shelf", "is 7, which isn't a shelf"})
+}
+
+func TestWhichOfSeveralMistakesIsNamed(t *testing.T) {
+	scenario := smallWarehouse(time.Second, 50, ordersOf(1, shelfA))
+	expectError := func(want string) {
+		t.Helper()
+		_, err := Simulate(scenario)
+		expect(t, fmt.Sprint(err), want)
+	}
+
+	scenario.Policy.MaxOpenOrders = -1
+	expectError("putwall: policy.max_open_orders is -1, but must be at least 3")
+	scenario.Equipment.Reach = 0
+	expectError("putwall: equipment.reach is 0, but must be at least 1")
+	scenario.Orders[0].Lines[0].Quantity = 0
+	expectError("putwall: orders[0].lines[0].quantity is 0, but must be at least 1")
 }
 
 func TestClockOverflow(t *testing.T) {

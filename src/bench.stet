@@ -6,41 +6,27 @@
 
 import ./lots { Load, Lot, Selection }
 import ./picking { Bin, are_listed_in }
+import ./rows { Rows, Side, Ticket, Turn, is_earlier }
 import ./scenario { Nanos }
 import ./tray { Tray }
 import ./wall { Wall }
 
-// A bin gets the next ticket each time that it's set down, and the lowest ticket goes first.
-pub type Ticket = Int
-
-pub type Side = near | queued  // A near bin is within reach.
-
 // The ticket is none while a sorter holds the bin.
 pub data Place { tray: Tray, side: Side, ticket: Ticket? = none }
 
-type Turn { ticket: Ticket, bin: Int }
 type Slot { bin: Int, at: Int }
-
-// The order of the bins on one side. It may also have the turns of bins that have since been moved
-// or picked up.
-type Row {
-  line: Deque<Turn> = Deque(),    // The bins that have been set down.
-  workable: Heap<Turn> = Heap(),  // Those with a lot whose order has a cubby.
-}
 
 pub type Bench {
   pub readonly places: Map<Int, Place> = Map(),  // By bin.
   pub readonly within_reach: Int = 0,            // How many of those are near.
-  next_ticket: Ticket = 0,
-  waiting_on: Map<Int, List<Slot>> = Map(),  // The lots of each order that has no cubby.
-  near: Row = Row {},
-  queued: Row = Row {},
+  waiting_on: Map<Int, List<Slot>> = Map(),      // The lots of each order that has no cubby.
+  rows: Rows = Rows {},
 }
   claim @within_reach == @places.entry_list().count(entry => entry.value.side is :near)
   // No bin is left out of the index, and an empty one never waits.
   claim every bin, place in @places {
     if place.ticket is some(ticket) {
-      row = if place.side is :near { @near } else { @queued }
+      row = @rows.on(place.side)
       not place.tray.lots().is_empty()
         and row.line.has(Turn { ticket, bin })
         and (place.tray.reserved.is_empty() or row.workable.items().has(Turn { ticket, bin }))
@@ -102,6 +88,7 @@ pub fn Bench.new() -> Bench { Bench {} }
 
 // Sets down a new bin, behind the others on that side.
 pub fn Bench.admit(edit self, load: Load, side: Side, wall: Wall) {
+  require not load.lots.is_empty()
   proved require @is_up_to_date(wall), not @places.has(load.bin)
   claim @is_up_to_date(wall), @held() == (old self).held()
   claim @places.size == old @places.size + 1
@@ -146,9 +133,9 @@ pub fn Bench.admit(edit self, load: Load, side: Side, wall: Wall) {
     }
   }
 
-  @places[load.bin] = Place { tray, side: :near }
-  @within_reach += 1
-  @move(load.bin, side)
+  ticket = @rows.add(load.bin, side, is_workable: not tray.reserved.is_empty())
+  @places[load.bin] = Place { tray, side, ticket }
+  @within_reach += Int(side is :near)
 }
 
 // Puts a bin that a sorter was holding behind the others.
@@ -173,16 +160,10 @@ pub fn Bench.move(edit self, bin: Int, side: Side) {
   claim @holds_same_as(old self), @held() == (old self).held() - Int(was.ticket is none)
   claim @within_reach == old @within_reach + Int(side is :near) - Int(was.side is :near)
 
-  turn = Turn { ticket: @next_ticket, bin }
-  @next_ticket += 1
   edit place = @places[bin]
   @within_reach += Int(side is :near) - Int(place.side is :near)
   place.side = side
-  place.ticket = turn.ticket
-
-  edit row = if side is :near { @near } else { @queued }
-  row.line.push_back(turn)
-  if not place.tray.reserved.is_empty() { row.workable.push(turn, is_earlier) }
+  place.ticket = @rows.add(bin, side, is_workable: not place.tray.reserved.is_empty())
 }
 
 // Takes away a bin that a sorter has emptied, which frees its place.
@@ -222,10 +203,10 @@ pub fn Bench.first(edit self, side: Side) -> Int? {
 
   claim if result is none and side is :queued { @within_reach == @places.size }
 
-  edit row = if side is :near { @near } else { @queued }
+  edit row = @rows.on(side)
   loop {
     turn = try row.line.first()
-    if turn.is_current(@places, side) { return turn.bin }
+    if is_current(turn, @places, side) { return turn.bin }
     row.line.pop_front()
   }
 }
@@ -247,18 +228,18 @@ pub fn Bench.first_awaited(edit self, side: Side) -> Int? {
     }
   }
 
-  edit row = if side is :near { @near } else { @queued }
+  edit row = @rows.on(side)
   loop {
     turn = try row.workable.peek()
-    if turn.is_current(@places, side) { return turn.bin }
+    if is_current(turn, @places, side) { return turn.bin }
     row.workable.pop(is_earlier)
   }
 }
 
 pub spec fn Place.waits_on(self, side: Side) -> Bool { @side == side and @ticket is not none }
 
-fn Turn.is_current(self, places: Map<Int, Place>, side: Side) -> Bool {
-  places.get(@bin) is some(place) and place.side == side and place.ticket == @ticket
+fn is_current(turn: Turn, places: Map<Int, Place>, side: Side) -> Bool {
+  places.get(turn.bin) is some(place) and place.side == side and place.ticket == turn.ticket
 }
 
 // Takes the next lot from a bin that a sorter is holding, and reserves its cubby.
@@ -309,8 +290,7 @@ fn Bench.mark_reserved(edit self, slot: Slot) {
 
   edit place = @places[slot.bin]
   if place.ticket is some(ticket) and place.tray.reserved.is_empty() {
-    edit row = if place.side is :near { @near } else { @queued }
-    row.workable.push(Turn { ticket, bin: slot.bin }, is_earlier)
+    @rows.on(place.side).workable.push(Turn { ticket, bin: slot.bin }, is_earlier)
   }
 
   place.tray.mark_reserved(slot.at)
@@ -359,5 +339,3 @@ fn Bench.lined_up(self, side: Side) -> List<MapEntry<Int, Place>> {
     .filter(entry => entry.value.side == side)
     .sorted_by(entry => entry.value.ticket else 0)
 }
-
-fn is_earlier(a: Turn, b: Turn) -> Bool { a.ticket < b.ticket }

@@ -2,7 +2,7 @@
 // the wall needs a bin that's out of reach, those bins wait behind the ones within reach, and those
 // need a cubby.
 
-import ./bench { Bench }
+import ./lineup { Lineup }
 import ./lots { Load, Lot, Selection, has_order }
 import ./picking { unsent_numbers }
 import ./scenario { Nanos }
@@ -40,7 +40,7 @@ pub spec fn Gridlock.describes(self, warehouse: Warehouse) -> Bool {
 }
 
 // Says that each bin within reach is named once, and no other is.
-pub spec fn are_on(named: [BlockingBin], bench: Bench) -> Bool {
+pub spec fn are_on(named: [BlockingBin], bench: Lineup) -> Bool {
   named.size == bench.within_reach
     and (every bin: Int {
       named.count(blocking => blocking.bin == bin) == Int(bench.places.get(bin)?.side == :near)
@@ -140,7 +140,7 @@ fn bins_by_order(loads: [Load]) -> Map<Int, List<Int>> {
   bins_of
 }
 
-fn blocking_bins(bench: Bench) -> List<BlockingBin> {
+fn blocking_bins(bench: Lineup) -> List<BlockingBin> {
   claim are_on(result, bench)
 
   loads = bench.in_order(:near)

@@ -1,6 +1,6 @@
 // Queues the bins at the wall, and has sorters move their items into cubbies.
 
-import ./bench { Bench }
+import ./lineup { Lineup }
 import ./clock
 import ./crew { Crew }
 import ./lots { Load, Lot, Selection }
@@ -19,7 +19,7 @@ pub type Sorting {
   sorters: List<Sorter>,
   pub readonly reach: Int,
   crew: Crew<Put>,
-  pub readonly bench: Bench = Bench(),
+  pub readonly bench: Lineup = Lineup(),
 
   // These are out of reach, behind any queued bins that the bench has.
   pub readonly queue: Deque<Load> = Deque(),

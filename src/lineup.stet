@@ -16,7 +16,7 @@ pub data Place { tray: Tray, side: Side, ticket: Ticket? = none }
 
 type Slot { bin: Int, at: Int }
 
-pub type Bench {
+pub type Lineup {
   pub readonly places: Map<Int, Place> = Map(),  // By bin.
   pub readonly within_reach: Int = 0,            // How many of those are near.
   waiting_on: Map<Int, List<Slot>> = Map(),      // The lots of each order that has no cubby.
@@ -50,33 +50,33 @@ spec fn is_listed(waiting_on: Map<Int, List<Slot>>, order: Int, slot: Slot) -> B
 }
 
 // Says that the bench knows which orders have a cubby.
-pub spec fn Bench.is_up_to_date(self, wall: Wall) -> Bool {
+pub spec fn Lineup.is_up_to_date(self, wall: Wall) -> Bool {
   every order, _ in @waiting_on { wall.orders.get(order)?.stay is none }
 }
 
 // Every bin has something in it, and nothing within reach has anywhere to go.
-pub spec fn Bench.is_stuck(self, wall: Wall) -> Bool {
+pub spec fn Lineup.is_stuck(self, wall: Wall) -> Bool {
   every _, place in @places {
     not place.tray.lots().is_empty()
       and (place.side is :queued or every lot in place.tray.lots() { wall.shuts_out(lot.order) })
   }
 }
 
-pub spec fn Bench.items(self, which: Selection) -> Int {
+pub spec fn Lineup.items(self, which: Selection) -> Int {
   @places.entry_list().sum(entry => which.in_lots(entry.value.tray.lots()))
 }
 
-pub spec fn Bench.is_listed_in(self, bins: [Bin]) -> Bool {
+pub spec fn Lineup.is_listed_in(self, bins: [Bin]) -> Bool {
   every bin, place in @places { are_listed_in(bin, place.tray.lots(), bins) }
 }
 
 // How many bins the sorters are holding.
-pub spec fn Bench.held(self) -> Int {
+pub spec fn Lineup.held(self) -> Int {
   @places.entry_list().count(entry => entry.value.ticket is none)
 }
 
 // Says that the same bins are here, with the same lots in them.
-pub spec fn Bench.holds_same_as(self, earlier: Bench) -> Bool {
+pub spec fn Lineup.holds_same_as(self, earlier: Lineup) -> Bool {
   @places.size == earlier.places.size
     and (every bin: Int {
       @places.get(bin)?.tray.slots == earlier.places.get(bin)?.tray.slots
@@ -84,10 +84,10 @@ pub spec fn Bench.holds_same_as(self, earlier: Bench) -> Bool {
     and every which: Selection { @items(which) == earlier.items(which) }
 }
 
-pub fn Bench.new() -> Bench { Bench {} }
+pub fn Lineup.new() -> Lineup { Lineup {} }
 
 // Sets down a new bin, behind the others on that side.
-pub fn Bench.admit(edit self, load: Load, side: Side, wall: Wall) {
+pub fn Lineup.admit(edit self, load: Load, side: Side, wall: Wall) {
   require not load.lots.is_empty()
   proved require @is_up_to_date(wall), not @places.has(load.bin)
   claim @is_up_to_date(wall), @held() == (old self).held()
@@ -139,7 +139,7 @@ pub fn Bench.admit(edit self, load: Load, side: Side, wall: Wall) {
 }
 
 // Puts a bin that a sorter was holding behind the others.
-pub fn Bench.set_down(edit self, bin: Int) {
+pub fn Lineup.set_down(edit self, bin: Int) {
   require @places[bin].ticket is none
   claim @holds_same_as(old self), @held() == (old self).held() - 1
   claim @within_reach == old @within_reach
@@ -148,7 +148,7 @@ pub fn Bench.set_down(edit self, bin: Int) {
 }
 
 // Puts a bin behind the others on that side.
-pub fn Bench.move(edit self, bin: Int, side: Side) {
+pub fn Lineup.move(edit self, bin: Int, side: Side) {
   require not @is_emptied(bin)
 
   spec was = old @places[bin]
@@ -167,7 +167,7 @@ pub fn Bench.move(edit self, bin: Int, side: Side) {
 }
 
 // Takes away a bin that a sorter has emptied, which frees its place.
-pub fn Bench.remove(edit self, bin: Int) {
+pub fn Lineup.remove(edit self, bin: Int) {
   require @places[bin].ticket is none and @is_emptied(bin)
   claim @held() == (old self).held() - 1
   claim every which: Selection { @items(which) == (old self).items(which) }
@@ -176,14 +176,14 @@ pub fn Bench.remove(edit self, bin: Int) {
   @within_reach -= 1
 }
 
-pub fn Bench.is_emptied(self, bin: Int) -> Bool { @places[bin].tray.is_empty() }
+pub fn Lineup.is_emptied(self, bin: Int) -> Bool { @places[bin].tray.is_empty() }
 
-pub fn Bench.can_sort(self, bin: Int, wall: Wall) -> Bool {
+pub fn Lineup.can_sort(self, bin: Int, wall: Wall) -> Bool {
   @places[bin].tray.can_sort(wall.has_free_cubby())
 }
 
 // Gives a sorter the first bin that has an item that the wall accepts.
-pub fn Bench.pick_up(edit self, wall: Wall) -> Int? {
+pub fn Lineup.pick_up(edit self, wall: Wall) -> Int? {
   claim @holds_same_as(old self), @held() == (old self).held() + Int(result is not none)
   claim if result is none and @held() == 0 and @is_up_to_date(wall) { @is_stuck(wall) }
 
@@ -193,7 +193,7 @@ pub fn Bench.pick_up(edit self, wall: Wall) -> Int? {
 }
 
 // Returns the bin that's at the front on this side.
-pub fn Bench.first(edit self, side: Side) -> Int? {
+pub fn Lineup.first(edit self, side: Side) -> Int? {
   claim identical(@places, old @places), @within_reach == old @within_reach
   claim if result is some(bin) {
     @places.get(bin) is some(place) and place.waits_on(side)
@@ -212,7 +212,7 @@ pub fn Bench.first(edit self, side: Side) -> Int? {
 }
 
 // Returns the first bin on this side that has an item for an order with a cubby.
-pub fn Bench.first_awaited(edit self, side: Side) -> Int? {
+pub fn Lineup.first_awaited(edit self, side: Side) -> Int? {
   claim identical(@places, old @places), @within_reach == old @within_reach
   claim if result is some(bin) {
     @places.get(bin) is some(place) and place.waits_on(side)
@@ -243,7 +243,7 @@ fn is_current(turn: Turn, places: Map<Int, Place>, side: Side) -> Bool {
 }
 
 // Takes the next lot from a bin that a sorter is holding, and reserves its cubby.
-pub fn Bench.take_next(edit self, bin: Int, edit wall: Wall, now: Nanos) -> Lot {
+pub fn Lineup.take_next(edit self, bin: Int, edit wall: Wall, now: Nanos) -> Lot {
   require @places[bin].ticket is none
   proved require @is_up_to_date(wall), wall.time <= now
   claim @is_up_to_date(wall), @held() == (old self).held(), @places.size == old @places.size
@@ -261,7 +261,7 @@ pub fn Bench.take_next(edit self, bin: Int, edit wall: Wall, now: Nanos) -> Lot 
 }
 
 // Marks the lots of an order that has a cubby, in every bin that has some.
-fn Bench.wake(edit self, order: Int) {
+fn Lineup.wake(edit self, order: Int) {
   claim @holds_same_as(old self), @held() == (old self).held()
   claim every other, _ in @waiting_on { other != order and (old @waiting_on).has(other) }
 
@@ -277,12 +277,12 @@ fn Bench.wake(edit self, order: Int) {
   @waiting_on.swap_remove(order)
 }
 
-spec fn Bench.is_marked(self, slot: Slot) -> Bool {
+spec fn Lineup.is_marked(self, slot: Slot) -> Bool {
   @places.get(slot.bin) is some(place)
     and (place.tray.slots.get(slot.at) is some(none) or place.tray.reserved.items().has(slot.at))
 }
 
-fn Bench.mark_reserved(edit self, slot: Slot) {
+fn Lineup.mark_reserved(edit self, slot: Slot) {
   claim @holds_same_as(old self), @held() == (old self).held()
   claim every other: Slot {
     if other == slot or (old self).is_marked(other) { @is_marked(other) }
@@ -297,14 +297,14 @@ fn Bench.mark_reserved(edit self, slot: Slot) {
 }
 
 // Returns the bins on one side, in the order that they were set down.
-pub fn Bench.in_order(self, side: Side) -> List<Load> {
+pub fn Lineup.in_order(self, side: Side) -> List<Load> {
   require @places.all((_, place) => place.ticket is not none)
   claim result == @loads(side)
 
   @lined_up(side).map(entry => Load { bin: entry.key, lots: entry.value.tray.contents() })
 }
 
-pub spec fn Bench.loads(self, side: Side) -> [Load] {
+pub spec fn Lineup.loads(self, side: Side) -> [Load] {
   opaque
 
   claim every load in result {
@@ -325,12 +325,12 @@ pub spec fn Bench.loads(self, side: Side) -> [Load] {
   @lined_up(side).map(entry => Load { bin: entry.key, lots: entry.value.tray.lots() })
 }
 
-pub spec fn Bench.items_on(self, side: Side, which: Selection) -> Int {
+pub spec fn Lineup.items_on(self, side: Side, which: Selection) -> Int {
   @places.entry_list()
     .sum(entry => if entry.value.side == side { which.in_lots(entry.value.tray.lots()) } else { 0 })
 }
 
-fn Bench.lined_up(self, side: Side) -> List<MapEntry<Int, Place>> {
+fn Lineup.lined_up(self, side: Side) -> List<MapEntry<Int, Place>> {
   claim never panics
   claim terminates
   claim is_permutation(result, @places.entry_list().filter(entry => entry.value.side == side))

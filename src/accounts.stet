@@ -2,11 +2,9 @@
 
 part of warehouse
 
-// How many items are on the bench, in the queue, or on a pick list that nobody has set out with.
+// How many items are in the bins at the wall, or on a pick list that nobody has set out with.
 pub spec fn Warehouse.left_in_bins(self, which: Selection) -> Int {
-  @sorting.bench.items(which)
-    + which.in_loads(@sorting.queue.items())
-    + unsent(which, @picking.bins)
+  @lineup.items(which) + unsent(which, @picking.bins)
 }
 
 proof fn plans_order(warehouse: Warehouse, order: Int, shelf: Int?) {
@@ -92,31 +90,31 @@ pub proof fn waits_for_bins_out_of_reach(warehouse: Warehouse, cubby: Int) {
     warehouse.is_open(order)
       and missing > 0
       and missing
-        == Selection { order }.in_loads(warehouse.sorting.queued_loads())
+        == Selection { order }.in_loads(warehouse.lineup.queued_loads())
           + unsent(Selection { order }, warehouse.picking.bins)
   }
 
   if warehouse.wall.cubbies[cubby].order is some(order) {
     accounts_for_order(warehouse, order)
-    prove every _, place in warehouse.sorting.bench.places {
+    prove every _, place in warehouse.lineup.places {
       place.side is :queued or Selection { order }.in_lots(place.tray.lots()) == 0
     }
 
-    prove warehouse.sorting.bench.items(Selection { order })
-      == warehouse.sorting.bench.items_on(:queued, Selection { order })
+    prove warehouse.lineup.items(Selection { order })
+      == Selection { order }.in_loads(warehouse.lineup.queued_loads())
   }
 }
 
 // An order that has an item within reach has been released, and has never had a cubby.
 pub proof fn waits_for_a_cubby(warehouse: Warehouse, bin: Int, order: Int) {
   require warehouse.has_stopped()
-  require warehouse.sorting.bench.places.get(bin) is some(place)
+  require warehouse.lineup.places.get(bin) is some(place)
     and place.side is :near
     and has_order(place.tray.lots(), order)
   claim warehouse.is_open(order) and warehouse.wall.orders[order].stay is none
 
-  prove Selection { order }.in_lots(warehouse.sorting.bench.places[bin].tray.lots()) > 0
-  prove warehouse.sorting.bench.items(Selection { order }) > 0
+  prove Selection { order }.in_lots(warehouse.lineup.places[bin].tray.lots()) > 0
+  prove warehouse.lineup.items(Selection { order }) > 0
 
   accounts_for_items(warehouse, Selection { order })
   counts_no_stranger(order, warehouse.backlog.released_orders, warehouse.scenario.orders)
@@ -127,10 +125,10 @@ pub proof fn waits_for_a_cubby(warehouse: Warehouse, bin: Int, order: Int) {
 
 // An order can only be left unfinished behind a bin that's stuck within reach.
 pub proof fn only_stops_behind_a_bin(warehouse: Warehouse) {
-  require warehouse.has_stopped(), warehouse.sorting.bench.within_reach == 0
+  require warehouse.has_stopped(), warehouse.lineup.within_reach == 0
   claim every progress in warehouse.wall.orders { progress.is_finished() }
 
-  prove warehouse.sorting.bench.places.is_empty() and warehouse.sorting.queue.is_empty()
+  prove warehouse.lineup.places.is_empty() and warehouse.lineup.unopened.is_empty()
   prove every bin in warehouse.picking.bins { bin.sent_at is not none }
   prove every order in 0..warehouse.wall.orders.size { not warehouse.is_open(order) } by {
     accounts_for_order(warehouse, order)
@@ -179,10 +177,10 @@ pub proof fn only_the_limit_holds_orders_back(warehouse: Warehouse) {
 
 // Each cubby has an open order of its own, and a bin within reach is waiting with one more.
 pub proof fn jams_with_more_orders_than_cubbies(warehouse: Warehouse) {
-  require warehouse.has_stopped(), warehouse.sorting.bench.within_reach > 0
+  require warehouse.has_stopped(), warehouse.lineup.within_reach > 0
   claim warehouse.open_orders() > warehouse.scenario.equipment.cubbies
 
-  blocking = warehouse.sorting.bench.loads(:near)[0]
+  blocking = warehouse.lineup.opened_loads(:near)[0]
   shut_out = blocking.lots[0].order
   waits_for_a_cubby(warehouse, blocking.bin, shut_out)
   prove warehouse.wall.shuts_out(shut_out)

@@ -26,27 +26,27 @@ pub data Gridlock {
 // Says that a gridlock names what's in each cubby, within reach, in the queue and still to be
 // picked.
 pub spec fn Gridlock.describes(self, warehouse: Warehouse) -> Bool {
-  Warehouse { wall, sorting, picking, .. } = warehouse
-  are_on(@blocking_bins, sorting.bench)
+  Warehouse { wall, lineup, picking, .. } = warehouse
+  are_on(@blocking_bins, lineup)
     and not @blocking_bins.is_empty()
-    and @queued_bins == sorting.queued_loads().map(load => load.bin)
+    and @queued_bins == lineup.queued_loads().map(load => load.bin)
     and @unpicked_bins == unsent_numbers(picking.bins)
     and @stuck_orders.size == wall.cubbies.size
     and every cubby, stuck in @stuck_orders {
       stuck.cubby == cubby
         and wall.cubbies[cubby].order == stuck.order
-        and stuck.waits_for(sorting.queued_loads() + picking.unpicked_loads())
+        and stuck.waits_for(lineup.queued_loads() + picking.unpicked_loads())
     }
 }
 
 // Says that each bin within reach is named once, and no other is.
-pub spec fn are_on(named: [BlockingBin], bench: Lineup) -> Bool {
-  named.size == bench.within_reach
+pub spec fn are_on(named: [BlockingBin], lineup: Lineup) -> Bool {
+  named.size == lineup.within_reach
     and (every bin: Int {
-      named.count(blocking => blocking.bin == bin) == Int(bench.places.get(bin)?.side == :near)
+      named.count(blocking => blocking.bin == bin) == Int(lineup.places.get(bin)?.side == :near)
     })
     and every blocking in named {
-      bench.places.get(blocking.bin) is some(place)
+      lineup.places.get(blocking.bin) is some(place)
         and place.side is :near
         and blocking.describes(place.tray.lots())
     }
@@ -82,8 +82,8 @@ pub fn explain(warehouse: Warehouse) -> Gridlock {
     every order in blocking.orders { warehouse.wall.shuts_out(order) }
   }
 
-  proof if warehouse.sorting.bench.within_reach == 0 { only_stops_behind_a_bin(warehouse) }
-  queued = warehouse.sorting.queued()
+  proof if warehouse.lineup.within_reach == 0 { only_stops_behind_a_bin(warehouse) }
+  queued = warehouse.lineup.queued()
   unpicked = warehouse.picking.unpicked()
   bins_of = bins_by_order(queued + unpicked)
 
@@ -110,7 +110,7 @@ pub fn explain(warehouse: Warehouse) -> Gridlock {
   Gridlock {
     wall_stopped_at: warehouse.wall.last_worked_at,
     stuck_orders,
-    blocking_bins: blocking_bins(warehouse.sorting.bench),
+    blocking_bins: blocking_bins(warehouse.lineup),
     queued_bins: queued.map(load => load.bin),
     unpicked_bins: unpicked.map(load => load.bin),
   }
@@ -140,10 +140,10 @@ fn bins_by_order(loads: [Load]) -> Map<Int, List<Int>> {
   bins_of
 }
 
-fn blocking_bins(bench: Lineup) -> List<BlockingBin> {
-  claim are_on(result, bench)
+fn blocking_bins(lineup: Lineup) -> List<BlockingBin> {
+  claim are_on(result, lineup)
 
-  loads = bench.in_order(:near)
+  loads = lineup.opened(:near)
   named = loads.map(blocking_bin)
   prove every bin: Int {
     named.count(blocking => blocking.bin == bin) == loads.count(load => load.bin == bin)

@@ -1,29 +1,42 @@
-// The bins that are within reach. There may be thousands, each with thousands of lots, so a lot
-// that has no cubby isn't looked at again until its order gets one, or it's first in its bin.
+// Every bin that's at the wall, from when a picker brings it until it's empty. They stand in single
+// file, and the sorters can only get at those in front:
 //
-// Queued bins that the supervisor has looked through are kept here too. So it's known which of them
-// are awaited, and a swap costs the same however large its bins or long the queue.
+//   wall | near, opened | queued, opened | queued, unopened | pickers
+//
+// Opening a bin indexes its lots by order, so that it's never searched again. That happens when it
+// comes within reach, or when the supervisor looks through the queue, and it then stays open, even
+// if it's sent back. Until then it's left as the picker brought it, since the queue may have
+// millions of bins, and opening them on arrival would cost time and memory.
+
+part queue
 
 import ./lots { Load, Lot, Selection }
-import ./picking { Bin, are_listed_in }
+import ./picking { Bin, are_listed_in, is_listed_in }
 import ./rows { Rows, Side, Ticket, Turn, is_earlier }
 import ./scenario { Nanos }
 import ./tray { Tray }
 import ./wall { Wall }
 
-// The ticket is none while a sorter holds the bin.
+// An opened bin. The ticket is none while a sorter holds it, though it still takes up its place.
 pub data Place { tray: Tray, side: Side, ticket: Ticket? = none }
 
 type Slot { bin: Int, at: Int }
 
 pub type Lineup {
-  pub readonly places: Map<Int, Place> = Map(),  // By bin.
-  pub readonly within_reach: Int = 0,            // How many of those are near.
-  waiting_on: Map<Int, List<Slot>> = Map(),      // The lots of each order that has no cubby.
+  pub readonly reach: Int,
+  pub readonly within_reach: Int = 0,  // How many bins are near.
+
+  pub readonly places: Map<Int, Place> = Map(),  // The opened bins, by number.
+  pub readonly unopened: Deque<Load> = Deque(),  // The others, in order.
+
   rows: Rows = Rows {},
+  waiting_on: Map<Int, List<Slot>> = Map(),  // The opened bins' lots, for orders with no cubby.
 }
   claim @within_reach == @places.entry_list().count(entry => entry.value.side is :near)
-  // No bin is left out of the index, and an empty one never waits.
+  claim @within_reach <= @reach
+  // An empty bin never waits, so it can't be what blocks the others.
+  claim every load in @unopened { not load.lots.is_empty() }
+  // Nor does an opened one, and none of those is left out of its row.
   claim every bin, place in @places {
     if place.ticket is some(ticket) {
       row = @rows.on(place.side)
@@ -34,7 +47,7 @@ pub type Lineup {
       place.side is :near
     }
   }
-  // Nor is any lot.
+  // No lot is left out of the index.
   claim every bin, place in @places { is_indexed(place.tray, bin, @waiting_on) }
 
 spec fn is_indexed(tray: Tray, bin: Int, waiting_on: Map<Int, List<Slot>>) -> Bool {
@@ -49,7 +62,7 @@ spec fn is_listed(waiting_on: Map<Int, List<Slot>>, order: Int, slot: Slot) -> B
   waiting_on.get(order) is some(slots) and slots.has(slot)
 }
 
-// Says that the bench knows which orders have a cubby.
+// Says that the lineup knows which orders have a cubby.
 pub spec fn Lineup.is_up_to_date(self, wall: Wall) -> Bool {
   every order, _ in @waiting_on { wall.orders.get(order)?.stay is none }
 }
@@ -62,12 +75,29 @@ pub spec fn Lineup.is_stuck(self, wall: Wall) -> Bool {
   }
 }
 
+pub spec fn Lineup.cannot_move_up(self) -> Bool {
+  @containers() == @within_reach or @within_reach >= @reach
+}
+
+pub spec fn Lineup.containers(self) -> Int { @places.size + @unopened.size }
+
+// How many of those containers have this bin's number.
+pub spec fn Lineup.copies_of(self, bin: Int) -> Int {
+  Int(@places.has(bin)) + @unopened.items().count(load => load.bin == bin)
+}
+
+pub spec fn Lineup.has_each_bin_once(self) -> Bool {
+  every bin: Int { @copies_of(bin) <= 1 }
+}
+
 pub spec fn Lineup.items(self, which: Selection) -> Int {
   @places.entry_list().sum(entry => which.in_lots(entry.value.tray.lots()))
+    + which.in_loads(@unopened.items())
 }
 
 pub spec fn Lineup.is_listed_in(self, bins: [Bin]) -> Bool {
-  every bin, place in @places { are_listed_in(bin, place.tray.lots(), bins) }
+  (every bin, place in @places { are_listed_in(bin, place.tray.lots(), bins) })
+    and every load in @unopened { is_listed_in(load, bins) }
 }
 
 // How many bins the sorters are holding.
@@ -75,8 +105,35 @@ pub spec fn Lineup.held(self) -> Int {
   @places.entry_list().count(entry => entry.value.ticket is none)
 }
 
-// Says that the same bins are here, with the same lots in them.
+// Says that no item has been put in a bin that doesn't list it.
+pub spec fn Lineup.stays_listed(self, earlier: Lineup) -> Bool {
+  every bins: List<Bin> { not earlier.is_listed_in(bins) or @is_listed_in(bins) }
+}
+
+// Says that the same bins are here, though items may have been taken out of them.
+pub spec fn Lineup.has_same_numbers_as(self, earlier: Lineup) -> Bool {
+  @containers() == earlier.containers()
+    and (every bin: Int { @copies_of(bin) == earlier.copies_of(bin) })
+    and @stays_listed(earlier)
+}
+
+// Says that the same bins are here, with as many items between them.
 pub spec fn Lineup.holds_same_as(self, earlier: Lineup) -> Bool {
+  @has_same_numbers_as(earlier) and every which: Selection { @items(which) == earlier.items(which) }
+}
+
+// Says that this bin is here, with just these lots in it.
+pub spec fn Lineup.has(self, load: Load) -> Bool {
+  @unopened.has(load) or (@places.get(load.bin) is some(place) and place.tray.lots() == load.lots)
+}
+
+// Says that no item has been taken out of its bin, or put in one.
+pub spec fn Lineup.has_same_bins_as(self, earlier: Lineup) -> Bool {
+  @holds_same_as(earlier) and every load: Load { not earlier.has(load) or @has(load) }
+}
+
+// Says that the same bins are open, with the same lots in the same slots.
+pub spec fn Lineup.has_same_trays_as(self, earlier: Lineup) -> Bool {
   @places.size == earlier.places.size
     and (every bin: Int {
       @places.get(bin)?.tray.slots == earlier.places.get(bin)?.tray.slots
@@ -84,35 +141,30 @@ pub spec fn Lineup.holds_same_as(self, earlier: Lineup) -> Bool {
     and every which: Selection { @items(which) == earlier.items(which) }
 }
 
-pub fn Lineup.new() -> Lineup { Lineup {} }
+pub fn Lineup.new(reach: Int) -> Lineup {
+  proved require reach >= 1
 
-// Sets down a new bin, behind the others on that side.
-pub fn Lineup.admit(edit self, load: Load, side: Side, wall: Wall) {
-  require not load.lots.is_empty()
-  proved require @is_up_to_date(wall), not @places.has(load.bin)
-  claim @is_up_to_date(wall), @held() == (old self).held()
+  Lineup { reach }
+}
+
+// Opens the first unopened bin, and sets it down behind the opened bins on that side.
+fn Lineup.open_next(edit self, side: Side, wall: Wall) {
+  proved require @is_up_to_date(wall), @has_each_bin_once(), not @unopened.is_empty()
+  proved require side is :queued or @within_reach < @reach
+  claim @is_up_to_date(wall), @has_same_bins_as(old self), @held() == (old self).held()
   claim @places.size == old @places.size + 1
   claim @within_reach == old @within_reach + Int(side is :near)
-  claim every bin: Int {
-    @places.has(bin) == ((old @places).has(bin) or bin == load.bin)
-  }
 
-  claim every which: Selection {
-    @items(which) == (old self).items(which) + which.in_lots(load.lots)
-  }
-
-  claim @places[load.bin].tray.lots() == load.lots, @places[load.bin].side == side
+  spec next = (old @unopened)[0]
+  claim @unopened.items() == (old @unopened).items()[1..]
+  claim @places[next.bin].tray.lots() == next.lots, @places[next.bin].side == side
   claim every bin, was in old @places {
     @places[bin].tray.slots == was.tray.slots and @places[bin].side == was.side
   }
 
   claim if side is :queued and (old self).is_stuck(wall) { @is_stuck(wall) }
-  claim every bins: List<Bin> {
-    if (old self).is_listed_in(bins) and are_listed_in(load.bin, load.lots, bins) {
-      @is_listed_in(bins)
-    }
-  }
 
+  load = @unopened.pop_front() else panic("there's a bin to open")
   var tray = Tray(load.lots)
   for at, lot in load.lots {
     invariant tray.slots == load.lots.map(picked => some(picked))
@@ -141,15 +193,16 @@ pub fn Lineup.admit(edit self, load: Load, side: Side, wall: Wall) {
 // Puts a bin that a sorter was holding behind the others.
 pub fn Lineup.set_down(edit self, bin: Int) {
   require @places[bin].ticket is none
-  claim @holds_same_as(old self), @held() == (old self).held() - 1
+  claim @has_same_trays_as(old self), @held() == (old self).held() - 1
   claim @within_reach == old @within_reach
 
   @move(bin, :near)
 }
 
-// Puts a bin behind the others on that side.
-pub fn Lineup.move(edit self, bin: Int, side: Side) {
+// Puts an opened bin behind the other opened bins on that side.
+fn Lineup.move(edit self, bin: Int, side: Side) {
   require not @is_emptied(bin)
+  proved require side is :queued or @within_reach < @reach or @places.get(bin)?.side == :near
 
   spec was = old @places[bin]
   claim @places[bin].side == side
@@ -157,7 +210,7 @@ pub fn Lineup.move(edit self, bin: Int, side: Side) {
     other == bin or identical(@places.get(other), (old @places).get(other))
   }
 
-  claim @holds_same_as(old self), @held() == (old self).held() - Int(was.ticket is none)
+  claim @has_same_trays_as(old self), @held() == (old self).held() - Int(was.ticket is none)
   claim @within_reach == old @within_reach + Int(side is :near) - Int(was.side is :near)
 
   edit place = @places[bin]
@@ -184,7 +237,7 @@ pub fn Lineup.can_sort(self, bin: Int, wall: Wall) -> Bool {
 
 // Gives a sorter the first bin that has an item that the wall accepts.
 pub fn Lineup.pick_up(edit self, wall: Wall) -> Int? {
-  claim @holds_same_as(old self), @held() == (old self).held() + Int(result is not none)
+  claim @has_same_trays_as(old self), @held() == (old self).held() + Int(result is not none)
   claim if result is none and @held() == 0 and @is_up_to_date(wall) { @is_stuck(wall) }
 
   bin = try if wall.has_free_cubby() { @first(:near) } else { @first_awaited(:near) }
@@ -192,8 +245,8 @@ pub fn Lineup.pick_up(edit self, wall: Wall) -> Int? {
   bin
 }
 
-// Returns the bin that's at the front on this side.
-pub fn Lineup.first(edit self, side: Side) -> Int? {
+// Returns the first opened bin that waits on this side, and drops the stale turns before it.
+fn Lineup.first(edit self, side: Side) -> Int? {
   claim identical(@places, old @places), @within_reach == old @within_reach
   claim if result is some(bin) {
     @places.get(bin) is some(place) and place.waits_on(side)
@@ -211,8 +264,8 @@ pub fn Lineup.first(edit self, side: Side) -> Int? {
   }
 }
 
-// Returns the first bin on this side that has an item for an order with a cubby.
-pub fn Lineup.first_awaited(edit self, side: Side) -> Int? {
+// This is like `first`, but the bin has to have an item for an order with a cubby.
+fn Lineup.first_awaited(edit self, side: Side) -> Int? {
   claim identical(@places, old @places), @within_reach == old @within_reach
   claim if result is some(bin) {
     @places.get(bin) is some(place) and place.waits_on(side)
@@ -252,7 +305,7 @@ pub fn Lineup.take_next(edit self, bin: Int, edit wall: Wall, now: Nanos) -> Lot
     @items(which) == (old self).items(which) - which.in_lot(result)
   }
 
-  claim every bins: List<Bin> { not (old self).is_listed_in(bins) or @is_listed_in(bins) }
+  claim @stays_listed(old self)
 
   lot = @places[bin].tray.take_next(wall.has_free_cubby())
   wall.reserve(lot.order, now)
@@ -262,12 +315,12 @@ pub fn Lineup.take_next(edit self, bin: Int, edit wall: Wall, now: Nanos) -> Lot
 
 // Marks the lots of an order that has a cubby, in every bin that has some.
 fn Lineup.wake(edit self, order: Int) {
-  claim @holds_same_as(old self), @held() == (old self).held()
+  claim @has_same_trays_as(old self), @held() == (old self).held()
   claim every other, _ in @waiting_on { other != order and (old @waiting_on).has(other) }
 
   slots = copy (@waiting_on.get(order) else return)
   for at, slot in slots {
-    invariant @holds_same_as(old self), @held() == (old self).held()
+    invariant @has_same_trays_as(old self), @held() == (old self).held()
     invariant identical(@waiting_on, old @waiting_on)
     invariant every done in slots[..at] { @is_marked(done) }
 
@@ -283,7 +336,7 @@ spec fn Lineup.is_marked(self, slot: Slot) -> Bool {
 }
 
 fn Lineup.mark_reserved(edit self, slot: Slot) {
-  claim @holds_same_as(old self), @held() == (old self).held()
+  claim @has_same_trays_as(old self), @held() == (old self).held()
   claim every other: Slot {
     if other == slot or (old self).is_marked(other) { @is_marked(other) }
   }
@@ -296,15 +349,15 @@ fn Lineup.mark_reserved(edit self, slot: Slot) {
   place.tray.mark_reserved(slot.at)
 }
 
-// Returns the bins on one side, in the order that they were set down.
-pub fn Lineup.in_order(self, side: Side) -> List<Load> {
+// Returns the opened bins on one side, in the order that they were set down.
+pub fn Lineup.opened(self, side: Side) -> List<Load> {
   require @places.all((_, place) => place.ticket is not none)
-  claim result == @loads(side)
+  claim result == @opened_loads(side)
 
   @lined_up(side).map(entry => Load { bin: entry.key, lots: entry.value.tray.contents() })
 }
 
-pub spec fn Lineup.loads(self, side: Side) -> [Load] {
+pub spec fn Lineup.opened_loads(self, side: Side) -> [Load] {
   opaque
 
   claim every load in result {
@@ -320,12 +373,12 @@ pub spec fn Lineup.loads(self, side: Side) -> [Load] {
     @places.get(load.bin) is some(place) and place.side == side and load.lots == place.tray.lots()
   }
 
-  claim every which: Selection { which.in_loads(result) == @items_on(side, which) }
+  claim every which: Selection { which.in_loads(result) == @opened_items(side, which) }
 
   @lined_up(side).map(entry => Load { bin: entry.key, lots: entry.value.tray.lots() })
 }
 
-pub spec fn Lineup.items_on(self, side: Side, which: Selection) -> Int {
+pub spec fn Lineup.opened_items(self, side: Side, which: Selection) -> Int {
   @places.entry_list()
     .sum(entry => if entry.value.side == side { which.in_lots(entry.value.tray.lots()) } else { 0 })
 }

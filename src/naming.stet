@@ -73,7 +73,7 @@ proof fn reports_stuck_orders(warehouse: Warehouse, jam: Gridlock, orders: [Orde
     is_half_complete(stuck, orders, warehouse.scenario)
   } by {
     waits_for_bins_out_of_reach(warehouse, cubby)
-    queued = warehouse.sorting.queued_loads()
+    queued = warehouse.lineup.queued_loads()
     unpicked = warehouse.picking.unpicked_loads()
     which = Selection { order: stuck.order }
     prove stuck.missing == which.in_loads(queued + unpicked)
@@ -84,7 +84,7 @@ proof fn reports_stuck_orders(warehouse: Warehouse, jam: Gridlock, orders: [Orde
         - orders[stuck.order].short
   }
 
-  waiting = warehouse.sorting.queued_loads() + warehouse.picking.unpicked_loads()
+  waiting = warehouse.lineup.queued_loads() + warehouse.picking.unpicked_loads()
   reports_waiting_bins(warehouse, jam)
   prove every stuck in jam.stuck_orders { awaits_its_bins(stuck, jam, warehouse.picking.bins) } by {
     reports_awaited_bins(stuck, waiting, jam, warehouse.picking.bins)
@@ -97,7 +97,7 @@ proof fn reports_waiting_bins(warehouse: Warehouse, jam: Gridlock) {
     is_listed_in(load, warehouse.picking.bins) and jam.unpicked_bins.has(load.bin)
   }
 
-  claim every load in warehouse.sorting.queued_loads() {
+  claim every load in warehouse.lineup.queued_loads() {
     is_listed_in(load, warehouse.picking.bins) and jam.queued_bins.has(load.bin)
   }
 }
@@ -119,7 +119,7 @@ proof fn reports_blocking_bins(warehouse: Warehouse, jam: Gridlock, orders: [Ord
   require warehouse.has_stopped(), jam.describes(warehouse), are_reports_of(orders, warehouse)
   claim names_blocking_bins(jam, orders, warehouse.picking.bins)
 
-  prove every bin, place in warehouse.sorting.bench.places {
+  prove every bin, place in warehouse.lineup.places {
     every lot in place.tray.lots() {
       if place.side is :near { orders.get(lot.order)?.status == :released }
     }
@@ -130,7 +130,7 @@ proof fn reports_blocking_bins(warehouse: Warehouse, jam: Gridlock, orders: [Ord
   prove every blocking in jam.blocking_bins {
     awaits_a_cubby(blocking, orders, warehouse.picking.bins)
   } by {
-    lots = warehouse.sorting.bench.places[blocking.bin].tray.lots()
+    lots = warehouse.lineup.places[blocking.bin].tray.lots()
     reports_blocking_bin(blocking, lots, orders, warehouse.picking.bins)
   }
 }
@@ -154,12 +154,12 @@ proof fn reports_each_bin_left(warehouse: Warehouse, jam: Gridlock) {
 
   prove every number: Int {
     jam.queued_bins.count_of(number)
-      == warehouse.sorting.queued_loads().count(load => load.bin == number)
+      == warehouse.lineup.queued_loads().count(load => load.bin == number)
   }
 
   prove every number: Int {
     jam.blocking_bins.count(blocking => blocking.bin == number) + jam.queued_bins.count_of(number)
-      == warehouse.sorting.copies_of(number)
+      == warehouse.lineup.copies_of(number)
   }
 }
 
@@ -181,7 +181,7 @@ proof fn leaves_no_remedy(warehouse: Warehouse, jam: Gridlock, orders: [OrderRep
   }
 
   if warehouse.scenario.supervisor is not none {
-    queued = warehouse.sorting.queued_loads()
+    queued = warehouse.lineup.queued_loads()
     unpicked = warehouse.picking.unpicked_loads()
     reports_each_bin_left(warehouse, jam)
 

@@ -1,5 +1,6 @@
-// A bin that's within reach. It may have a great many lots, so it's never searched or closed up: a
-// lot stays in its slot, and the tray is told when that lot's order has a cubby.
+// What's in an opened bin, whether that's near or queued. It may have a great many lots, so it's
+// never searched or closed up: a lot stays in its slot, and the tray is told when that lot's order
+// has a cubby.
 
 import ./lots { Load, Lot, Selection }
 

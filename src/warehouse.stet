@@ -4,13 +4,14 @@
 part accounts
 
 import ./clock { is_by }
+import ./lineup { Lineup, Swap }
 import ./lookout { Lookout }
 import ./lots { Selection, counts_no_stranger, counts_one_order, has_order }
 import ./packing { Packing }
 import ./picking { Bin, Picking, planned, sent_for, unsent }
 import ./release { Backlog }
 import ./scenario { Nanos, Order, Scenario }
-import ./sorting { Sorting, Swap }
+import ./sorting { Sorting }
 import ./supervision { Supervision }
 import ./wall { Wall, wanted_items }
 
@@ -20,7 +21,8 @@ type Remedy = swap | loan(Int)
 pub type Warehouse {
   pub readonly backlog: Backlog,
   pub readonly picking: Picking,
-  pub readonly sorting: Sorting,
+  pub readonly lineup: Lineup,
+  sorting: Sorting,
   pub readonly wall: Wall,
   packing: Packing,
   pub readonly supervision: Supervision,
@@ -39,7 +41,7 @@ pub type Warehouse {
   // The run has the equipment and the policy that the planner asked for.
   claim @scenario.is_valid()
   claim @wall.capacity == @scenario.equipment.cubbies
-  claim @sorting.reach == @scenario.equipment.reach
+  claim @lineup.reach == @scenario.equipment.reach
   claim @picking.spares == (@scenario.supervisor?.spares else 0)
   claim @picking.bin_capacity == @scenario.equipment.bin_capacity
   claim @backlog.ordinary.policy == @scenario.policy,
@@ -56,14 +58,14 @@ pub type Warehouse {
 pub spec fn Warehouse.is_at_standstill(self) -> Bool {
   @backlog.is_at_standstill(@now, @wall.finished)
     and @picking.is_at_standstill()
-    and @sorting.is_at_standstill(@wall)
+    and @sorting.is_at_standstill(@lineup, @wall)
     and @packing.is_at_standstill(@wall)
 }
 
 // Says that if a bin is within reach, there's no awaited bin to swap it with or to lend a spare to.
 pub spec fn Warehouse.has_no_remedy(self) -> Bool {
-  @sorting.bench.within_reach == 0
-    or ((every load in @sorting.queued_loads() { not @wall.awaits(load.lots) })
+  @lineup.within_reach == 0
+    or ((every load in @lineup.queued_loads() { not @wall.awaits(load.lots) })
       and (@picking.empty_bins == -@picking.spares or every bin in @picking.bins {
         bin.sent_at is not none or not @wall.awaits(bin.pick_list)
       }))
@@ -85,8 +87,8 @@ pub spec fn Warehouse.is_filled(self, order: Int, shelf: Int) -> Bool {
 }
 
 pub spec fn Warehouse.is_consistent(self) -> Bool {
-  @sorting.agrees_with(@wall)
-    and @sorting.unattended() == 0
+  @sorting.agrees_with(@lineup, @wall)
+    and @sorting.unattended(@lineup) == 0
     and @packing.agrees_with(@wall)
     and @wall.time <= @now
     and @backlog.is_within_limit(@wall.finished)
@@ -108,26 +110,26 @@ pub spec fn Warehouse.has_planned_what_was_released(self) -> Bool {
 // No item is lost or invented between a picker and a cubby.
 pub spec fn Warehouse.has_every_item(self) -> Bool {
   every which: Selection {
-    @picking.delivered(which) == @sorting.items(which) + which.in_lots(@wall.sorted)
+    @picking.delivered(which) == @sorting.items(@lineup, which) + which.in_lots(@wall.sorted)
   }
 }
 
 // Says that the bins at the wall, and the cubbies, each have just what they had.
 spec fn Warehouse.has_every_item_where_it_was(self, earlier: Warehouse) -> Bool {
-  @sorting.has_same_bins_as(earlier.sorting)
+  @lineup.has_same_bins_as(earlier.lineup)
     and @wall.cubbies == earlier.wall.cubbies
     and @wall.orders == earlier.wall.orders
 }
 
 // The bins at the wall are those that have come back and aren't empty, each under its own number.
 pub spec fn Warehouse.has_every_bin(self) -> Bool {
-  @sorting.is_listed_in(@picking.bins)
-    and every bin: Int { @sorting.copies_of(bin) == @picking.handed_over(bin) }
+  @lineup.is_listed_in(@picking.bins)
+    and every bin: Int { @lineup.copies_of(bin) == @picking.handed_over(bin) }
 }
 
 // A container that wasn't given back would look like a gridlock.
 pub spec fn Warehouse.has_every_container(self) -> Bool {
-  @picking.containers() + @sorting.containers() == @scenario.equipment.bins
+  @picking.containers() + @lineup.containers() == @scenario.equipment.bins
 }
 
 // Nothing is overdue, so the clock never has to go back.
@@ -156,7 +158,8 @@ pub fn Warehouse.new(scenario: Scenario, rush_limit: Int? = none) -> Warehouse {
   Warehouse {
     backlog: Backlog(scenario.policy, scenario.orders, rush_limit),
     picking: Picking(scenario),
-    sorting: Sorting(scenario.sorters, scenario.equipment.reach),
+    lineup: Lineup(scenario.equipment.reach),
+    sorting: Sorting(scenario.sorters),
     wall: Wall(scenario.equipment.cubbies, wanted),
     packing: Packing(scenario.packers),
     supervision: Supervision(scenario.supervisor),
@@ -189,7 +192,7 @@ pub fn Warehouse.run(edit self, orders: [Order]) {
         continue
       }
 
-      if @supervision.can_call() and @remedy() is not none { @supervision.call(@now) }
+      if @supervision.can_call() and @look_for_remedy() is not none { @supervision.call(@now) }
     }
 
     @now = earlier(earlier(work_at, @next_release()), @supervision.next_arrival()) else return
@@ -212,7 +215,7 @@ fn Warehouse.start_work(edit self, orders: [Order]) {
 
   while @next_release() == @now { @release_batch(orders) }
   @picking.send_pickers(@now)
-  @sorting.start_puts(edit @wall, @now)
+  @sorting.start_puts(edit @lineup, edit @wall, @now)
   @packing.start_orders(edit @wall, @now)
 }
 
@@ -239,7 +242,7 @@ fn Warehouse.finish_walks(edit self) {
   proved require @is_consistent()
   claim if succeeds { @is_consistent() and @picking.is_on_time(@now) }
 
-  @sorting.enqueue(@picking.finish_walks(@now))
+  @lineup.enqueue(@picking.finish_walks(@now))
 }
 
 fn Warehouse.declare_shortages(edit self) {
@@ -256,23 +259,20 @@ fn Warehouse.finish_puts(edit self) {
   claim @picking.next_confirmation() == (old @picking).next_confirmation()
   claim if (old @picking).is_on_time(@now) { @picking.is_on_time(@now) }
 
-  @picking.recycle_all(@sorting.finish_puts(edit @wall, @now), @now)
+  @picking.recycle_all(@sorting.finish_puts(edit @lineup, edit @wall, @now), @now)
 }
 
 // A bin is within reach, yet no sorter or packer has a task.
 fn Warehouse.is_stalled(self) -> Bool {
   claim if @is_consistent() {
-    result
-      == (@sorting.bench.within_reach > 0
-        and @sorting.bench.held() == 0
-        and @wall.being_packed.is_empty())
+    result == (@lineup.within_reach > 0 and @lineup.held() == 0 and @wall.being_packed.is_empty())
   }
 
-  @sorting.bench.within_reach > 0 and @sorting.next_end() is none and @packing.next_end() is none
+  @lineup.within_reach > 0 and @sorting.next_end() is none and @packing.next_end() is none
 }
 
-// This only edits the indexes that it looks in.
-fn Warehouse.remedy(edit self) -> Remedy? {
+// Looking opens the queued bins and brings the lookout up to date, but moves nothing.
+fn Warehouse.look_for_remedy(edit self) -> Remedy? {
   proved require @is_consistent(), @is_on_time()
   claim @is_consistent(), @is_on_time(), @has_every_item_where_it_was(old self)
   claim if not (old self).is_stalled() { result is none and identical(self, old self) }
@@ -282,7 +282,7 @@ fn Warehouse.remedy(edit self) -> Remedy? {
   }
 
   if not @is_stalled() { return none }
-  if @sorting.first_awaited(@wall) is not none { return :swap }
+  if @lineup.look_through_queue(@wall) is not none { return :swap }
   if not @picking.can_lend() { return none }
   :loan(try @lookout.first_awaited(@picking.bins, edit @wall))
 }
@@ -301,9 +301,9 @@ fn Warehouse.visit(edit self) {
 
   claim @has_every_item_where_it_was(old self)
 
-  match @remedy() {
+  match @look_for_remedy() {
     some(:swap) => {
-      Swap { brought_in, sent_back } = @sorting.swap(@wall)
+      Swap { brought_in, sent_back } = @lineup.swap(@wall)
       @supervision.end_visit(brought_in, sent_back)
     }
     some(:loan(bin)) => {

@@ -15,6 +15,7 @@ import ./picking { Bin, are_listed_in, is_listed_in }
 import ./rows { Rows, Side, Ticket, Turn, is_earlier }
 import ./scenario { Nanos }
 import ./tray { Tray }
+import ./waitlist { Waitlist }
 import ./wall { Wall }
 
 // An opened bin. The ticket is none while a sorter holds it, though it still takes up its place.
@@ -30,7 +31,7 @@ pub type Lineup {
   pub readonly unopened: Deque<Load> = Deque(),  // The others, in order.
 
   rows: Rows = Rows {},
-  waiting_on: Map<Int, List<Slot>> = Map(),  // The opened bins' lots, for orders with no cubby.
+  waitlist: Waitlist<Slot> = Waitlist.new(),  // The opened bins' lots that have no cubby.
 }
   claim @within_reach == @places.entry_list().count(entry => entry.value.side is :near)
   claim @within_reach <= @reach
@@ -48,24 +49,18 @@ pub type Lineup {
     }
   }
   // No lot is left out of the index.
-  claim every bin, place in @places { is_indexed(place.tray, bin, @waiting_on) }
+  claim every bin, place in @places { is_indexed(place.tray, bin, @waitlist) }
 
-spec fn is_indexed(tray: Tray, bin: Int, waiting_on: Map<Int, List<Slot>>) -> Bool {
+spec fn is_indexed(tray: Tray, bin: Int, waitlist: Waitlist<Slot>) -> Bool {
   every at, slot in tray.slots {
     if slot is some(lot) {
-      tray.reserved.items().has(at) or is_listed(waiting_on, lot.order, Slot { bin, at })
+      tray.reserved.items().has(at) or waitlist.has(lot.order, Slot { bin, at })
     }
   }
 }
 
-spec fn is_listed(waiting_on: Map<Int, List<Slot>>, order: Int, slot: Slot) -> Bool {
-  waiting_on.get(order) is some(slots) and slots.has(slot)
-}
-
 // Says that the lineup knows which orders have a cubby.
-pub spec fn Lineup.is_up_to_date(self, wall: Wall) -> Bool {
-  every order, _ in @waiting_on { wall.orders.get(order)?.stay is none }
-}
+pub spec fn Lineup.is_up_to_date(self, wall: Wall) -> Bool { @waitlist.is_up_to_date(wall) }
 
 // Every bin has something in it, and nothing within reach has anywhere to go.
 pub spec fn Lineup.is_stuck(self, wall: Wall) -> Bool {
@@ -168,20 +163,20 @@ fn Lineup.open_next(edit self, side: Side, wall: Wall) {
   var tray = Tray(load.lots)
   for at, lot in load.lots {
     invariant tray.slots == load.lots.map(picked => some(picked))
-    invariant every order, _ in @waiting_on { wall.orders.get(order)?.stay is none }
+    invariant @waitlist.is_up_to_date(wall)
     invariant every done in 0..at {
       tray.reserved.items().has(done)
-        or is_listed(@waiting_on, load.lots[done].order, Slot { bin: load.bin, at: done })
+        or @waitlist.has(load.lots[done].order, Slot { bin: load.bin, at: done })
     }
 
     invariant every order: Int, slot: Slot {
-      if is_listed(old @waiting_on, order, slot) { is_listed(@waiting_on, order, slot) }
+      if (old @waitlist).has(order, slot) { @waitlist.has(order, slot) }
     }
 
     if wall.has_had_cubby(lot.order) {
       tray.mark_reserved(at)
     } else {
-      @waiting_on.get_or_insert(lot.order, []).push(Slot { bin: load.bin, at })
+      @waitlist.add(lot.order, Slot { bin: load.bin, at })
     }
   }
 
@@ -305,48 +300,37 @@ pub fn Lineup.take_next(edit self, bin: Int, edit wall: Wall, now: Nanos) -> Lot
     @items(which) == (old self).items(which) - which.in_lot(result)
   }
 
-  claim @stays_listed(old self)
+  claim @stays_listed(old self), (old wall.seated).is_prefix_of(wall.seated)
 
   lot = @places[bin].tray.take_next(wall.has_free_cubby())
   wall.reserve(lot.order, now)
-  @wake(lot.order)
+  @catch_up(wall)
   lot
 }
 
-// Marks the lots of an order that has a cubby, in every bin that has some.
-fn Lineup.wake(edit self, order: Int) {
-  claim @has_same_trays_as(old self), @held() == (old self).held()
-  claim every other, _ in @waiting_on { other != order and (old @waiting_on).has(other) }
+// Marks the lots of the orders that have just got a cubby, in every opened bin that has some.
+fn Lineup.catch_up(edit self, wall: Wall) {
+  proved require @waitlist.misses_nothing(wall)
+  claim @is_up_to_date(wall), @has_same_trays_as(old self), @held() == (old self).held()
 
-  slots = copy (@waiting_on.get(order) else return)
-  for at, slot in slots {
+  woken = @waitlist.wake(wall)
+  for at, slot in woken {
     invariant @has_same_trays_as(old self), @held() == (old self).held()
-    invariant identical(@waiting_on, old @waiting_on)
-    invariant every done in slots[..at] { @is_marked(done) }
+    invariant every done in woken[..at] { @is_marked(done) }
+    invariant every other: Slot { not (old self).is_marked(other) or @is_marked(other) }
 
-    @mark_reserved(slot)
+    edit place = @places[slot.bin]
+    if place.ticket is some(ticket) and place.tray.reserved.is_empty() {
+      @rows.on(place.side).workable.push(Turn { ticket, bin: slot.bin }, is_earlier)
+    }
+
+    place.tray.mark_reserved(slot.at)
   }
-
-  @waiting_on.swap_remove(order)
 }
 
 spec fn Lineup.is_marked(self, slot: Slot) -> Bool {
   @places.get(slot.bin) is some(place)
     and (place.tray.slots.get(slot.at) is some(none) or place.tray.reserved.items().has(slot.at))
-}
-
-fn Lineup.mark_reserved(edit self, slot: Slot) {
-  claim @has_same_trays_as(old self), @held() == (old self).held()
-  claim every other: Slot {
-    if other == slot or (old self).is_marked(other) { @is_marked(other) }
-  }
-
-  edit place = @places[slot.bin]
-  if place.ticket is some(ticket) and place.tray.reserved.is_empty() {
-    @rows.on(place.side).workable.push(Turn { ticket, bin: slot.bin }, is_earlier)
-  }
-
-  place.tray.mark_reserved(slot.at)
 }
 
 // Returns the opened bins on one side, in the order that they were set down.

@@ -3,17 +3,18 @@
 // cubby.
 
 import ./picking { Bin }
+import ./waitlist { Waitlist }
 import ./wall { Wall }
 
 pub type Lookout {
   indexed: Size = 0,  // How many bins' pick lists have been read.
-  waiting_on: Map<Int, List<Int>> = Map(),  // The bins that list each order that has no cubby.
+  waitlist: Waitlist<Int> = Waitlist.new(),  // The bins that list each order that has no cubby.
   awaited: Heap<Int> = Heap(),  // This may also have bins that have since been sent out.
 }
 
-// Says that no unpicked bin was left out of the index, and no announcement was missed.
+// Says that no unpicked bin was left out of the index, and no order's cubby was missed.
 pub spec fn Lookout.is_up_to_date(self, bins: [Bin], wall: Wall) -> Bool {
-  @covers(bins) and every order, _ in @waiting_on { not wall.announced.has(order) }
+  @covers(bins) and @waitlist.misses_nothing(wall)
 }
 
 spec fn Lookout.covers(self, bins: [Bin]) -> Bool {
@@ -25,13 +26,13 @@ spec fn Lookout.covers(self, bins: [Bin]) -> Bool {
 }
 
 spec fn Lookout.will_find(self, bin: Int, order: Int) -> Bool {
-  @awaited.items().has(bin) or (@waiting_on.get(order) is some(listing) and listing.has(bin))
+  @awaited.items().has(bin) or @waitlist.has(order, bin)
 }
 
 pub fn Lookout.new() -> Lookout { Lookout {} }
 
 // Returns the first unpicked bin that lists an item for an order with a cubby.
-pub fn Lookout.first_awaited(edit self, bins: [Bin], edit wall: Wall) -> Int? {
+pub fn Lookout.first_awaited(edit self, bins: [Bin], wall: Wall) -> Int? {
   proved require @is_up_to_date(bins, wall)
   claim @is_up_to_date(bins, wall)
   claim if result is some(number) {
@@ -40,15 +41,7 @@ pub fn Lookout.first_awaited(edit self, bins: [Bin], edit wall: Wall) -> Int? {
     every bin in bins { bin.sent_at is not none or not wall.awaits(bin.pick_list) }
   }
 
-  newcomers = wall.take_newcomers()
-  for done, order in newcomers {
-    invariant every other, _ in @waiting_on {
-      not (old wall.announced).has(other) and not newcomers[..done].has(other)
-    }
-
-    @wake(order)
-  }
-
+  @catch_up(wall)
   while @indexed < bins.size { @index_next(bins[@indexed], wall) }
 
   loop {
@@ -64,13 +57,13 @@ spec fn Lookout.forgets_nothing(self, earlier: Lookout) -> Bool {
   every bin: Int, order: Int { not earlier.will_find(bin, order) or @will_find(bin, order) }
 }
 
-fn Lookout.wake(edit self, order: Int) {
-  claim @forgets_nothing(old self)
-  claim every other, _ in @waiting_on { other != order and (old @waiting_on).has(other) }
+fn Lookout.catch_up(edit self, wall: Wall) {
+  proved require @waitlist.misses_nothing(wall)
+  claim @waitlist.is_up_to_date(wall), @forgets_nothing(old self)
 
-  listing = @waiting_on.swap_remove(order) else return
-  for at, bin in listing {
-    invariant every done in listing[..at] { @awaited.items().has(done) }
+  woken = @waitlist.wake(wall)
+  for at, bin in woken {
+    invariant every done in woken[..at] { @awaited.items().has(done) }
     invariant every known in (old @awaited).items() { @awaited.items().has(known) }
 
     @awaited.push(bin, is_lower)
@@ -78,27 +71,21 @@ fn Lookout.wake(edit self, order: Int) {
 }
 
 fn Lookout.index_next(edit self, bin: Bin, wall: Wall) {
-  claim @forgets_nothing(old self), @indexed == old @indexed + 1
+  proved require @waitlist.is_up_to_date(wall)
+  claim @waitlist.is_up_to_date(wall), @forgets_nothing(old self), @indexed == old @indexed + 1
   claim if bin.sent_at is none {
     every lot in bin.pick_list { @will_find(old @indexed, lot.order) }
   }
 
-  claim every order, _ in @waiting_on {
-    (old @waiting_on).has(order) or wall.orders.get(order)?.stay is none
-  }
-
   if bin.sent_at is none {
     for at, lot in bin.pick_list {
-      invariant @forgets_nothing(old self)
+      invariant @waitlist.is_up_to_date(wall), @forgets_nothing(old self)
       invariant every done in bin.pick_list[..at] { @will_find(@indexed, done.order) }
-      invariant every order, _ in @waiting_on {
-        (old @waiting_on).has(order) or wall.orders.get(order)?.stay is none
-      }
 
       if wall.has_had_cubby(lot.order) {
         @awaited.push(@indexed, is_lower)
       } else {
-        @waiting_on.get_or_insert(lot.order, []).push(@indexed)
+        @waitlist.add(lot.order, @indexed)
       }
     }
   }

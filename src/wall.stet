@@ -31,9 +31,8 @@ pub type Wall {
   pub readonly cubbies: List<Cubby> = [],
   vacated: List<Int> = [],
 
-  // The orders that have got a cubby since `take_newcomers` was last called.
-  newcomers: List<Int> = [],
-  pub readonly announced: ProofOnly<List<Int>> = proof_only([]),  // All that it has returned.
+  // The orders that have had a cubby, in the order that they got it.
+  pub readonly seated: List<Int> = [],
 
   // The complete orders that no packer has started on, oldest first.
   pub readonly ready: Deque<Int> = Deque(),
@@ -132,10 +131,8 @@ pub type Wall {
     0 <= shortage.lot.order < @orders.size
       and shortage.official_at <= (@orders[shortage.lot.order].complete_at else @time)
   }
-  // The orders that have had a cubby are just those that are announced, or are about to be.
-  claim every order: Int {
-    (@orders.get(order)?.stay is not none) == (@announced.has(order) or @newcomers.has(order))
-  }
+  // Just the orders that have had a cubby are listed as seated.
+  claim every order: Int { (@orders.get(order)?.stay is not none) == @seated.has(order) }
   // A finished order never reopens.
   claim every method { @finished >= old @finished }
   // A cubby or a time, once it's recorded, is never rewritten.
@@ -199,24 +196,15 @@ pub fn Wall.reserve(edit self, order: Int, now: Nanos) {
   require @accepts(order)
   proved require @time <= now
   claim (old @orders)[order].stay is not none or @orders[order].stay?.since == now
+  claim (old @seated).is_prefix_of(@seated)
 
   if @has_had_cubby(order) { return }
   cubby = @vacated.pop() else @cubbies.size
   if cubby == @cubbies.size { @cubbies.push(Cubby {}) }
   @cubbies[cubby].order = order
   @orders[order].stay = Stay { cubby, since: now }
-  @newcomers.push(order)
+  @seated.push(order)
   @time = proof_only(now)
-}
-
-pub fn Wall.take_newcomers(edit self) -> List<Int> {
-  claim @announced == old @announced + result
-  claim every order: Int {
-    (@orders.get(order)?.stay is not none) == @announced.has(order)
-  }
-
-  @announced = proof_only(@announced + @newcomers)
-  replace(edit @newcomers, [])
 }
 
 // Puts the items in the cubby that was reserved for their order.

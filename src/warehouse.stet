@@ -284,7 +284,7 @@ fn Warehouse.look_for_remedy(edit self) -> Remedy? {
   if not @is_stalled() { return none }
   if @lineup.look_through_queue(@wall) is not none { return :swap }
   if not @picking.can_lend() { return none }
-  :loan(try @lookout.first_awaited(@picking.bins, edit @wall))
+  :loan(try @lookout.first_awaited(@picking.bins, @wall))
 }
 
 // The remedy is chosen on arrival, since the wall may have changed since the call.

@@ -1,5 +1,6 @@
 // The workers of one kind, and the job that each is doing.
 
+import ./heaps { is_lower }
 import ./scenario { Nanos }
 
 pub data Task<Job: Owned> { worker: Int, ends_at: Nanos, job: Job }
@@ -50,8 +51,6 @@ pub fn Crew.take_ended(edit self, now: Nanos) -> Task<Job>? {
   if (try @next_end()) > now { return none }
   @tasks.pop(ends_sooner)
 }
-
-fn is_lower(a: Int, b: Int) -> Bool { a < b }
 
 fn ends_sooner<Job: Owned>(a: Task<Job>, b: Task<Job>) -> Bool {
   (a.ends_at, a.worker) < (b.ends_at, b.worker)

@@ -2,6 +2,7 @@
 // pick list is only read once, and a bin isn't looked at again until one of its orders gets a
 // cubby.
 
+import ./heaps { is_lower }
 import ./picking { Bin }
 import ./waitlist { Waitlist }
 import ./wall { Wall }
@@ -92,5 +93,3 @@ fn Lookout.index_next(edit self, bin: Bin, wall: Wall) {
 
   @indexed += 1
 }
-
-fn is_lower(a: Int, b: Int) -> Bool { a < b }

@@ -2,6 +2,7 @@
 // never searched or closed up: a lot stays in its slot, and the tray is told when that lot's order
 // has a cubby.
 
+import ./heaps { is_lower }
 import ./lots { Load, Lot, Selection }
 
 pub type Tray {
@@ -66,5 +67,3 @@ pub fn Tray.take_next(edit self, has_free_cubby: Bool) -> Lot {
   while @first < @slots.size and @slots[@first] is none { @first += 1 }
   lot
 }
-
-fn is_lower(a: Int, b: Int) -> Bool { a < b }

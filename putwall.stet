@@ -50,8 +50,7 @@ pub data Report {
   gridlock: Gridlock?,  // This is none if every order finished.
   visits: List<Visit>,  // The supervisor's, in order.
 
-  // Says that the day was run again with rush orders waiting for cubbies, since sending them out at
-  // once would have ended in gridlock. Those from long before that jam may have been delayed too.
+  // Says that this is the day's second run, since the first ended in gridlock. See `run_day`.
   rush_held_back: Bool,
 }
 
@@ -283,28 +282,26 @@ export fn simulate(scenario: Scenario) -> Report fails Problem uses nothing {
     ended_at,
     gridlock: jam,
     visits: warehouse.supervision.visits,
-    rush_held_back: warehouse.backlog.rush_limit() is not none,
+    rush_held_back: warehouse.backlog.rush_held_back,
   }
 }
 
-// A wall with a cubby for every open order must never jam, yet rush orders pass the limit. So if
-// they do jam it, the day is run again, and each of them waits until there's a cubby for it.
+// A wall with a cubby for every open order must never jam, yet rush orders pass the limit on open
+// orders. So if they do jam it, the day is run again with rush orders held back: each of them waits
+// until fewer orders are open than there are cubbies. The report is then of that second run.
 fn run_day(scenario: Scenario) -> Warehouse {
   claim (fails Problem.invalid(_)) == not scenario.is_valid()
   claim if succeeds { result.scenario == scenario and result.has_stopped() }
-  claim if succeeds {
-    if scenario.must_never_jam() {
-      not result.has_unfinished_order() or result.backlog.rush_limit() == scenario.equipment.cubbies
-    } else {
-      result.backlog.rush_limit() is none
-    }
+  claim if succeeds and result.backlog.rush_held_back { scenario.must_never_jam() }
+  claim if succeeds and scenario.must_never_jam() and result.has_unfinished_order() {
+    result.backlog.rush_held_back
   }
 
-  var warehouse = Warehouse(scenario)
+  var warehouse = Warehouse(scenario, rush_held_back: false)
   warehouse.run(scenario.orders)
 
   if scenario.must_never_jam() and warehouse.has_unfinished_order() {
-    warehouse = Warehouse(scenario, rush_limit: scenario.equipment.cubbies)
+    warehouse = Warehouse(scenario, rush_held_back: true)
     warehouse.run(scenario.orders)
   }
 

@@ -168,7 +168,7 @@ pub proof fn only_the_limit_holds_orders_back(warehouse: Warehouse) {
   spec unreleased = warehouse.wall.orders.size - warehouse.backlog.released()
   claim open
     <= (policy.max_open_orders else open) + warehouse.scenario.orders.count(order => order.is_rush)
-  claim open <= (warehouse.backlog.rush_limit() else open)
+  claim if warehouse.backlog.rush_held_back { open <= warehouse.scenario.equipment.cubbies }
   claim unreleased == 0
     or (policy.max_open_orders is some(limit) and limit < open + min(unreleased, policy.batch_size))
 
@@ -225,7 +225,7 @@ pub proof fn serves_rush_orders_first(warehouse: Warehouse) {
     }
   }
 
-  claim if warehouse.backlog.rush_limit() is none {
+  claim if not warehouse.backlog.rush_held_back {
     every number, order in orders { not order.is_rush or released_at[number] == order.placed_at }
   }
 

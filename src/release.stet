@@ -5,6 +5,10 @@ import ./lane { Arrival, Lane, are_of, lists }
 import ./scenario { Nanos, Order, Policy }
 
 pub type Backlog {
+  // Says that a rush order waits until fewer orders are open than there are cubbies.
+  pub readonly rush_held_back: Bool,
+  pub readonly cubbies: Int,
+
   pub readonly rush: Lane,
   pub readonly ordinary: Lane,
   pub readonly released_at: List<Nanos?>,  // By order.
@@ -24,12 +28,11 @@ pub type Backlog {
   // Time never goes back.
   claim every time in @released_at { (time else @time) <= @time }
   claim (@rush.last_batch_at else @time) <= @time
-  // A rush order goes out alone, and only waits for a limit that holds the other orders back too.
-  claim @rush.policy == Policy { batch_size: 1, max_open_orders: @rush_limit() }
-  claim if @rush_limit() is some(most) {
-    @ordinary.policy.max_open_orders is some(limit) and limit <= most
-  }
-  claim if @rush_limit() is none {
+  // A rush order goes out alone, and is only held back while the other orders have to wait too.
+  claim @rush.policy == Policy { batch_size: 1 }
+  claim if @rush_held_back {
+    @ordinary.policy.max_open_orders is some(limit) and limit <= @cubbies
+  } else {
     every rush in @rush.arrivals {
       (@released_at[rush.order] else rush.placed_at) == rush.placed_at
     }
@@ -43,14 +46,10 @@ pub type Backlog {
     }
   }
 
-// This is none unless rush orders have to wait for cubbies.
-pub fn Backlog.rush_limit(self) -> Int? { @rush.policy.max_open_orders }
-
 // Time hasn't gone back, and no rush order is overdue.
 pub spec fn Backlog.is_on_time(self, now: Nanos) -> Bool {
   @time <= now
-    and (@rush_limit() is not none
-      or (@rush.arrivals.get(@rush.released)?.placed_at else now) >= now)
+    and (@rush_held_back or (@rush.arrivals.get(@rush.released)?.placed_at else now) >= now)
 }
 
 // Says that each order is in its own lane, with its own time of placing.
@@ -59,28 +58,27 @@ pub spec fn Backlog.is_for(self, orders: [Order]) -> Bool {
     and are_of(@ordinary.arrivals, orders, is_rush: false)
 }
 
-// Only rush orders can take the count of open orders past its limit, and not past their own.
+// Only rush orders can take the count of open orders past its limit. If they're held back, they
+// can't take it past the cubbies.
 pub spec fn Backlog.is_within_limit(self, finished: Int) -> Bool {
   limit = @ordinary.policy.max_open_orders else return true
   open = @released() - finished
-  open <= limit + @rush.released and open <= (@rush_limit() else open)
+  open <= limit + @rush.released and (not @rush_held_back or open <= @cubbies)
 }
 
 pub spec fn Backlog.is_at_standstill(self, now: Nanos, finished: Int) -> Bool {
   open = @released() - finished
-  @rush.is_at_standstill(now, open) and @ordinary.is_at_standstill(now, open)
+  (@rush.is_at_standstill(now, open) or (@rush_held_back and open >= @cubbies))
+    and @ordinary.is_at_standstill(now, open)
 }
 
-// A rush order waits while there are `rush_limit` open orders.
-pub fn Backlog.new(policy: Policy, orders: [Order], rush_limit: Int? = none) -> Backlog {
+pub fn Backlog.new(policy: Policy, orders: [Order], cubbies: Int, rush_held_back: Bool) -> Backlog {
   proved require policy.is_valid()
-  proved require if rush_limit is some(most) {
-    policy.max_open_orders is some(limit) and limit <= most
-  }
-
+  proved require if rush_held_back { policy.max_open_orders is some(limit) and limit <= cubbies }
   claim result.released_at.size == orders.size and result.released_orders == []
   claim result.is_for(orders), result.released() == 0
-  claim result.ordinary.policy == policy, result.rush_limit() == rush_limit
+  claim result.ordinary.policy == policy, result.cubbies == cubbies
+  claim result.rush_held_back == rush_held_back
   claim result.rush.arrivals.size == orders.count(order => order.is_rush)
   claim if orders.all(order => order.placed_at >= 0) { result.is_on_time(0) }
 
@@ -96,7 +94,9 @@ pub fn Backlog.new(policy: Policy, orders: [Order], rush_limit: Int? = none) -> 
   }
 
   Backlog {
-    rush: Lane(Policy { batch_size: 1, max_open_orders: rush_limit }, rush),
+    rush_held_back,
+    cubbies,
+    rush: Lane(Policy { batch_size: 1 }, rush),
     ordinary: Lane(policy, ordinary),
     released_at: List.filled(orders.size, none),
   }
@@ -118,14 +118,21 @@ pub fn Backlog.next_release(self, now: Nanos, finished: Int) -> Nanos? {
 
   open = @released() - finished
   ordinary = @ordinary.next_release(now, open)
-  rush = @rush.next_release(now, open) else return clock.to_nanos(try ordinary)
+  rush = @next_rush_release(now, open) else return clock.to_nanos(try ordinary)
 
   // A batch that's due past the end of the clock isn't an overflow yet, since a rush order may
   // still hold it back for good.
   clock.to_nanos(min(rush, ordinary else rush))
 }
 
-// Releases the next batch, and returns its orders. A rush order that has been placed goes first.
+fn Backlog.next_rush_release(self, now: Nanos, open: Int) -> i128? {
+  if @rush_held_back and open >= @cubbies { return none }
+  @rush.next_release(now, open)
+}
+
+// Releases the batch that `next_release` says is due, and returns its orders. A rush order that's
+// waiting goes first. It may have been held back, but no batch of either kind is due until there's
+// a cubby for it.
 pub fn Backlog.release(edit self, now: Nanos) -> List<Int> {
   proved require @is_on_time(now)
   claim @is_on_time(now)

@@ -1,7 +1,7 @@
 import ./samples { order_of }
 
 fn backlog_of(policy: Policy, placed_at: [Int]) -> Backlog {
-  Backlog(policy, placed_at.map(time => order_of([0], time)))
+  Backlog(policy, placed_at.map(time => order_of([0], time)), cubbies: 1, rush_held_back: false)
 }
 
 test "the oldest orders go first, and a tie goes to the one that's listed first" {

@@ -12,7 +12,8 @@ pub data Shelf { location: Point, stock: Int }
 
 pub data Line { shelf: Int, quantity: Int }
 
-// A rush order goes out as it's placed, as a batch of its own.
+// A rush order goes out as a batch of its own. It does so as it's placed, unless rush orders are
+// held back, as `run_day` in putwall.stet explains.
 pub data Order { placed_at: Nanos, lines: List<Line>, is_rush: Bool = false }
 
 pub data Picker { per_meter: Nanos, per_item: Nanos }

@@ -36,11 +36,11 @@ pub type Warehouse {
   pub readonly last_progress_at: Nanos = 0,
 }
   claim every method {
-    @scenario == old @scenario and @backlog.rush_limit() == (old @backlog).rush_limit()
+    @scenario == old @scenario and @backlog.rush_held_back == old @backlog.rush_held_back
   }
   // The run has the equipment and the policy that the planner asked for.
   claim @scenario.is_valid()
-  claim @wall.capacity == @scenario.equipment.cubbies
+  claim @wall.capacity == @scenario.equipment.cubbies, @backlog.cubbies == @wall.capacity
   claim @lineup.reach == @scenario.equipment.reach
   claim @picking.spares == (@scenario.supervisor?.spares else 0)
   claim @picking.bin_capacity == @scenario.equipment.bin_capacity
@@ -142,12 +142,9 @@ pub spec fn Warehouse.is_on_time(self) -> Bool {
     and (@picking.next_confirmation() else @now) >= @now
 }
 
-pub fn Warehouse.new(scenario: Scenario, rush_limit: Int? = none) -> Warehouse {
-  proved require if rush_limit is some(most) {
-    scenario.policy.max_open_orders is some(limit) and limit <= most
-  }
-
-  claim if succeeds { result.backlog.rush_limit() == rush_limit }
+pub fn Warehouse.new(scenario: Scenario, rush_held_back: Bool) -> Warehouse {
+  proved require not rush_held_back or scenario.must_never_jam()
+  claim if succeeds { result.backlog.rush_held_back == rush_held_back }
   claim if scenario.is_valid() { succeeds } else { fails :invalid(_) }
   claim if succeeds {
     result.scenario == scenario and result.is_consistent() and result.is_on_time()
@@ -156,7 +153,7 @@ pub fn Warehouse.new(scenario: Scenario, rush_limit: Int? = none) -> Warehouse {
   scenario.validate()
   wanted = scenario.orders.map(order => order.lines.sum(line => line.quantity))
   Warehouse {
-    backlog: Backlog(scenario.policy, scenario.orders, rush_limit),
+    backlog: Backlog(scenario.policy, scenario.orders, scenario.equipment.cubbies, rush_held_back),
     picking: Picking(scenario),
     lineup: Lineup(scenario.equipment.reach),
     sorting: Sorting(scenario.sorters),

@@ -253,7 +253,7 @@ test "a run overflows the clock exactly if a time in its report wouldn't fit" (s
 // If rush orders make a day run twice, the run that jammed has to fit the clock too.
 fn times_in_first_run(scenario: Scenario) -> List<Int> {
   if not scenario.orders.any(order => order.is_rush) { return [] }
-  var first = Warehouse(scenario)
+  var first = Warehouse(scenario, rush_held_back: false)
   first.run(scenario.orders)
   first.backlog.released_at.filter_map(time => time) + [first.last_progress_at]
 }

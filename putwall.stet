@@ -2,10 +2,11 @@
 
 part src/naming
 
+import ./src/bins { Bin, are_listed_in, is_listed_in, planned, sent_for }
 import ./src/clock { is_by }
 import ./src/gridlock { BlockingBin, Gridlock, StuckOrder, carries }
 import ./src/lots { Load, Lot, Selection, Shortage, has_order }
-import ./src/picking { Bin, are_listed_in, is_listed_in, planned, sent_for, shortages_match_stock }
+import ./src/picking { shortages_match_stock }
 import ./src/scenario { Equipment, Nanos, Problem, Scenario }
 import ./src/supervision { Visit, are_in_turn }
 import ./src/wall { Progress, Stay, take_turns }

@@ -2,9 +2,9 @@
 // the wall needs a bin that's out of reach, those bins wait behind the ones within reach, and those
 // need a cubby.
 
+import ./bins { unsent_numbers }
 import ./lineup { Lineup }
 import ./lots { Load, Lot, Selection, has_order }
-import ./picking { unsent_numbers }
 import ./scenario { Nanos }
 import ./warehouse { Warehouse, only_stops_behind_a_bin, waits_for_bins_out_of_reach }
 

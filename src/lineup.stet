@@ -10,8 +10,8 @@
 
 part queue
 
+import ./bins { Bin, are_listed_in, is_listed_in }
 import ./lots { Load, Lot, Selection }
-import ./picking { Bin, are_listed_in, is_listed_in }
 import ./rows { Rows, Side, Ticket, Turn, is_earlier }
 import ./scenario { Nanos }
 import ./tray { Tray }

@@ -2,8 +2,8 @@
 // pick list is only read once, and a bin isn't looked at again until one of its orders gets a
 // cubby.
 
+import ./bins { Bin }
 import ./heaps { is_lower }
-import ./picking { Bin }
 import ./waitlist { Waitlist }
 import ./wall { Wall }
 

@@ -1,78 +1,15 @@
-// Splits each batch into bins, and sends pickers around the shelves with them.
+// Sends pickers around the shelves with the bins of each batch.
 
+import ./bins { Bin, is_listed_in, planned, sent_for, unsent, unsent_numbers }
 import ./clock { is_by }
 import ./crew { Crew }
-import ./lots { Load, Lot, Selection, Shortage, has_order }
+import ./lots { Load, Lot, Selection, Shortage }
+import ./routes { cut_into_bins, route_for }
 import ./scenario { Nanos, Order, Picker, Point, Scenario, Shelf }
-
-// One load for a picker. Bins are numbered as they're planned, so a container that's used again
-// gets a new number.
-pub data Bin {
-  pick_list: List<Lot>,
-  picker: Int? = none,
-  sent_at: Nanos? = none,
-  returned_at: Nanos? = none,
-  emptied_at: Nanos? = none,
-}
 
 // `stop` is where in the pick list the picker is heading. After the last stop comes the wall.
 // `to_visit` is the pick list from there on.
 type Trip { load: Load, stop: Int, to_visit: ProofOnly<List<Lot>> }
-
-// Says that these items are all or part of one line of the pick list.
-pub spec fn Bin.lists(self, lot: Lot) -> Bool {
-  any line in @pick_list {
-    line.order == lot.order and line.shelf == lot.shelf and line.quantity >= lot.quantity
-  }
-}
-
-pub spec fn Bin.fits(self, capacity: Int) -> Bool {
-  @pick_list.sum(lot => lot.quantity) <= capacity
-}
-
-// Says that if this lists a rush order, it lists no other.
-pub spec fn Bin.keeps_rush_apart(self, orders: [Order]) -> Bool {
-  every lot in @pick_list {
-    if orders.get(lot.order)?.is_rush == true {
-      every other in @pick_list { other.order == lot.order }
-    }
-  }
-}
-
-// Says that a picker set out for these items, at least `delay` before they were officially short.
-pub spec fn Bin.went_for(self, shortage: Shortage, delay: Nanos) -> Bool {
-  @lists(shortage.lot) and @sent_at is some(sent_at) and sent_at + delay <= shortage.official_at
-}
-
-// How many items are on the pick lists.
-pub spec fn planned(which: Selection, bins: [Bin]) -> Int {
-  bins.sum(bin => which.in_lots(bin.pick_list))
-}
-
-// How many items the pickers have been sent for.
-pub spec fn sent_for(which: Selection, bins: [Bin]) -> Int {
-  bins.sum(bin => if bin.sent_at is none { 0 } else { which.in_lots(bin.pick_list) })
-}
-
-// How many items are on the pick lists that nobody has set out with.
-pub spec fn unsent(which: Selection, bins: [Bin]) -> Int {
-  bins.sum(bin => if bin.sent_at is none { which.in_lots(bin.pick_list) } else { 0 })
-}
-
-pub spec fn unsent_numbers(bins: [Bin]) -> [Int] {
-  claim every number in result { 0 <= number < bins.size }
-
-  range_list(0, bins.size).filter(number => bins[number].sent_at is none)
-}
-
-// Says that a load has its own bin's number, since everything in it is on that bin's pick list.
-pub spec fn is_listed_in(load: Load, bins: [Bin]) -> Bool {
-  are_listed_in(load.bin, load.lots, bins)
-}
-
-pub spec fn are_listed_in(number: Int, lots: [Lot], bins: [Bin]) -> Bool {
-  bins.get(number) is some(bin) and every lot in lots { bin.lists(lot) }
-}
 
 spec fn Trip.follows(self, bins: [Bin], now: Nanos) -> Bool {
   bins.get(@load.bin) is some(bin)
@@ -217,8 +154,7 @@ pub fn Picking.new(scenario: Scenario) -> Picking {
   }
 }
 
-// Sorts a batch's items by location, and cuts that route into bins. This saves walking, and it's
-// also what scatters an order over several bins.
+// Adds a batch's bins to those that are waiting for a picker.
 pub fn Picking.plan(edit self, batch: [Int], orders: [Order]) {
   claim every which: Selection {
     planned(which, @bins) == planned(which, old @bins) + which.in_orders(batch, orders)
@@ -229,58 +165,7 @@ pub fn Picking.plan(edit self, batch: [Int], orders: [Order]) {
     number < old @bins.size or every lot in bin.pick_list { batch.has(lot.order) }
   }
 
-  var route = List<Lot>()
-  for done, order in batch {
-    for at, line in orders[order].lines {
-      invariant every lot in route { batch.has(lot.order) }
-      invariant every which: Selection {
-        which.in_lots(route)
-          == which.in_orders(batch[..done], orders)
-            + which.in_order(order, orders[order].lines[..at])
-      }
-
-      route.push(Lot { order, shelf: line.shelf, quantity: line.quantity })
-    }
-  }
-
-  route.sort_by(lot => (@shelves[lot.shelf].location.x, @shelves[lot.shelf].location.y, lot.shelf))
-  @bins.append(cut_into_bins(route, @bin_capacity))
-}
-
-fn cut_into_bins(route: [Lot], capacity: Int) -> List<Bin> {
-  proved require capacity >= 1
-  claim every bin in result { bin.sent_at is none and bin.emptied_at is none }
-  claim every bin in result { bin.fits(capacity) }
-  claim every bin in result {
-    every lot in bin.pick_list { has_order(route, lot.order) }
-  }
-
-  claim every which: Selection { planned(which, result) == which.in_lots(route) }
-
-  var bins = List<Bin>(), room = 0
-  for at, lot in route {
-    var left = lot.quantity
-    while left > 0 {
-      invariant room >= 0, room == 0 or (bins.last() is some(last) and last.fits(capacity - room))
-      invariant every which: Selection {
-        planned(which, bins)
-          == which.in_lots(route[..at])
-            + if which.has(lot.order, lot.shelf) { lot.quantity - left } else { 0 }
-      }
-
-      if room == 0 {
-        bins.push(Bin { pick_list: [] })
-        room = capacity
-      }
-
-      quantity = min(left, room)
-      bins[bins.size - 1].pick_list.push(Lot { ..lot, quantity })
-      left -= quantity
-      room -= quantity
-    }
-  }
-
-  bins
+  @bins.append(cut_into_bins(route_for(batch, orders, @shelves), @bin_capacity))
 }
 
 pub fn Picking.send_pickers(edit self, now: Nanos) {

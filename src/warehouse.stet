@@ -3,12 +3,13 @@
 
 part accounts
 
+import ./bins { planned, unsent }
 import ./clock { is_by }
 import ./lineup { Lineup, Swap }
 import ./lookout { Lookout }
 import ./lots { Selection, counts_no_stranger, counts_one_order, has_order }
 import ./packing { Packing }
-import ./picking { Bin, Picking, planned, sent_for, unsent }
+import ./picking { Picking }
 import ./release { Backlog }
 import ./scenario { Nanos, Order, Scenario }
 import ./sorting { Sorting }

@@ -2,7 +2,7 @@
 
 import random
 import /putwall { Report, simulate }
-import /src/picking { Bin }
+import /src/bins { Bin }
 import /src/samples {
   order_of, plain_warehouse, random_warehouse, rushed_warehouse, small_warehouse,
   supervised_warehouse,

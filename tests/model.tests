@@ -3,8 +3,8 @@
 // each tick.
 
 import /putwall { OrderReport, simulate }
+import /src/bins { Bin }
 import /src/lots { Load, Lot, Shortage }
-import /src/picking { Bin }
 import /src/samples { random_warehouse, rushed_warehouse, supervised_warehouse }
 import /src/scenario { Point, Policy, Scenario }
 import /src/supervision { Visit }

@@ -1,7 +1,7 @@
 // Reads the parts of a report that several files of tests look at.
 
 import /putwall { Report }
-import /src/picking { Bin }
+import /src/bins { Bin }
 import /src/supervision { Visit }
 
 pub fn released_at(report: Report) -> List<Int?> { report.orders.map(order => order.released_at) }

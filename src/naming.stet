@@ -174,7 +174,7 @@ proof fn leaves_no_remedy(warehouse: Warehouse, jam: Gridlock, orders: [OrderRep
       }
   }
 
-  claim jam.unpicked_bins.is_empty() or warehouse.picking.empty_bins <= 0
+  claim jam.unpicked_bins.is_empty() or not warehouse.picking.containers.has_usual_left()
 
   if not jam.unpicked_bins.is_empty() {
     prove warehouse.picking.bins[jam.unpicked_bins[0]].sent_at is none
@@ -206,6 +206,6 @@ proof fn leaves_no_remedy(warehouse: Warehouse, jam: Gridlock, orders: [OrderRep
     bin = jam.stuck_orders[0].awaited_bins[0]
     prove warehouse.picking.bins[bin].sent_at is none
       and warehouse.wall.awaits(warehouse.picking.bins[bin].pick_list)
-    prove warehouse.picking.empty_bins == -warehouse.picking.spares
+    prove not warehouse.picking.containers.has_any_left()
   }
 }

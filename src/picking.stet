@@ -2,6 +2,7 @@
 
 import ./bins { Bin, is_listed_in, planned, sent_for, unsent, unsent_numbers }
 import ./clock { is_by }
+import ./containers { Containers }
 import ./crew { Crew }
 import ./lots { Load, Lot, Selection, Shortage }
 import ./routes { cut_into_bins, route_for }
@@ -25,14 +26,13 @@ pub type Picking {
   pickers: List<Picker>,
   pub readonly bin_capacity: Int,
   pub readonly shortage_delay: Nanos,
-  pub readonly spares: Int,
 
   shelves: List<Shelf>,  // With the stock that's left.
   crew: Crew<Trip>,
 
   pub readonly bins: List<Bin> = [],
-  pub readonly next: Int = 0,    // The first of those that no picker has set out with.
-  pub readonly empty_bins: Int,  // This is below 0 by the number of spares in use.
+  pub readonly next: Int = 0,  // The first of those that no picker has set out with.
+  pub readonly containers: Containers,
 
   pub readonly shortages: List<Shortage> = [],
   pub readonly confirmed: Size = 0,  // How many of those are official.
@@ -41,7 +41,7 @@ pub type Picking {
   taken: ProofOnly<List<Lot>> = proof_only([]),  // All that was found on them.
 }
   claim every picker in @pickers { picker.per_meter >= 0 and picker.per_item >= 0 }
-  claim @spares >= 0, @empty_bins >= -@spares, @confirmed <= @shortages.size
+  claim @confirmed <= @shortages.size
   claim @bin_capacity >= 1, every bin in @bins { bin.fits(@bin_capacity) }
   // No bin is passed over, and each trip follows its own bin's pick list.
   claim 0 <= @next <= @bins.size, @bins.get(@next)?.sent_at is none
@@ -112,12 +112,12 @@ pub spec fn Picking.handed_over(self, bin: Int) -> Int {
   Int(is_in_use) - @crew.tasks.items().count(task => task.job.load.bin == bin)
 }
 
-// The containers that are empty, or that a picker is carrying.
-pub spec fn Picking.containers(self) -> Int { @empty_bins + @crew.busy_count() }
+// How many containers are in use, apart from those that the pickers are carrying.
+pub spec fn Picking.containers_at_wall(self) -> Int { @containers.in_use - @crew.busy_count() }
 
 // Says that a trip which had been taken from its picker is under way again.
 spec fn Picking.has_taken_on(self, trip: Trip, earlier: Picking) -> Bool {
-  @containers() == earlier.containers() + 1
+  @containers_at_wall() == earlier.containers_at_wall() - 1
     and (every bin: Int {
       @handed_over(bin) == earlier.handed_over(bin) - Int(bin == trip.load.bin)
     })
@@ -133,7 +133,7 @@ pub spec fn Picking.is_on_time(self, now: Nanos) -> Bool { @crew.is_on_time(now)
 pub spec fn Picking.is_at_standstill(self) -> Bool {
   @crew.busy_count() == 0
     and @confirmed >= @shortages.size
-    and (@next >= @bins.size or @empty_bins <= 0)
+    and (@next >= @bins.size or not @containers.has_usual_left())
 }
 
 pub fn Picking.new(scenario: Scenario) -> Picking {
@@ -146,10 +146,9 @@ pub fn Picking.new(scenario: Scenario) -> Picking {
     pickers: scenario.pickers,
     bin_capacity: scenario.equipment.bin_capacity,
     shortage_delay: scenario.shortage_delay,
-    spares: scenario.supervisor?.spares else 0,
     shelves: scenario.shelves,
     crew: Crew.new(scenario.pickers.size),
-    empty_bins: scenario.equipment.bins,
+    containers: Containers(scenario.equipment.bins, scenario.supervisor?.spares else 0),
     stocked: proof_only(scenario.shelves),
   }
 }
@@ -174,30 +173,33 @@ pub fn Picking.send_pickers(edit self, now: Nanos) {
   }
 
   claim if (old self).is_on_time(now) { @is_on_time(now) }
-  claim if succeeds { @containers() == (old self).containers() }
+  claim if succeeds { @containers_at_wall() == (old self).containers_at_wall() }
 
-  while @crew.has_idle() and @empty_bins > 0 and @next < @bins.size { @send_picker(@next, now) }
+  while @crew.has_idle() and @containers.has_usual_left() and @next < @bins.size {
+    @send_picker(@next, now)
+  }
 }
 
 // Says that no picker is out, and that a container is left if the spares are counted.
 pub fn Picking.can_lend(self) -> Bool {
-  claim result == (@crew.busy_count() == 0 and @empty_bins + @spares >= 1)
+  claim result
+    == (@crew.busy_count() == 0 and @containers.in_use < @containers.usual + @containers.spares)
 
-  @next_arrival() is none and @empty_bins > -@spares
+  @next_arrival() is none and @containers.has_any_left()
 }
 
 // Sends the first idle picker out with a bin. Only a loan is out of turn, or takes a spare.
 pub fn Picking.send_picker(edit self, bin: Int, now: Nanos) {
   require @bins[bin].sent_at is none
-  proved require (bin == @next and @empty_bins > 0) or @can_lend()
+  proved require (bin == @next and @containers.has_usual_left()) or @can_lend()
   claim if (old self).is_on_time(now) { @is_on_time(now) }
-  claim if succeeds { @containers() == (old self).containers() }
+  claim if succeeds { @containers_at_wall() == (old self).containers_at_wall() }
 
   picker = @crew.call()
   @bins[bin].picker = picker
   @bins[bin].sent_at = now
   while @bins.get(@next)?.sent_at is not none { @next += 1 }
-  @empty_bins -= 1
+  @containers.take_one()
   trip = Trip { load: Load { bin, lots: [] }, stop: 0, to_visit: proof_only(@bins[bin].pick_list) }
   @walk(picker, trip, wall_location, now)
 }
@@ -215,7 +217,10 @@ pub fn Picking.finish_walks(edit self, now: Nanos) -> List<Load> {
     }
   }
 
-  claim if succeeds { @containers() + result.size == (old self).containers() }
+  claim if succeeds {
+    @containers_at_wall() == (old self).containers_at_wall() + result.size
+  }
+
   claim @shortages[..@confirmed] == old @shortages[..old @confirmed]
   claim if succeeds { @is_on_time(now) }
   claim if succeeds {
@@ -311,7 +316,7 @@ pub fn Picking.recycle_all(edit self, bins: [Int], now: Nanos) {
     @handed_over(bin) == (old self).handed_over(bin) - bins.count_of(bin)
   }
 
-  claim @containers() == (old self).containers() + bins.size
+  claim @containers_at_wall() == (old self).containers_at_wall() - bins.size
 
   for bin in bins { @recycle(bin, now) }
 }
@@ -324,7 +329,7 @@ pub fn Picking.recycle(edit self, bin: Int, now: Nanos) {
   }
 
   @bins[bin].emptied_at = now
-  @empty_bins += 1
+  @containers.give_back()
 }
 
 // Once the pickers are back, each shelf is short by exactly what they wanted beyond its stock.

@@ -43,7 +43,8 @@ pub type Warehouse {
   claim @scenario.is_valid()
   claim @wall.capacity == @scenario.equipment.cubbies, @backlog.cubbies == @wall.capacity
   claim @lineup.reach == @scenario.equipment.reach
-  claim @picking.spares == (@scenario.supervisor?.spares else 0)
+  claim @picking.containers.usual == @scenario.equipment.bins
+  claim @picking.containers.spares == (@scenario.supervisor?.spares else 0)
   claim @picking.bin_capacity == @scenario.equipment.bin_capacity
   claim @backlog.ordinary.policy == @scenario.policy,
     @backlog.released_at.size == @scenario.orders.size
@@ -67,7 +68,7 @@ pub spec fn Warehouse.is_at_standstill(self) -> Bool {
 pub spec fn Warehouse.has_no_remedy(self) -> Bool {
   @lineup.within_reach == 0
     or ((every load in @lineup.queued_loads() { not @wall.awaits(load.lots) })
-      and (@picking.empty_bins == -@picking.spares or every bin in @picking.bins {
+      and (not @picking.containers.has_any_left() or every bin in @picking.bins {
         bin.sent_at is not none or not @wall.awaits(bin.pick_list)
       }))
 }
@@ -130,7 +131,7 @@ pub spec fn Warehouse.has_every_bin(self) -> Bool {
 
 // A container that wasn't given back would look like a gridlock.
 pub spec fn Warehouse.has_every_container(self) -> Bool {
-  @picking.containers() + @lineup.containers() == @scenario.equipment.bins
+  @picking.containers_at_wall() == @lineup.containers()
 }
 
 // Nothing is overdue, so the clock never has to go back.

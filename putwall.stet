@@ -279,7 +279,7 @@ export fn simulate(scenario: Scenario) -> Report fails Problem uses nothing {
   Report {
     orders,
     bins: warehouse.picking.bins,
-    shortages: warehouse.picking.shortages,
+    shortages: warehouse.picking.stock.shortages,
     ended_at,
     gridlock: jam,
     visits: warehouse.supervision.visits,

@@ -6,7 +6,8 @@ import ./containers { Containers }
 import ./crew { Crew }
 import ./lots { Load, Lot, Selection, Shortage }
 import ./routes { cut_into_bins, route_for }
-import ./scenario { Nanos, Order, Picker, Point, Scenario, Shelf }
+import ./scenario { Nanos, Order, Picker, Point, Scenario }
+import ./stock { Stock }
 
 // `stop` is where in the pick list the picker is heading. After the last stop comes the wall.
 // `to_visit` is the pick list from there on.
@@ -24,24 +25,15 @@ const wall_location = Point { x: 0, y: 0 }
 
 pub type Picking {
   pickers: List<Picker>,
-  pub readonly bin_capacity: Int,
-  pub readonly shortage_delay: Nanos,
-
-  shelves: List<Shelf>,  // With the stock that's left.
   crew: Crew<Trip>,
-
-  pub readonly bins: List<Bin> = [],
-  pub readonly next: Int = 0,  // The first of those that no picker has set out with.
+  pub readonly stock: Stock,
   pub readonly containers: Containers,
 
-  pub readonly shortages: List<Shortage> = [],
-  pub readonly confirmed: Size = 0,  // How many of those are official.
-
-  pub readonly stocked: ProofOnly<List<Shelf>>,  // The shelves as they were at the start.
-  taken: ProofOnly<List<Lot>> = proof_only([]),  // All that was found on them.
+  pub readonly bin_capacity: Int,
+  pub readonly bins: List<Bin> = [],
+  pub readonly next: Int = 0,  // The first of those that no picker has set out with.
 }
   claim every picker in @pickers { picker.per_meter >= 0 and picker.per_item >= 0 }
-  claim @confirmed <= @shortages.size
   claim @bin_capacity >= 1, every bin in @bins { bin.fits(@bin_capacity) }
   // No bin is passed over, and each trip follows its own bin's pick list.
   claim 0 <= @next <= @bins.size, @bins.get(@next)?.sent_at is none
@@ -49,15 +41,9 @@ pub type Picking {
     if bin.sent_at is none { number >= @next and bin.emptied_at is none }
   }
   claim every task in @crew.tasks.items() { task.job.follows(@bins, task.ends_at) }
-  // Stock only leaves a shelf in a picker's bin.
-  claim @shelves.size == @stocked.size
-  claim every shelf, left in @shelves {
-    left.stock >= 0 and left.stock + Selection { shelf }.in_lots(@taken) == @stocked[shelf].stock
-  }
-  // An item is only short if its shelf is empty, and only official after the delay.
-  claim every shortage in @shortages { @shelves.get(shortage.lot.shelf)?.stock == 0 }
-  claim every shortage in @shortages {
-    any bin in @bins { bin.went_for(shortage, @shortage_delay) }
+  // An item is only short if a picker went for it, and only official after the delay.
+  claim every shortage in @stock.shortages {
+    any bin in @bins { bin.went_for(shortage, @stock.shortage_delay) }
   }
   // A pick list never changes, a bin is never called back, and most methods leave the totals that
   // are defined below alone.
@@ -92,8 +78,8 @@ pub type Picking {
 spec fn Picking.overlooked(self, which: Selection) -> Int {
   sent_for(which, @bins)
     - @crew.tasks.items().sum(task => which.in_lots(task.job.to_visit))
-    - which.in_lots(@taken)
-    - which.in_shortages(@shortages)
+    - which.in_lots(@stock.taken)
+    - which.in_shortages(@stock.shortages)
 }
 
 pub spec fn Picking.overlooks_nothing(self) -> Bool {
@@ -102,7 +88,7 @@ pub spec fn Picking.overlooks_nothing(self) -> Bool {
 
 // How many items the pickers have brought to the wall.
 pub spec fn Picking.delivered(self, which: Selection) -> Int {
-  which.in_lots(@taken) - @crew.tasks.items().sum(task => which.in_lots(task.job.load.lots))
+  which.in_lots(@stock.taken) - @crew.tasks.items().sum(task => which.in_lots(task.job.load.lots))
 }
 
 // This is 1 for a bin that has come back and hasn't been emptied, and 0 for any other number.
@@ -132,7 +118,7 @@ pub spec fn Picking.is_on_time(self, now: Nanos) -> Bool { @crew.is_on_time(now)
 // No picker is out, every shortage is official, and there's no bin to pick or none to pick into.
 pub spec fn Picking.is_at_standstill(self) -> Bool {
   @crew.busy_count() == 0
-    and @confirmed >= @shortages.size
+    and @stock.confirmed >= @stock.shortages.size
     and (@next >= @bins.size or not @containers.has_usual_left())
 }
 
@@ -144,12 +130,10 @@ pub fn Picking.new(scenario: Scenario) -> Picking {
 
   Picking {
     pickers: scenario.pickers,
-    bin_capacity: scenario.equipment.bin_capacity,
-    shortage_delay: scenario.shortage_delay,
-    shelves: scenario.shelves,
     crew: Crew.new(scenario.pickers.size),
+    stock: Stock(scenario.shelves, scenario.shortage_delay),
     containers: Containers(scenario.equipment.bins, scenario.supervisor?.spares else 0),
-    stocked: proof_only(scenario.shelves),
+    bin_capacity: scenario.equipment.bin_capacity,
   }
 }
 
@@ -164,11 +148,11 @@ pub fn Picking.plan(edit self, batch: [Int], orders: [Order]) {
     number < old @bins.size or every lot in bin.pick_list { batch.has(lot.order) }
   }
 
-  @bins.append(cut_into_bins(route_for(batch, orders, @shelves), @bin_capacity))
+  @bins.append(cut_into_bins(route_for(batch, orders, @stock.shelves), @bin_capacity))
 }
 
 pub fn Picking.send_pickers(edit self, now: Nanos) {
-  claim if succeeds and @next_arrival() is none and @next_confirmation() is none {
+  claim if succeeds and @next_arrival() is none and @stock.next_confirmation() is none {
     @is_at_standstill()
   }
 
@@ -221,7 +205,7 @@ pub fn Picking.finish_walks(edit self, now: Nanos) -> List<Load> {
     @containers_at_wall() == (old self).containers_at_wall() + result.size
   }
 
-  claim @shortages[..@confirmed] == old @shortages[..old @confirmed]
+  claim @stock.shortages[..@stock.confirmed] == old @stock.shortages[..old @stock.confirmed]
   claim if succeeds { @is_on_time(now) }
   claim if succeeds {
     every which: Selection {
@@ -230,9 +214,9 @@ pub fn Picking.finish_walks(edit self, now: Nanos) -> List<Load> {
   }
 
   // The delay starts when the picker finds the shelf empty.
-  claim (old @shortages).is_prefix_of(@shortages)
-  claim every found in @shortages[old @shortages.size..] {
-    found.official_at == now + @shortage_delay
+  claim (old @stock.shortages).is_prefix_of(@stock.shortages)
+  claim every found in @stock.shortages[old @stock.shortages.size..] {
+    found.official_at == now + @stock.shortage_delay
   }
 
   var delivered = List<Load>()
@@ -282,22 +266,13 @@ fn Picking.pick(edit self, picker: Int, take trip: Trip, now: Nanos) {
   claim if succeeds { @has_taken_on(trip, old self) }
 
   wanted = @bins[trip.load.bin].pick_list[trip.stop]
-  found = min(wanted.quantity, @shelves[wanted.shelf].stock)
-  @shelves[wanted.shelf].stock -= found
-  if found > 0 {
-    trip.load.lots.push(Lot { ..wanted, quantity: found })
-    @taken = proof_only(@taken + [Lot { ..wanted, quantity: found }])
-  }
-
-  if found < wanted.quantity {
-    lot = Lot { ..wanted, quantity: wanted.quantity - found }
-    @shortages.push(Shortage { lot, official_at: clock.to_nanos(i128(now) + @shortage_delay) })
-  }
+  found = @stock.pick(wanted, now)
+  if found > 0 { trip.load.lots.push(Lot { ..wanted, quantity: found }) }
 
   trip.stop += 1
   trip.to_visit = proof_only(trip.to_visit[1..])
   leaves_at = clock.to_nanos(now + i128(found) * @pickers[picker].per_item)
-  @walk(picker, trip, @shelves[wanted.shelf].location, leaves_at)
+  @walk(picker, trip, @stock.shelves[wanted.shelf].location, leaves_at)
 }
 
 fn Picking.walk(edit self, picker: Int, take trip: Trip, from: Point, leaves_at: Nanos) {
@@ -305,7 +280,7 @@ fn Picking.walk(edit self, picker: Int, take trip: Trip, from: Point, leaves_at:
   claim if succeeds { @has_taken_on(trip, old self) }
 
   next = @bins[trip.load.bin].pick_list.get(trip.stop)
-  to = if next is some(lot) { @shelves[lot.shelf].location } else { wall_location }
+  to = if next is some(lot) { @stock.shelves[lot.shelf].location } else { wall_location }
   meters = (Int(to.x) - from.x).abs() + (Int(to.y) - from.y).abs()
   @crew.assign(picker, clock.to_nanos(leaves_at + i128(meters) * @pickers[picker].per_meter), trip)
 }
@@ -335,24 +310,15 @@ pub fn Picking.recycle(edit self, bin: Int, now: Nanos) {
 // Once the pickers are back, each shelf is short by exactly what they wanted beyond its stock.
 pub proof fn shortages_match_stock(picking: Picking) {
   require picking.overlooks_nothing(), picking.is_at_standstill()
-  claim every shelf, stocked in picking.stocked {
-    Selection { shelf }.in_shortages(picking.shortages)
+  claim every shelf, stocked in picking.stock.stocked {
+    Selection { shelf }.in_shortages(picking.stock.shortages)
       == max(sent_for(Selection { shelf }, picking.bins) - stocked.stock, 0)
   }
 }
 
-// Returns a shortage that has just become official. They all have the same delay, so they become
-// official in the order that they were found.
-pub fn Picking.confirm_shortage(edit self, now: Nanos) -> Shortage? {
-  shortage = try @shortages.get(@confirmed)
-  if shortage.official_at > now { return none }
-  @confirmed += 1
-  shortage
-}
+pub fn Picking.confirm_shortage(edit self, now: Nanos) -> Shortage? { @stock.confirm_shortage(now) }
 
 pub fn Picking.next_arrival(self) -> Nanos? { @crew.next_end() }
-
-pub fn Picking.next_confirmation(self) -> Nanos? { @shortages.get(@confirmed)?.official_at }
 
 // Returns the bins that no picker has set out with, and what's meant to go in them.
 pub fn Picking.unpicked(self) -> List<Load> {

@@ -91,7 +91,7 @@ test "a picker takes one line at a time, so a later picker can get the last of t
   var picking = started(given)
   expect picking.deliveries()
     == [Load { bin: 0, lots: [lot(0, 0, 1)] }, Load { bin: 1, lots: [lot(2, 0, 1)] }]
-  expect picking.shortages == [Shortage { lot: lot(1, 0, 1), official_at: 60 }]
+  expect picking.stock.shortages == [Shortage { lot: lot(1, 0, 1), official_at: 60 }]
 }
 
 test "a shortage is only official after the delay" {
@@ -103,5 +103,5 @@ test "a shortage is only official after the delay" {
   expect picking.deliveries() == [Load { bin: 0, lots: [lot(0, 0, 1)] }]
   expect picking.confirm_shortage(109) is none
   expect picking.confirm_shortage(110) == Shortage { lot: lot(0, 0, 2), official_at: 110 }
-  expect picking.next_confirmation() is none
+  expect picking.stock.next_confirmation() is none
 }

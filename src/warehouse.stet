@@ -53,7 +53,8 @@ pub type Warehouse {
   claim @backlog.is_for(@scenario.orders)
   claim @backlog.rush.arrivals.size == @scenario.orders.count(order => order.is_rush)
   claim every bin in @picking.bins { bin.keeps_rush_apart(@scenario.orders) }
-  claim @picking.stocked == @scenario.shelves, @picking.shortage_delay == @scenario.shortage_delay
+  claim @picking.stock.stocked == @scenario.shelves,
+    @picking.stock.shortage_delay == @scenario.shortage_delay
   claim wanted_items(@wall) == @scenario.orders.map(order => order.lines.sum(line => line.quantity))
 
 // No worker or bin can make progress without intervention.
@@ -100,7 +101,7 @@ pub spec fn Warehouse.is_consistent(self) -> Bool {
     and @has_planned_what_was_released()
     and @picking.overlooks_nothing()
     and @lookout.is_up_to_date(@picking.bins, @wall)
-    and @wall.written_off == @picking.shortages[..@picking.confirmed]
+    and @wall.written_off == @picking.stock.shortages[..@picking.stock.confirmed]
 }
 
 pub spec fn Warehouse.has_planned_what_was_released(self) -> Bool {
@@ -141,7 +142,7 @@ pub spec fn Warehouse.is_on_time(self) -> Bool {
     and @sorting.is_on_time(@now)
     and @packing.is_on_time(@now)
     and @supervision.is_on_time(@now)
-    and (@picking.next_confirmation() else @now) >= @now
+    and (@picking.stock.next_confirmation() else @now) >= @now
 }
 
 pub fn Warehouse.new(scenario: Scenario, rush_held_back: Bool) -> Warehouse {
@@ -246,7 +247,7 @@ fn Warehouse.finish_walks(edit self) {
 
 fn Warehouse.declare_shortages(edit self) {
   proved require @is_consistent()
-  claim @is_consistent(), (@picking.next_confirmation() else @now) >= @now
+  claim @is_consistent(), (@picking.stock.next_confirmation() else @now) >= @now
   claim if (old @picking).is_on_time(@now) { @picking.is_on_time(@now) }
 
   while @picking.confirm_shortage(@now) is some(shortage) { @wall.declare_short(shortage, @now) }
@@ -255,7 +256,7 @@ fn Warehouse.declare_shortages(edit self) {
 fn Warehouse.finish_puts(edit self) {
   proved require @is_consistent()
   claim if succeeds { @is_consistent() and @sorting.is_on_time(@now) }
-  claim @picking.next_confirmation() == (old @picking).next_confirmation()
+  claim @picking.stock.next_confirmation() == (old @picking).stock.next_confirmation()
   claim if (old @picking).is_on_time(@now) { @picking.is_on_time(@now) }
 
   @picking.recycle_all(@sorting.finish_puts(edit @lineup, edit @wall, @now), @now)
@@ -314,7 +315,7 @@ fn Warehouse.visit(edit self) {
 }
 
 fn Warehouse.next_work_end(self) -> Nanos? {
-  at_shelves = earlier(@picking.next_arrival(), @picking.next_confirmation())
+  at_shelves = earlier(@picking.next_arrival(), @picking.stock.next_confirmation())
   earlier(at_shelves, earlier(@sorting.next_end(), @packing.next_end()))
 }
 

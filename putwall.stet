@@ -2,7 +2,7 @@
 
 part src/naming
 
-import ./src/bins { Bin, are_listed_in, is_listed_in, planned, sent_for }
+import ./src/bins { Bin, are_listed_in, is_listed_in, planned, sent_for, unpicked_loads }
 import ./src/clock { is_by }
 import ./src/gridlock { BlockingBin, Gridlock, StuckOrder, carries }
 import ./src/lots { Load, Lot, Selection, Shortage, has_order }

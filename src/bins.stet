@@ -67,3 +67,32 @@ pub spec fn is_listed_in(load: Load, bins: [Bin]) -> Bool {
 pub spec fn are_listed_in(number: Int, lots: [Lot], bins: [Bin]) -> Bool {
   bins.get(number) is some(bin) and every lot in lots { bin.lists(lot) }
 }
+
+// Returns the bins that no picker has set out with, and what's meant to go in them.
+pub fn unpicked_of(bins: [Bin]) -> List<Load> {
+  claim result == unpicked_loads(bins)
+
+  numbers = List.filled_by(bins.size, bin => bin)
+  prove numbers == range_list(0, bins.size)
+  left = numbers.filter(bin => bins[bin].sent_at is none)
+  left.map(bin => Load { bin, lots: bins[bin].pick_list })
+}
+
+pub spec fn unpicked_loads(bins: [Bin]) -> [Load] {
+  opaque
+
+  claim result.map(load => load.bin) == unsent_numbers(bins)
+  claim every load in result {
+    every lot in load.lots { lot.quantity >= 1 }
+  }
+
+  claim every load in result {
+    bins.get(load.bin) is some(bin) and bin.sent_at is none and load.lots == bin.pick_list
+  }
+
+  claim every which: Selection { which.in_loads(result) == unsent(which, bins) }
+
+  range_list(0, bins.size)
+    .filter(bin => bins[bin].sent_at is none)
+    .map(bin => Load { bin, lots: bins[bin].pick_list })
+}

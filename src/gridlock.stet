@@ -2,7 +2,7 @@
 // the wall needs a bin that's out of reach, those bins wait behind the ones within reach, and those
 // need a cubby.
 
-import ./bins { unsent_numbers }
+import ./bins { unpicked_loads, unpicked_of, unsent_numbers }
 import ./lineup { Lineup }
 import ./lots { Load, Lot, Selection, has_order }
 import ./scenario { Nanos }
@@ -35,7 +35,7 @@ pub spec fn Gridlock.describes(self, warehouse: Warehouse) -> Bool {
     and every cubby, stuck in @stuck_orders {
       stuck.cubby == cubby
         and wall.cubbies[cubby].order == stuck.order
-        and stuck.waits_for(lineup.queued_loads() + picking.unpicked_loads())
+        and stuck.waits_for(lineup.queued_loads() + unpicked_loads(picking.bins))
     }
 }
 
@@ -84,7 +84,7 @@ pub fn explain(warehouse: Warehouse) -> Gridlock {
 
   proof if warehouse.lineup.within_reach == 0 { only_stops_behind_a_bin(warehouse) }
   queued = warehouse.lineup.queued()
-  unpicked = warehouse.picking.unpicked()
+  unpicked = unpicked_of(warehouse.picking.bins)
   bins_of = bins_by_order(queued + unpicked)
 
   var stuck_orders = List<StuckOrder>()

@@ -74,7 +74,7 @@ proof fn reports_stuck_orders(warehouse: Warehouse, jam: Gridlock, orders: [Orde
   } by {
     waits_for_bins_out_of_reach(warehouse, cubby)
     queued = warehouse.lineup.queued_loads()
-    unpicked = warehouse.picking.unpicked_loads()
+    unpicked = unpicked_loads(warehouse.picking.bins)
     which = Selection { order: stuck.order }
     prove stuck.missing == which.in_loads(queued + unpicked)
     prove stuck.missing == which.in_loads(queued) + which.in_loads(unpicked)
@@ -84,7 +84,7 @@ proof fn reports_stuck_orders(warehouse: Warehouse, jam: Gridlock, orders: [Orde
         - orders[stuck.order].short
   }
 
-  waiting = warehouse.lineup.queued_loads() + warehouse.picking.unpicked_loads()
+  waiting = warehouse.lineup.queued_loads() + unpicked_loads(warehouse.picking.bins)
   reports_waiting_bins(warehouse, jam)
   prove every stuck in jam.stuck_orders { awaits_its_bins(stuck, jam, warehouse.picking.bins) } by {
     reports_awaited_bins(stuck, waiting, jam, warehouse.picking.bins)
@@ -93,7 +93,7 @@ proof fn reports_stuck_orders(warehouse: Warehouse, jam: Gridlock, orders: [Orde
 
 proof fn reports_waiting_bins(warehouse: Warehouse, jam: Gridlock) {
   require warehouse.has_every_bin(), jam.describes(warehouse)
-  claim every load in warehouse.picking.unpicked_loads() {
+  claim every load in unpicked_loads(warehouse.picking.bins) {
     is_listed_in(load, warehouse.picking.bins) and jam.unpicked_bins.has(load.bin)
   }
 
@@ -182,7 +182,7 @@ proof fn leaves_no_remedy(warehouse: Warehouse, jam: Gridlock, orders: [OrderRep
 
   if warehouse.scenario.supervisor is not none {
     queued = warehouse.lineup.queued_loads()
-    unpicked = warehouse.picking.unpicked_loads()
+    unpicked = unpicked_loads(warehouse.picking.bins)
     reports_each_bin_left(warehouse, jam)
 
     // There's no swap to make, so every bin that a stuck order waits for is unpicked.

@@ -1,6 +1,6 @@
 // Sends pickers around the shelves with the bins of each batch.
 
-import ./bins { Bin, is_listed_in, planned, sent_for, unsent, unsent_numbers }
+import ./bins { Bin, is_listed_in, planned, sent_for }
 import ./clock { is_by }
 import ./containers { Containers }
 import ./crew { Crew }
@@ -319,32 +319,3 @@ pub proof fn shortages_match_stock(picking: Picking) {
 pub fn Picking.confirm_shortage(edit self, now: Nanos) -> Shortage? { @stock.confirm_shortage(now) }
 
 pub fn Picking.next_arrival(self) -> Nanos? { @crew.next_end() }
-
-// Returns the bins that no picker has set out with, and what's meant to go in them.
-pub fn Picking.unpicked(self) -> List<Load> {
-  claim result == @unpicked_loads()
-
-  numbers = List.filled_by(@bins.size, bin => bin)
-  prove numbers == range_list(0, @bins.size)
-  left = numbers.filter(bin => @bins[bin].sent_at is none)
-  left.map(bin => Load { bin, lots: @bins[bin].pick_list })
-}
-
-pub spec fn Picking.unpicked_loads(self) -> [Load] {
-  opaque
-
-  claim result.map(load => load.bin) == unsent_numbers(@bins)
-  claim every load in result {
-    every lot in load.lots { lot.quantity >= 1 }
-  }
-
-  claim every load in result {
-    @bins.get(load.bin) is some(bin) and bin.sent_at is none and load.lots == bin.pick_list
-  }
-
-  claim every which: Selection { which.in_loads(result) == unsent(which, @bins) }
-
-  range_list(0, @bins.size)
-    .filter(bin => @bins[bin].sent_at is none)
-    .map(bin => Load { bin, lots: @bins[bin].pick_list })
-}

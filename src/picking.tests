@@ -1,3 +1,4 @@
+import ./bins { unpicked_of }
 import ./samples { order_of, small_warehouse }
 import ./scenario { Supervisor }
 
@@ -57,7 +58,7 @@ test "a bin can go out of turn in a spare, and the others then wait for the usua
 
   picking.send_picker(2, 50)
   expect picking.deliveries().size == 1 and not picking.can_lend()
-  expect picking.unpicked().map(load => load.bin) == [1, 3]
+  expect unpicked_of(picking.bins).map(load => load.bin) == [1, 3]
 
   picking.recycle(2, 100)
   picking.send_pickers(100)

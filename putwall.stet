@@ -56,10 +56,127 @@ pub data Report {
 }
 
 // Runs a scenario until nothing more can happen. It can't reach a clock, random numbers or anything
-// else outside, so a scenario always gives the same report.
+// else outside, so a scenario always gives the same report. README.md lists what's proved under the
+// same headings as the claims have here.
 export fn simulate(scenario: Scenario) -> Report fails Problem uses nothing {
+  // ---- Scenarios ----
+
   // A scenario is refused as invalid exactly if it makes no sense.
   claim (fails :invalid(_)) == not scenario.is_valid()
+
+  // ---- Releases ----
+
+  // No order is released before it's placed.
+  claim if succeeds {
+    every number, order in result.orders {
+      if order.released_at is some(at) { at >= scenario.orders[number].placed_at }
+    }
+  }
+
+  // An order is only left unreleased if the limit on open orders has no room for another batch.
+  // Only rush orders can take the count past that limit.
+  claim if succeeds {
+    open = result.orders.count(order => order.status is :released | :on_wall)
+    unreleased = result.orders.count(order => order.released_at is none)
+    rush = scenario.orders.count(order => order.is_rush)
+    unreleased == 0
+      or (scenario.policy.max_open_orders is some(limit)
+        and open - rush <= limit < open + min(unreleased, scenario.policy.batch_size))
+  }
+
+  // ---- Picking and shortages ----
+
+  // The pick lists have just what each released order asked for, from each shelf.
+  claim if succeeds {
+    every number, order in result.orders {
+      every shelf: Int? {
+        which = Selection { order: number, shelf }
+        ordered = which.in_order(number, scenario.orders[number].lines)
+        planned(which, result.bins) == if order.released_at is none { 0 } else { ordered }
+      }
+    }
+  }
+
+  // No bin is overfilled, which could hide a gridlock.
+  claim if succeeds {
+    every bin in result.bins { bin.fits(scenario.equipment.bin_capacity) }
+  }
+
+  // A shelf is short by exactly what the pickers wanted beyond its stock.
+  claim if succeeds {
+    every shelf, stocked in scenario.shelves {
+      Selection { shelf }.in_shortages(result.shortages)
+        == max(sent_for(Selection { shelf }, result.bins) - stocked.stock, 0)
+    }
+  }
+
+  // A shortage only becomes official after the delay.
+  claim if succeeds {
+    every shortage in result.shortages {
+      any bin in result.bins { bin.went_for(shortage, scenario.shortage_delay) }
+    }
+  }
+
+  // What counts as short is in the list of shortages.
+  claim if succeeds {
+    every number, order in result.orders {
+      order.short == Selection { order: number }.in_shortages(result.shortages)
+    }
+  }
+
+  // No order is complete before its shortages are official.
+  claim if succeeds {
+    every shortage in result.shortages {
+      result.orders.get(shortage.lot.order) is some(order)
+        and shortage.official_at <= (order.complete_at else shortage.official_at)
+    }
+  }
+
+  // ---- Cubbies and packing ----
+
+  // An order's cubby is one of the wall's, and it isn't packed before it gets it.
+  claim if succeeds {
+    every order in result.orders {
+      if order.stay is some(stay) {
+        0 <= stay.cubby < scenario.equipment.cubbies
+          and stay.since <= (order.packed_at else stay.since)
+      }
+    }
+  }
+
+  // No two orders have the same cubby at the same time.
+  claim if succeeds {
+    every a, first in result.orders {
+      every b, second in result.orders {
+        a == b or take_turns(first.stay, first.packed_at, second.stay, second.packed_at)
+      }
+    }
+  }
+
+  // A packed order had a cubby, then was complete, and then was packed.
+  claim if succeeds {
+    every order in result.orders {
+      if order.packed_at is some(packed_at) {
+        order.stay is some(stay)
+          and order.complete_at is some(complete_at)
+          and stay.since <= complete_at <= packed_at
+      }
+    }
+  }
+
+  // A finished order has all that the customer asked for, apart from what's officially short.
+  claim if succeeds {
+    every number, order in result.orders {
+      ordered = scenario.orders[number].lines.sum(line => line.quantity)
+      match order.status {
+        :packed => order.packed_at is not none and order.present + order.short == ordered
+        :all_short => order.packed_at is none and order.short == ordered
+        :unreleased | :released | :on_wall => order.packed_at is none
+      }
+    }
+  }
+
+  // ---- How a run ends ----
 
   // No order is forgotten: they all finish, or else there's a gridlock.
   claim if succeeds { result.orders.size == scenario.orders.size }
@@ -78,6 +195,8 @@ export fn simulate(scenario: Scenario) -> Report fails Problem uses nothing {
   claim if succeeds and scenario.policy.max_open_orders is some(limit) {
     limit > scenario.equipment.cubbies or result.gridlock is none
   }
+
+  // ---- Gridlock ----
 
   // Every gridlock is just what `explain` returned, and that can only be called at a standstill.
   claim if succeeds and result.gridlock is some(jam) {
@@ -101,48 +220,14 @@ export fn simulate(scenario: Scenario) -> Report fails Problem uses nothing {
         or jam.blocking_bins.size + jam.queued_bins.size == bins + spares)
   }
 
-  // With a supervisor, a run only ends in gridlock if no awaited bin is queued, and every spare is
-  // in use.
-  claim if succeeds and result.gridlock is some(jam) and scenario.supervisor is some(supervisor) {
-    jam.blocking_bins.size + jam.queued_bins.size == scenario.equipment.bins + supervisor.spares
-      and every stuck in jam.stuck_orders {
-        every bin in stuck.awaited_bins { not jam.queued_bins.has(bin) }
-      }
-  }
+  // ---- Rush orders ----
 
-  // Only a supervisor visits, one call at a time, after the delay, and with at most one remedy.
+  // A rush order never shares a bin with another order.
   claim if succeeds {
-    are_in_turn(result.visits) and every visit in result.visits {
-      visit.takes_the_delay_of(scenario.supervisor)
-        and visit.is_one_remedy(scenario.equipment.reach)
-    }
+    every bin in result.bins { bin.keeps_rush_apart(scenario.orders) }
   }
 
-  // No order is released before it's placed.
-  claim if succeeds {
-    every number, order in result.orders {
-      if order.released_at is some(at) { at >= scenario.orders[number].placed_at }
-    }
-  }
-
-  // A report says that rush orders were held back exactly when its day was run again.
-  claim if succeeds {
-    Warehouse.run.calls.size == if result.rush_held_back { 2 } else { 1 }
-  }
-
-  // That only happens on a wall that has a cubby for every open order.
-  claim if succeeds and result.rush_held_back {
-    scenario.policy.max_open_orders is some(limit) and limit <= scenario.equipment.cubbies
-  }
-
-  // If it doesn't say so, every rush order was released as it was placed.
-  claim if succeeds {
-    result.rush_held_back or every number, order in scenario.orders {
-      not order.is_rush or result.orders[number].released_at == order.placed_at
-    }
-  }
-
-  // On any wall, it's never released later than an ordinary order that's no older.
+  // A rush order is never released later than an ordinary order that's no older.
   claim if succeeds {
     every a, rush in scenario.orders {
       every b, other in scenario.orders {
@@ -156,106 +241,43 @@ export fn simulate(scenario: Scenario) -> Report fails Problem uses nothing {
     }
   }
 
-  // A rush order never shares a bin with another order.
+  // Every rush order is released as it's placed, unless the report says that they were held back.
   claim if succeeds {
-    every bin in result.bins { bin.keeps_rush_apart(scenario.orders) }
+    result.rush_held_back or every number, order in scenario.orders {
+      not order.is_rush or result.orders[number].released_at == order.placed_at
+    }
   }
 
-  // An order is only left unreleased if the limit on open orders has no room for another batch.
-  // Only rush orders can take the count past that limit.
+  // A report says that rush orders were held back exactly when its day was run again.
   claim if succeeds {
-    open = result.orders.count(order => order.status is :released | :on_wall)
-    unreleased = result.orders.count(order => order.released_at is none)
-    rush = scenario.orders.count(order => order.is_rush)
-    unreleased == 0
-      or (scenario.policy.max_open_orders is some(limit)
-        and open - rush <= limit < open + min(unreleased, scenario.policy.batch_size))
+    Warehouse.run.calls.size == if result.rush_held_back { 2 } else { 1 }
   }
 
-  // A finished order has all that the customer asked for, apart from what's officially short.
+  // Rush orders are only held back on a wall that has a cubby for every open order.
+  claim if succeeds and result.rush_held_back {
+    scenario.policy.max_open_orders is some(limit) and limit <= scenario.equipment.cubbies
+  }
+
+  // ---- The supervisor ----
+
+  // Only a supervisor visits, one call at a time, after the delay, and with at most one remedy.
   claim if succeeds {
-    every number, order in result.orders {
-      ordered = scenario.orders[number].lines.sum(line => line.quantity)
-      match order.status {
-        :packed => order.packed_at is not none and order.present + order.short == ordered
-        :all_short => order.packed_at is none and order.short == ordered
-        :unreleased | :released | :on_wall => order.packed_at is none
+    are_in_turn(result.visits) and every visit in result.visits {
+      visit.takes_the_delay_of(scenario.supervisor)
+        and visit.is_one_remedy(scenario.equipment.reach)
+    }
+  }
+
+  // With a supervisor, a run only ends in gridlock if no awaited bin is queued, and every spare is
+  // in use.
+  claim if succeeds and result.gridlock is some(jam) and scenario.supervisor is some(supervisor) {
+    jam.blocking_bins.size + jam.queued_bins.size == scenario.equipment.bins + supervisor.spares
+      and every stuck in jam.stuck_orders {
+        every bin in stuck.awaited_bins { not jam.queued_bins.has(bin) }
       }
-    }
   }
 
-  // The pick lists have just what each released order asked for, from each shelf.
-  claim if succeeds {
-    every number, order in result.orders {
-      every shelf: Int? {
-        which = Selection { order: number, shelf }
-        ordered = which.in_order(number, scenario.orders[number].lines)
-        planned(which, result.bins) == if order.released_at is none { 0 } else { ordered }
-      }
-    }
-  }
-
-  // No bin is overfilled, which could hide a gridlock.
-  claim if succeeds {
-    every bin in result.bins { bin.fits(scenario.equipment.bin_capacity) }
-  }
-
-  // What counts as short is in the list of shortages, and was official when the order was complete.
-  claim if succeeds {
-    every number, order in result.orders {
-      order.short == Selection { order: number }.in_shortages(result.shortages)
-    }
-  }
-
-  claim if succeeds {
-    every shortage in result.shortages {
-      result.orders.get(shortage.lot.order) is some(order)
-        and shortage.official_at <= (order.complete_at else shortage.official_at)
-    }
-  }
-
-  // A shelf is short by exactly what the pickers wanted beyond its stock, and only after the delay.
-  claim if succeeds {
-    every shelf, stocked in scenario.shelves {
-      Selection { shelf }.in_shortages(result.shortages)
-        == max(sent_for(Selection { shelf }, result.bins) - stocked.stock, 0)
-    }
-  }
-
-  claim if succeeds {
-    every shortage in result.shortages {
-      any bin in result.bins { bin.went_for(shortage, scenario.shortage_delay) }
-    }
-  }
-
-  // A packed order had a cubby, then was complete, and then was packed.
-  claim if succeeds {
-    every order in result.orders {
-      if order.packed_at is some(packed_at) {
-        order.stay is some(stay)
-          and order.complete_at is some(complete_at)
-          and stay.since <= complete_at <= packed_at
-      }
-    }
-  }
-
-  // An order's cubby is one of the wall's, and no other order has it at the same time.
-  claim if succeeds {
-    every order in result.orders {
-      if order.stay is some(stay) {
-        0 <= stay.cubby < scenario.equipment.cubbies
-          and stay.since <= (order.packed_at else stay.since)
-      }
-    }
-  }
-
-  claim if succeeds {
-    every a, first in result.orders {
-      every b, second in result.orders {
-        a == b or take_turns(first.stay, first.packed_at, second.stay, second.packed_at)
-      }
-    }
-  }
+  // ---- The run ----
 
   warehouse = run_day(scenario) catch clock.Overflow(_) { fail Problem.clock_overflow }
   proof shortages_match_stock(warehouse.picking)
@@ -289,7 +311,8 @@ export fn simulate(scenario: Scenario) -> Report fails Problem uses nothing {
 
 // A wall with a cubby for every open order must never jam, yet rush orders pass the limit on open
 // orders. So if they do jam it, the day is run again with rush orders held back: each of them waits
-// until fewer orders are open than there are cubbies. The report is then of that second run.
+// until fewer orders are open than there are cubbies. The report is then of that second run, so
+// even a rush order from long before the jam may be delayed in it.
 fn run_day(scenario: Scenario) -> Warehouse {
   claim (fails Problem.invalid(_)) == not scenario.is_valid()
   claim if succeeds { result.scenario == scenario and result.has_stopped() }

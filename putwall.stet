@@ -12,7 +12,8 @@ import ./src/supervision { Visit, are_in_turn }
 import ./src/wall { Progress, Stay, take_turns }
 import ./src/warehouse {
   Warehouse, accounts_for_order, jams_with_more_orders_than_cubbies,
-  only_the_limit_holds_orders_back, plans_each_order, serves_rush_orders_first, waits_for_a_cubby,
+  only_the_limit_holds_orders_back, plans_each_order, releases_no_order_early,
+  releases_rush_orders_at_once, serves_rush_orders_first, waits_for_a_cubby,
   waits_for_bins_out_of_reach,
 }
 
@@ -282,7 +283,9 @@ export fn simulate(scenario: Scenario) -> Report fails Problem uses nothing {
   warehouse = run_day(scenario) catch clock.Overflow(_) { fail Problem.clock_overflow }
   proof shortages_match_stock(warehouse.picking)
   proof plans_each_order(warehouse)
+  proof releases_no_order_early(warehouse)
   proof serves_rush_orders_first(warehouse)
+  proof releases_rush_orders_at_once(warehouse)
   proof only_the_limit_holds_orders_back(warehouse)
 
   orders = order_reports(warehouse)
@@ -293,6 +296,7 @@ export fn simulate(scenario: Scenario) -> Report fails Problem uses nothing {
     reports_stuck_orders(warehouse, found, orders)
     reports_blocking_bins(warehouse, found, orders)
     reports_each_bin_left(warehouse, found)
+    runs_out_of_containers(warehouse, found)
     leaves_no_remedy(warehouse, found, orders)
   }
 

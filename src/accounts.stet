@@ -208,7 +208,14 @@ proof fn lists_open_order(warehouse: Warehouse, order: Int) {
   prove range_list(0, warehouse.wall.orders.size)[order] == order
 }
 
-// Carries the backlog's rules about times of release over from its lanes to the scenario's orders.
+// These three carry the backlog's rules about times of release over from its lanes to the
+// scenario's orders.
+pub proof fn releases_no_order_early(warehouse: Warehouse) {
+  claim every number, order in warehouse.scenario.orders {
+    (warehouse.backlog.released_at[number] else order.placed_at) >= order.placed_at
+  }
+}
+
 pub proof fn serves_rush_orders_first(warehouse: Warehouse) {
   require warehouse.has_stopped()
 
@@ -224,12 +231,11 @@ pub proof fn serves_rush_orders_first(warehouse: Warehouse) {
       }
     }
   }
+}
 
-  claim if not warehouse.backlog.rush_held_back {
-    every number, order in orders { not order.is_rush or released_at[number] == order.placed_at }
-  }
-
-  claim every number, order in orders {
-    (released_at[number] else order.placed_at) >= order.placed_at
+pub proof fn releases_rush_orders_at_once(warehouse: Warehouse) {
+  require warehouse.has_stopped()
+  claim warehouse.backlog.rush_held_back or every number, order in warehouse.scenario.orders {
+    not order.is_rush or warehouse.backlog.released_at[number] == order.placed_at
   }
 }

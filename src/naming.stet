@@ -163,7 +163,18 @@ proof fn reports_each_bin_left(warehouse: Warehouse, jam: Gridlock) {
   }
 }
 
-// Some order is stuck, and its bins aren't queued. So one is unpicked, and there's no spare for it.
+// A bin is only left unpicked if all of the equipment's containers are in use.
+proof fn runs_out_of_containers(warehouse: Warehouse, jam: Gridlock) {
+  require warehouse.has_stopped(), jam.describes(warehouse)
+  claim jam.unpicked_bins.is_empty() or not warehouse.picking.containers.has_usual_left()
+
+  if not jam.unpicked_bins.is_empty() {
+    prove warehouse.picking.bins[jam.unpicked_bins[0]].sent_at is none
+  }
+}
+
+// With a supervisor, some order is stuck and its bins aren't queued. So one is unpicked, and
+// there's no spare for it.
 proof fn leaves_no_remedy(warehouse: Warehouse, jam: Gridlock, orders: [OrderReport]) {
   require warehouse.has_stopped(), jam.describes(warehouse), are_reports_of(orders, warehouse)
   claim if warehouse.scenario.supervisor is some(supervisor) {
@@ -172,12 +183,6 @@ proof fn leaves_no_remedy(warehouse: Warehouse, jam: Gridlock, orders: [OrderRep
       and every stuck in jam.stuck_orders {
         every bin in stuck.awaited_bins { not jam.queued_bins.has(bin) }
       }
-  }
-
-  claim jam.unpicked_bins.is_empty() or not warehouse.picking.containers.has_usual_left()
-
-  if not jam.unpicked_bins.is_empty() {
-    prove warehouse.picking.bins[jam.unpicked_bins[0]].sent_at is none
   }
 
   if warehouse.scenario.supervisor is not none {

@@ -59,8 +59,11 @@ pub fn Waitlist.wake(edit self, wall: Wall) -> List<Item> {
       not (old self).has(order, item) or @has(order, item) or woken.has(item)
     }
 
-    if take @waiting_on.swap_remove(wall.seated[@heard]) is some(items) { woken.append(items) }
+    items = @waiting_on.swap_remove(wall.seated[@heard]) else []
     @heard += 1
+
+    // There's usually one order, and then its list needn't be copied.
+    if woken.is_empty() { woken = items } else { woken.append(items) }
   }
 
   woken

@@ -359,6 +359,12 @@ pub spec fn Lineup.opened_loads(self, side: Side) -> [Load] {
 
   claim every which: Selection { which.in_loads(result) == @opened_items(side, which) }
 
+  // This step only makes the proof quicker.
+  prove every bin: Int {
+    @lined_up(side).count(entry => entry.key == bin)
+      == @places.entry_list().count(entry => entry.key == bin and entry.value.side == side)
+  }
+
   @lined_up(side).map(entry => Load { bin: entry.key, lots: entry.value.tray.lots() })
 }
 

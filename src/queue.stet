@@ -66,13 +66,21 @@ pub fn Lineup.swap(edit self, wall: Wall) -> Swap {
 
     // No bin is unopened by now, so the blocking bin does go behind all of the others.
     blocking = @first(:near) else panic("a bin only queues behind others")
-    @move(blocking, :queued)
-    @move(awaited, :near)
+    @trade_places(blocking, awaited)
     moved.sent_back.push(blocking)
     moved.brought_in.push(awaited)
   }
 
   moved
+}
+
+fn Lineup.trade_places(edit self, blocking: Int, awaited: Int) {
+  proved require @places.get(blocking) is some(front) and front.waits_on(:near)
+  proved require @places.get(awaited) is some(back) and back.waits_on(:queued)
+  claim @has_same_trays_as(old self), @held() == (old self).held()
+
+  @move(blocking, :queued)
+  @move(awaited, :near)
 }
 
 // Returns all of the bins that are out of reach, from the front of the queue to the back.

@@ -79,10 +79,7 @@ fn Lookout.index_next(edit self, bin: Bin, wall: Wall) {
   }
 
   if bin.sent_at is none {
-    for at, lot in bin.pick_list {
-      invariant @waitlist.is_up_to_date(wall), @forgets_nothing(old self)
-      invariant every done in bin.pick_list[..at] { @will_find(@indexed, done.order) }
-
+    for lot in bin.pick_list {
       if wall.has_had_cubby(lot.order) {
         @awaited.push(@indexed, is_lower)
       } else {

@@ -167,10 +167,6 @@ proof fn reports_each_bin_left(warehouse: Warehouse, jam: Gridlock) {
 proof fn runs_out_of_containers(warehouse: Warehouse, jam: Gridlock) {
   require warehouse.has_stopped(), jam.describes(warehouse)
   claim jam.unpicked_bins.is_empty() or not warehouse.picking.containers.has_usual_left()
-
-  if not jam.unpicked_bins.is_empty() {
-    prove warehouse.picking.bins[jam.unpicked_bins[0]].sent_at is none
-  }
 }
 
 // With a supervisor, some order is stuck and its bins aren't queued. So one is unpicked, and

@@ -45,8 +45,6 @@ pub fn Lineup.look_through_queue(edit self, wall: Wall) -> Int? {
 
   while not @unopened.is_empty() {
     invariant @is_up_to_date(wall), @has_same_bins_as(old self), @held() == (old self).held()
-    invariant @within_reach == old @within_reach
-    invariant if (old self).is_stuck(wall) { @is_stuck(wall) }
 
     @open_next(:queued, wall)
   }

@@ -12,7 +12,6 @@ pub fn route_for(batch: [Int], orders: [Order], shelves: [Shelf]) -> List<Lot> {
   var route = List<Lot>()
   for done, order in batch {
     for at, line in orders[order].lines {
-      invariant every lot in route { batch.has(lot.order) }
       invariant every which: Selection {
         which.in_lots(route)
           == which.in_orders(batch[..done], orders)

@@ -61,9 +61,6 @@ pub fn Sorting.start_puts(edit self, edit lineup: Lineup, edit wall: Wall, now: 
   lineup.move_up(wall)
   while @crew.has_idle() and lineup.pick_up(wall) is some(bin) {
     invariant lineup.has_same_numbers_as(old lineup), @unattended(lineup) == 0
-    invariant every which: Selection {
-      @items(lineup, which) == (old self).items(old lineup, which)
-    }
 
     @start_put(@crew.call(), bin, edit lineup, edit wall, now)
   }

@@ -55,9 +55,6 @@ pub fn Waitlist.wake(edit self, wall: Wall) -> List<Item> {
   var woken = List<Item>()
   while @heard < wall.seated.size {
     invariant @misses_nothing(wall)
-    invariant every order: Int, item: Item {
-      not (old self).has(order, item) or @has(order, item) or woken.has(item)
-    }
 
     items = @waiting_on.swap_remove(wall.seated[@heard]) else []
     @heard += 1

@@ -117,9 +117,10 @@ pub spec fn Warehouse.has_every_item(self) -> Bool {
   }
 }
 
-// Says that the bins at the wall, and the cubbies, each have just what they had.
+// Says that the bins at the wall, the sorters and the cubbies each have just what they had.
 spec fn Warehouse.has_every_item_where_it_was(self, earlier: Warehouse) -> Bool {
   @lineup.has_same_bins_as(earlier.lineup)
+    and identical(@sorting, earlier.sorting)
     and @wall.cubbies == earlier.wall.cubbies
     and @wall.orders == earlier.wall.orders
 }

@@ -3,7 +3,7 @@
 //
 // A waitlist learns who has got a cubby from the wall's list, when its owner wakes it. The lineup
 // does that at every put, since the next one depends on it. The lookout only does so when it's
-// asked for a loan.
+// asked for a bin to lend a spare to.
 
 import ./wall { Wall }
 

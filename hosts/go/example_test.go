@@ -8,7 +8,7 @@ import (
 	"putwall"
 )
 
-// This is the example in README.md.
+// Three orders jam a wall of two cubbies.
 func ExampleSimulate() {
 	teaAndPot := putwall.Order{Lines: []putwall.Line{{Shelf: 0, Quantity: 1}, {Shelf: 1, Quantity: 1}}}
 	report, err := putwall.Simulate(putwall.Scenario{
@@ -42,7 +42,7 @@ func ExampleSimulate() {
 	// bin 0 waits for a cubby for orders [2]
 }
 
-// This is the same jam with a supervisor, which is also in README.md.
+// A supervisor clears that same jam.
 func ExampleSupervisor() {
 	teaAndPot := putwall.Order{Lines: []putwall.Line{{Shelf: 0, Quantity: 1}, {Shelf: 1, Quantity: 1}}}
 	scenario := putwall.Scenario{
@@ -77,7 +77,7 @@ func ExampleSupervisor() {
 	// every order was done by 3m33s
 }
 
-// This is the rush order in README.md.
+// A rush order doesn't wait for a full batch.
 func ExampleOrder_rush() {
 	scenario := putwall.Scenario{
 		Shelves:   []putwall.Shelf{{X: 10, Stock: 50}, {X: 20, Stock: 50}},

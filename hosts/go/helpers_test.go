@@ -1,6 +1,7 @@
 package putwall
 
 import (
+	"os/exec"
 	"reflect"
 	"testing"
 	"time"
@@ -73,4 +74,16 @@ func runBigDay(t *testing.T, scenario Scenario) *Report {
 		}
 	}
 	return report
+}
+
+// command runs a program in a folder, and returns what it printed.
+func command(t *testing.T, folder, name string, args ...string) string {
+	t.Helper()
+	cmd := exec.Command(name, args...)
+	cmd.Dir = folder
+	output, err := cmd.CombinedOutput()
+	if err != nil {
+		t.Fatalf("%v: %v\n%s", cmd, err, output)
+	}
+	return string(output)
 }

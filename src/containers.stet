@@ -8,6 +8,10 @@ pub type Containers {
 }
   claim @usual >= 1, @spares >= 0, @in_use <= @usual + @spares
 
+// The claims use these two, so that a slip in `has_usual_left` or `has_any_left` would be caught.
+pub spec fn Containers.usual_are_in_use(self) -> Bool { @in_use >= @usual }
+pub spec fn Containers.all_are_in_use(self) -> Bool { @in_use == @usual + @spares }
+
 pub fn Containers.new(usual: Int, spares: Int) -> Containers {
   proved require usual >= 1, spares >= 0
 
@@ -20,7 +24,7 @@ pub fn Containers.has_usual_left(self) -> Bool { @in_use < @usual }
 pub fn Containers.has_any_left(self) -> Bool { @in_use < i128(@usual) + @spares }
 
 pub fn Containers.take_one(edit self) {
-  proved require @has_any_left()
+  proved require not @all_are_in_use()
 
   @in_use += 1
 }

@@ -166,7 +166,7 @@ proof fn reports_each_bin_left(warehouse: Warehouse, jam: Gridlock) {
 // A bin is only left unpicked if all of the equipment's containers are in use.
 proof fn runs_out_of_containers(warehouse: Warehouse, jam: Gridlock) {
   require warehouse.has_stopped(), jam.describes(warehouse)
-  claim jam.unpicked_bins.is_empty() or not warehouse.picking.containers.has_usual_left()
+  claim jam.unpicked_bins.is_empty() or warehouse.picking.containers.usual_are_in_use()
 }
 
 // With a supervisor, some order is stuck and its bins aren't queued. So one is unpicked, and
@@ -207,6 +207,6 @@ proof fn leaves_no_remedy(warehouse: Warehouse, jam: Gridlock, orders: [OrderRep
     bin = jam.stuck_orders[0].awaited_bins[0]
     prove warehouse.picking.bins[bin].sent_at is none
       and warehouse.wall.awaits(warehouse.picking.bins[bin].pick_list)
-    prove not warehouse.picking.containers.has_any_left()
+    prove warehouse.picking.containers.all_are_in_use()
   }
 }

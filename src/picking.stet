@@ -119,7 +119,7 @@ pub spec fn Picking.is_on_time(self, now: Nanos) -> Bool { @crew.is_on_time(now)
 pub spec fn Picking.is_at_standstill(self) -> Bool {
   @crew.busy_count() == 0
     and @stock.confirmed >= @stock.shortages.size
-    and (@next >= @bins.size or not @containers.has_usual_left())
+    and (@next >= @bins.size or @containers.usual_are_in_use())
 }
 
 pub fn Picking.new(scenario: Scenario) -> Picking {
@@ -166,8 +166,7 @@ pub fn Picking.send_pickers(edit self, now: Nanos) {
 
 // Says that no picker is out, and that a container is left if the spares are counted.
 pub fn Picking.can_lend(self) -> Bool {
-  claim result
-    == (@crew.busy_count() == 0 and @containers.in_use < @containers.usual + @containers.spares)
+  claim result == (@crew.busy_count() == 0 and not @containers.all_are_in_use())
 
   @next_arrival() is none and @containers.has_any_left()
 }
@@ -175,7 +174,7 @@ pub fn Picking.can_lend(self) -> Bool {
 // Sends the first idle picker out with a bin. Only a loan is out of turn, or takes a spare.
 pub fn Picking.send_picker(edit self, bin: Int, now: Nanos) {
   require @bins[bin].sent_at is none
-  proved require (bin == @next and @containers.has_usual_left()) or @can_lend()
+  proved require (bin == @next and not @containers.usual_are_in_use()) or @can_lend()
   claim if (old self).is_on_time(now) { @is_on_time(now) }
   claim if succeeds { @containers_at_wall() == (old self).containers_at_wall() }
 

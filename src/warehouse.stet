@@ -69,7 +69,7 @@ pub spec fn Warehouse.is_at_standstill(self) -> Bool {
 pub spec fn Warehouse.has_no_remedy(self) -> Bool {
   @lineup.within_reach == 0
     or ((every load in @lineup.queued_loads() { not @wall.awaits(load.lots) })
-      and (not @picking.containers.has_any_left() or every bin in @picking.bins {
+      and (@picking.containers.all_are_in_use() or every bin in @picking.bins {
         bin.sent_at is not none or not @wall.awaits(bin.pick_list)
       }))
 }
